@@ -1,5 +1,6 @@
 import ./address { Address }
 import ./block { Block }
+import ./question { Ask, Question }
 
 pub fn ip(text: Str) -> Address {
   address.parse(text) catch _ { panic("not an address") }
@@ -8,4 +9,14 @@ pub fn ip(text: Str) -> Address {
 pub fn cidr(text: Str) -> Block {
   (first, prefix) = text.cut('/')
   Block(ip(first), prefix?.to_int() else panic("no prefix length"))
+}
+
+// A question about a device, given as in "10.20.4.77/27".
+pub fn about(device: Str, ask: Ask) -> Question {
+  Question { host: ip(device.cut('/').0), length: cidr(device).prefix, ask }
+}
+
+// A question about the first of these routes.
+pub fn routing(destination: Str, routes: [Str]) -> Question {
+  about(routes[0], :route(ip(destination), routes.map(route => cidr(route))))
 }

@@ -1,0 +1,18 @@
+import ./helpers { about, cidr, ip, routing }
+
+test "each kind of question has its answer" {
+  pump = "10.20.37.9/20"
+  expect about(pump, :mask).answer() == :address(ip("255.255.240.0"))
+  expect about(pump, :first).answer() == :address(ip("10.20.32.0"))
+  expect about(pump, :last).answer() == :address(ip("10.20.47.255"))
+  expect about(pump, :neighbor(ip("10.20.47.255"))).answer() == :inside(true)
+  expect about(pump, :neighbor(ip("10.20.48.0"))).answer() == :inside(false)
+  expect routing("10.20.48.0", [pump, "10.20.0.0/16"]).answer() == :route(cidr("10.20.0.0/16"))
+}
+
+test "only an address that is exactly at an edge tests it" {
+  expect about("10.20.4.77/27", :neighbor(ip("10.20.4.63"))).tested_edge() == Edge.before
+  expect about("10.20.4.77/27", :neighbor(ip("10.20.4.62"))).tested_edge() is none
+  expect routing("10.20.4.95", ["10.20.4.64/27"]).tested_edge() == Edge.last
+  expect about("10.20.4.77/27", :last).tested_edge() is none
+}

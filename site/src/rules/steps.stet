@@ -1,0 +1,111 @@
+// The steps by which a question is worked in the head, and the smaller questions that each breaks
+// into. Nearly all of the work is in one octet, the one in which the host bits begin.
+import json { Json }
+import ./address { OctetIndex }
+import ./block { Block }
+import ./question { Length, Question }
+import ./routes
+
+pub type Step = octet | size | mask | start | end | fill | specificity
+pub Step is Json
+
+// A small question, whose answer is one number.
+pub type Piece =
+  | full_octets
+  | cut_octet
+  | host_bits
+  | block_size
+  | network_bits
+  | mask_octet
+  | whole_blocks
+  | block_start
+  | next_start
+  | block_end
+  | fill_bit
+  | fill_octet
+  | matching_routes
+  | longest_match
+
+pub Piece is Json
+
+// The second of these asks for the step's own result, and the first leads up to it.
+pub fn Step.pieces(self) -> (Piece, Piece) {
+  claim result.0.step() == self and result.1.step() == self
+
+  match self {
+    :octet => (:full_octets, :cut_octet)
+    :size => (:host_bits, :block_size)
+    :mask => (:network_bits, :mask_octet)
+    :start => (:whole_blocks, :block_start)
+    :end => (:next_start, :block_end)
+    :fill => (:fill_bit, :fill_octet)
+    :specificity => (:matching_routes, :longest_match)
+  }
+}
+
+pub fn Piece.step(self) -> Step {
+  match self {
+    :full_octets | :cut_octet => :octet
+    :host_bits | :block_size => :size
+    :network_bits | :mask_octet => :mask
+    :whole_blocks | :block_start => :start
+    :next_start | :block_end => :end
+    :fill_bit | :fill_octet => :fill
+    :matching_routes | :longest_match => :specificity
+  }
+}
+
+pub fn Step.is_part_of(self, question: Question) -> Bool {
+  kind = question.kind()
+  match self {
+    :octet | :size => true
+    :mask => kind is :mask
+    :start => kind is :first | :last | :neighbor
+    :end => kind is :last | :neighbor | :route
+    :fill => kind is :first | :last and question.length < 24
+    :specificity => kind is :route
+  }
+}
+
+pub fn cut_octet(length: Length) -> OctetIndex { length / 8 }
+
+// How far apart blocks are in the cut octet. That's 256 if the whole octet is host bits.
+pub fn block_size(length: Length) -> Int { 256 >> (length % 8) }
+
+pub fn Piece.answer(self, question: Question) -> Int {
+  (length, cut) = (question.length, cut_octet(question.length))
+  (first, last) = (question.block().first, question.block().last())
+  asked_end = if question.ask is :last { last } else { first }
+  (destination, table) = match question.ask {
+    :route(destination, table) => (destination, table)
+    else => (question.host, List<Block>())
+  }
+
+  match self {
+    :full_octets => cut
+    :cut_octet => cut + 1
+    :host_bits => 8 - length % 8
+    :block_size => block_size(length)
+    :network_bits => length % 8
+    :mask_octet => block.mask(length).octet(cut)
+    :whole_blocks => Int(question.host.octet(cut)) / block_size(length)
+    :block_start => first.octet(cut)
+    :next_start => Int(last.octet(cut)) + 1
+    :block_end => last.octet(cut)
+    :fill_bit => asked_end.octet(3) & 1
+    :fill_octet => asked_end.octet(3)
+    :matching_routes => table.count(route => route.holds(destination))
+    :longest_match => routes.most_specific(table, destination).prefix
+  }
+}
+
+// The arithmetic that the small questions teach gives the same answers as the bits do.
+pub proof fn the_method_works(question: Question) {
+  spec size = Piece.block_size.answer(question)
+  spec start = Piece.block_start.answer(question)
+  claim size == 1 << Piece.host_bits.answer(question)
+  claim Piece.mask_octet.answer(question) == 256 - size
+  claim start == Piece.whole_blocks.answer(question) * size
+  claim Piece.next_start.answer(question) == start + size
+  claim Piece.block_end.answer(question) == start + size - 1
+}

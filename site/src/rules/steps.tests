@@ -1,0 +1,24 @@
+import ./helpers { about, ip, routing }
+
+fn worked(question: Question) -> List<(Int, Int)> {
+  Step.all.filter(step => step.is_part_of(question)).map(step => {
+    (lead_up, outcome) = step.pieces()
+    (lead_up.answer(question), outcome.answer(question))
+  })
+}
+
+expect worked(about("10.20.4.77/27", :mask)) == [(3, 4), (5, 32), (3, 224)]
+
+expect worked(about("10.20.4.77/27", :neighbor(ip("10.20.4.1"))))
+  == [(3, 4), (5, 32), (2, 64), (96, 95)]
+
+expect worked(about("10.20.37.9/21", :first)) == [(2, 3), (3, 8), (4, 32), (0, 0)]
+expect worked(about("10.20.37.9/21", :last)) == [(2, 3), (3, 8), (4, 32), (40, 39), (1, 255)]
+
+// A prefix that ends on a dot leaves the whole of the next octet as one block.
+expect worked(about("10.20.4.77/24", :last)) == [(3, 4), (8, 256), (0, 0), (256, 255)]
+
+test "the default route is counted among those that match" {
+  question = routing("10.20.4.96", ["10.20.4.64/27", "10.20.0.0/16", "0.0.0.0/0"])
+  expect worked(question) == [(3, 4), (5, 32), (96, 95), (2, 16)]
+}
