@@ -2,9 +2,8 @@
 // into. Nearly all of the work is in one octet, the one in which the host bits begin.
 import json { Json }
 import ./address { OctetIndex }
-import ./block { Block }
+import ./block
 import ./question { Length, Question }
-import ./routes
 
 pub type Step = octet | size | mask | start | end | fill | specificity
 pub Step is Json
@@ -76,10 +75,6 @@ pub fn Piece.answer(self, question: Question) -> Int {
   (length, cut) = (question.length, cut_octet(question.length))
   (first, last) = (question.block().first, question.block().last())
   asked_end = if question.ask is :last { last } else { first }
-  (destination, table) = match question.ask {
-    :route(destination, table) => (destination, table)
-    else => (question.host, List<Block>())
-  }
 
   match self {
     :full_octets => cut
@@ -94,9 +89,14 @@ pub fn Piece.answer(self, question: Question) -> Int {
     :block_end => last.octet(cut)
     :fill_bit => asked_end.octet(3) & 1
     :fill_octet => asked_end.octet(3)
-    :matching_routes => table.count(route => route.holds(destination))
-    :longest_match => routes.most_specific(table, destination).prefix
+    :matching_routes => matching_routes(question)
+    :longest_match => if question.answer() is :route(best) { best.prefix } else { 0 }
   }
+}
+
+fn matching_routes(question: Question) -> Int {
+  :route(destination, table) = question.ask else return 0
+  table.count(route => route.holds(destination))
 }
 
 // The arithmetic that the small questions teach gives the same answers as the bits do.

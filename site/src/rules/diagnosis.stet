@@ -1,0 +1,190 @@
+// Works out what went wrong, by looking for a slip that gives exactly the bits of the wrong answer.
+import ./address { Address }
+import ./block { Block, Prefix }
+import ./question { Length, Question, Reply }
+import ./routes
+import ./steps { Step }
+
+pub type End = first | last
+
+pub type Slip =
+  | wrong_size(used: Prefix)
+  | wrong_octet(used: Prefix)
+  | off_by_one(End)
+  | other_end(asked: End)
+  | wrong_block
+  | unfilled
+  | wildcard
+  | not_a_mask
+  | too_broad
+  | miscopied
+  | unclear
+
+// `block` is the one that was misjudged, which among routes needn't be the question's own.
+pub data Miss { slip: Slip, block: Block }
+
+// The step to break out. A slip that says nothing about the method has none.
+pub fn Slip.step(self) -> Step? {
+  match self {
+    :wrong_octet(_) => :octet
+    :wrong_size(_) => :size
+    :wildcard | :not_a_mask => :mask
+    :off_by_one(:first) | :other_end(:first) | :wrong_block => :start
+    :off_by_one(:last) | :other_end(:last) => :end
+    :unfilled => :fill
+    :too_broad => :specificity
+    :miscopied | :unclear => none
+  }
+}
+
+pub fn examine(question: Question, reply: Reply) -> Miss? {
+  claim (result is none) == (reply == question.answer())
+
+  if reply == question.answer() { return none }
+  (host, length) = (question.host, question.length)
+  slip: Slip = match (question.ask, reply) {
+    (:mask, :address(given)) => examine_mask(length, given)
+    (:first, :address(given)) => examine_end(host, length, :first, given)
+    (:last, :address(given)) => examine_end(host, length, :last, given)
+    (:neighbor(other), :inside(_)) => examine_placing(host, length, other)
+    (:route(destination, table), :route(chosen)) => return examine_route(table, destination, chosen)
+    else => :unclear
+  }
+
+  Miss { slip, block: question.block() }
+}
+
+fn examine_mask(length: Length, given: Address) -> Slip {
+  if given.bits == ~block.mask(length).bits { return :wildcard }
+  leading_ones = (~given.bits).leading_zeros()
+  if given == block.mask(leading_ones) { misread(length, leading_ones) } else { :not_a_mask }
+}
+
+// Where several slips would give the same address, the likeliest comes first.
+fn examine_end(host: Address, length: Length, end: End, given: Address) -> Slip {
+  own = Block(host, length)
+  right = end_of(own, end)
+  if (Int(given.bits) - right.bits).abs() == 1 { return :off_by_one(end) }
+  if given == own.first or given == own.last() { return :other_end(end) }
+  if length_that_gives(given, host, length, end) is some(used) { return misread(length, used) }
+
+  distance = (through_cut(given, length) - through_cut(right, length)).abs()
+  if distance == 0 { return :unfilled }
+  if distance == 1 { return :off_by_one(end) }
+
+  // She may have found the right start, and then added the wrong size to it.
+  if length_that_gives(given, own.first, length, end) is some(used) { return misread(length, used) }
+
+  copied_bits = 8 * steps.cut_octet(length)
+  if (given.bits ^ right.bits) <<% copied_bits == 0 { return :miscopied }
+  is_nearby = given.shared_bits(right) >= copied_bits
+  if is_nearby and given == end_of(Block(given, length), end) { :wrong_block } else { :unclear }
+}
+
+// The likeliest prefix length for which `given` would be the right answer.
+fn length_that_gives(given: Address, member: Address, length: Length, end: End) -> Length? {
+  claim if result is some(used) { end_of(Block(member, used), end) == given }
+  claim if result is none {
+    every used in 8..=30 { end_of(Block(member, used), end) != given }
+  }
+
+  var nearest: Length? = none
+  for used in 8..=30 {
+    if end_of(Block(member, used), end) != given { continue }
+    if nearest is some(other) and stretch(length, other) <= stretch(length, used) { continue }
+    nearest = used
+  }
+
+  nearest
+}
+
+// How far-fetched it is to use one length for another. Falling back on the familiar /24 is second
+// only to being one bit out.
+fn stretch(length: Length, used: Length) -> Int {
+  if used == 24 and length < 23 { 3 } else { 2 * (used - length).abs() }
+}
+
+// Examines an address that was put on the wrong side of `member`'s block. A yes or a no is only one
+// bit of evidence, so this gives the smallest slip that would explain it.
+fn examine_placing(member: Address, prefix: Prefix, address: Address) -> Slip {
+  length = Length.of(prefix) else return :unclear
+  if end_beside(Block(member, length), length, address) is some(end) { return :off_by_one(end) }
+
+  shared = member.shared_bits(address)
+  used = if shared < length { shared } else { min(shared + 1, 32) }
+  if misread(length, used) is :wrong_size(_) { :wrong_size(used) } else { :unclear }
+}
+
+fn end_beside(misjudged: Block, length: Length, address: Address) -> End? {
+  if misjudged.edge_of(address) is some(edge) {
+    return if edge is :before | :first { :first } else { :last }
+  }
+
+  // Being one out in the cut octet counts too, unless blocks are so narrow that most values are.
+  size = steps.block_size(length)
+  if size < 8 { return none }
+  offset = through_cut(address, length) - through_cut(misjudged.first, length)
+  if offset == -1 or offset == 0 { return :first }
+  if offset == size - 1 or offset == size { :last } else { none }
+}
+
+fn examine_route(table: [Block], destination: Address, chosen: Block) -> Miss {
+  if not chosen.holds(destination) {
+    return Miss { slip: examine_placing(chosen.first, chosen.prefix, destination), block: chosen }
+  }
+
+  // To take the runner-up at the very edge of the best route is to misplace that edge.
+  best = routes.most_specific(table, destination)
+  runner_up = routes.most_specific(table.filter(route => route != best), destination)
+  is_edge_slip = chosen == runner_up and best.edge_of(destination) is not none
+  slip = if is_edge_slip {
+    examine_placing(best.first, best.prefix, destination)
+  } else {
+    :too_broad
+  }
+
+  Miss { slip, block: best }
+}
+
+// The slip of working with one prefix length in place of another.
+fn misread(length: Length, used: Prefix) -> Slip {
+  is_same_octet = min(used / 8, 3) == length / 8
+  if is_same_octet or (used - length).abs() == 1 { :wrong_size(used) } else { :wrong_octet(used) }
+}
+
+fn end_of(whole: Block, end: End) -> Address {
+  if end is :first { whole.first } else { whole.last() }
+}
+
+// The address as a number, without the octets that come after the cut one.
+fn through_cut(address: Address, length: Length) -> Int {
+  address.bits >> (24 - 8 * steps.cut_octet(length))
+}
+
+// A boundary that is one address out is always called an off-by-one, at the end that was asked for.
+pub proof fn an_off_by_one_is_spotted(question: Question, given: Address) {
+  require question.ask is :first | :last
+  require question.answer() is :address(right) and (Int(given.bits) - right.bits).abs() == 1
+
+  spec end = if question.ask is :first { End.first } else { End.last }
+  claim examine(question, :address(given)) is some(miss) and miss.slip == :off_by_one(end)
+}
+
+// The mask of another prefix length is always traced to that length.
+pub proof fn another_mask_is_spotted(host: Address, length: Length, used: Prefix) {
+  require used != length
+  claim examine(Question { host, length, ask: :mask }, :address(block.mask(used))) is some(miss)
+    and (miss.slip == :wrong_size(used) or miss.slip == :wrong_octet(used))
+}
+
+// A wrong boundary that is right for a block of another size is always traced to such a size.
+pub proof fn another_size_is_spotted(question: Question, used: Length) {
+  require question.ask is :first | :last
+
+  spec given = Question { ..question, length: used }.answer()
+  claim if examine(question, given) is some(miss) {
+    miss.slip is :wrong_size(found) | :wrong_octet(found)
+      and 8 <= found <= 30
+      and Question { ..question, length: found }.answer() == given
+  }
+}

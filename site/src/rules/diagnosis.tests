@@ -1,0 +1,69 @@
+import ./helpers { about, cidr, ip, routing }
+import ./question { Ask }
+
+fn typed(device: Str, ask: Ask, given: Str) -> Slip? {
+  examine(about(device, ask), :address(ip(given)))?.slip
+}
+
+fn said(device: Str, other: Str, is_inside: Bool) -> Slip? {
+  examine(about(device, :neighbor(ip(other))), :inside(is_inside))?.slip
+}
+
+test "masks" {
+  expect typed("10.20.4.77/27", :mask, "255.255.255.224") is none
+  expect typed("10.20.4.77/27", :mask, "255.255.255.240") == Slip.wrong_size(28)
+  expect typed("10.20.4.77/30", :mask, "255.255.255.255") == Slip.wrong_size(32)
+  expect typed("10.20.4.77/27", :mask, "255.255.224.0") == Slip.wrong_octet(19)
+  expect typed("10.20.4.77/27", :mask, "0.0.0.31") == Slip.wildcard
+  expect typed("10.20.4.77/27", :mask, "255.255.255.223") == Slip.not_a_mask
+}
+
+test "boundaries in the last octet" {
+  expect typed("10.20.4.117/27", :first, "10.20.4.97") == Slip.off_by_one(:first)
+  expect typed("10.20.4.117/27", :last, each("10.20.4.126", "10.20.4.128"))
+    == Slip.off_by_one(:last)
+  expect typed("10.20.4.117/27", :first, "10.20.4.112") == Slip.wrong_size(28)
+  expect typed("10.20.4.117/27", :first, "10.20.4.64") == Slip.wrong_size(26)
+  expect typed("10.20.4.117/27", :first, "10.20.4.0") == Slip.wrong_size(25)
+  expect typed("10.20.4.117/27", :last, "10.20.4.111") == Slip.wrong_size(28)
+  expect typed("10.20.4.117/27", :first, "10.20.4.127") == Slip.other_end(:first)
+  expect typed("10.20.4.117/27", :first, "10.20.4.128") == Slip.wrong_block
+  expect typed("10.20.4.117/27", :first, "10.2.4.96") == Slip.miscopied
+  expect typed("10.20.4.117/27", :first, "10.20.4.100") == Slip.unclear
+}
+
+test "boundaries in an earlier octet" {
+  expect typed("10.20.37.9/20", :last, each("10.20.48.0", "10.20.48.255")) == Slip.off_by_one(:last)
+  expect typed("10.20.37.9/20", :last, "10.20.47.0") == Slip.unfilled
+  expect typed("10.20.37.9/20", :first, "10.20.32.9") == Slip.unfilled
+  expect typed("10.20.37.9/20", :last, "10.20.37.255") == Slip.wrong_octet(24)
+  expect typed("10.20.37.9/20", :last, "10.20.39.255") == Slip.wrong_size(21)
+}
+
+test "two devices" {
+  expect said("10.20.4.77/27", "10.20.4.96", true) == Slip.off_by_one(:last)
+  expect said("10.20.4.77/27", "10.20.4.64", false) == Slip.off_by_one(:first)
+  expect said("10.20.37.9/20", "10.20.48.70", true) == Slip.off_by_one(:last)
+  expect said("10.20.4.77/27", "10.20.4.110", true) == Slip.wrong_size(26)
+  expect said("10.20.4.90/27", "10.20.4.66", false) == Slip.wrong_size(28)
+  expect said("10.20.4.77/27", "10.99.4.78", true) == Slip.unclear
+}
+
+fn chose(destination: Str, route: Str) -> Miss? {
+  table = ["10.20.4.64/27", "10.20.4.0/24", "10.20.4.112/28", "0.0.0.0/0"]
+  examine(routing(destination, table), :route(cidr(route)))
+}
+
+test "a miss among routes names the route that was misjudged" {
+  ward = cidr("10.20.4.64/27")
+  expect chose("10.20.4.96", "10.20.4.64/27") == Miss { slip: :off_by_one(:last), block: ward }
+  expect chose("10.20.4.95", "10.20.4.0/24") == Miss { slip: :off_by_one(:last), block: ward }
+  expect chose("10.20.4.95", "0.0.0.0/0") == Miss { slip: :too_broad, block: ward }
+  expect chose("10.20.4.70", "10.20.4.0/24") == Miss { slip: :too_broad, block: ward }
+  expect chose("10.20.4.100", "10.20.4.112/28")
+    == Miss { slip: :wrong_size(27), block: cidr("10.20.4.112/28") }
+}
+
+test "any reply to any question can be examined" (question: Question, reply: Reply) {
+  expect (examine(question, reply) is none) == (reply == question.answer())
+}
