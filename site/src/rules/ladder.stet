@@ -1,0 +1,79 @@
+// The steps that have been broken out, and how each one earns its way back in.
+import json { Json }
+import ./question { Kind, Length, Question }
+import ./steps { Piece, Step }
+
+// A step that is broken out is first asked in two pieces, then as one prompt, and then it's left to
+// be done in the head, on trial.
+pub type Rung = pieces | prompt | trial
+
+// `length` and `kind` say where the slip was made, so that the step is practiced there.
+pub data Breakout { rung: Rung, length: Length, kind: Kind }
+
+pub type Ladder { pub readonly broken: Map<Step, Breakout> = Map() }
+pub Ladder is Json
+
+pub fn Ladder.new() -> Ladder { Ladder {} }
+
+pub fn Ladder.break_out(edit self, step: Step, length: Length, kind: Kind) {
+  claim @broken.get(step) == Breakout { rung: :pieces, length, kind }
+  claim every other: Step {
+    other == step or @broken.get(other) == (old @broken).get(other)
+  }
+
+  @broken[step] = Breakout { rung: :pieces, length, kind }
+}
+
+// Call this for a round in which every answer was right.
+pub fn Ladder.climb(edit self, step: Step, question: Question, had_prompts: Bool) {
+  claim every other: Step {
+    other == step or @broken.get(other) == (old @broken).get(other)
+  }
+
+  claim if @broken.has(step) { (old @broken).has(step) }
+
+  // A step folds back in only when it has been done unaided, at the prefix length where it went
+  // wrong, in a question that a coin couldn't have answered.
+  claim if (old @broken).get(step) is some(before) {
+    spec is_earned = before.rung is :trial
+      and step.is_part_of(question)
+      and not had_prompts
+      and question.length == before.length
+      and question.kind() is not :neighbor
+    @broken.has(step) == not is_earned
+  }
+
+  if not step.is_part_of(question) { return }
+  breakout = @broken.get(step) else return
+  match breakout.rung {
+    :pieces => @broken[step] = Breakout { ..breakout, rung: :prompt }
+    :prompt => @broken[step] = Breakout { ..breakout, rung: :trial }
+    :trial => {
+      is_fair_trial = question.length == breakout.length and question.kind() is not :neighbor
+      if is_fair_trial and not had_prompts { _ = @broken.swap_remove(step) }
+    }
+  }
+}
+
+// The small questions to ask ahead of this one, in the order that the steps are worked.
+pub fn Ladder.prompts_for(self, question: Question) -> List<Piece> {
+  // Only a troublesome step is broken up, and it has its own prompt until it's on trial.
+  claim every piece in result {
+    @broken.has(piece.step()) and piece.step().is_part_of(question)
+  }
+
+  claim every step, breakout in @broken {
+    result.has(step.pieces().1) == (step.is_part_of(question) and breakout.rung is not :trial)
+  }
+
+  Piece.all.filter(piece => piece.step().is_part_of(question) and @asks(piece))
+}
+
+fn Ladder.asks(self, piece: Piece) -> Bool {
+  breakout = @broken.get(piece.step()) else return false
+  match breakout.rung {
+    :pieces => true
+    :prompt => piece == piece.step().pieces().1
+    :trial => false
+  }
+}

@@ -1,0 +1,36 @@
+import ./helpers { about, ip }
+
+fn on_trial() -> Ladder {
+  Ladder {
+    broken: Map.of([Step.size], step => (step, Breakout { rung: :trial, length: 27, kind: :last })),
+  }
+}
+
+test "a step is asked in pieces, then as one prompt, then not at all, and then folds in" {
+  question = about("10.20.4.77/27", :last)
+  var ladder = Ladder()
+  expect ladder.prompts_for(question) == []
+  ladder.break_out(:size, 27, :last)
+  expect ladder.prompts_for(question) == [:host_bits, :block_size]
+  ladder.climb(:size, question, true)
+  expect ladder.prompts_for(question) == [:block_size]
+  ladder.climb(:size, question, true)
+  expect ladder.prompts_for(question) == [] and ladder.broken.has(:size)
+  ladder.climb(:size, question, false)
+  expect ladder.broken.is_empty()
+}
+
+test "prompts come in working order, and only for steps that the question needs" {
+  var ladder = Ladder()
+  for step in [Step.end, :mask, :octet] { ladder.break_out(step, 27, :last) }
+  expect ladder.prompts_for(about("10.20.4.77/27", :last))
+    == [:full_octets, :cut_octet, :next_start, :block_end]
+}
+
+test "a trial isn't passed with help, by a yes or no, or at another length" {
+  var ladder = on_trial()
+  ladder.climb(:size, about("10.20.4.77/27", :last), true)
+  ladder.climb(:size, about("10.20.4.77/27", :neighbor(ip("10.20.4.1"))), false)
+  ladder.climb(:size, about("10.20.4.77/24", :last), false)
+  expect ladder == on_trial()
+}
