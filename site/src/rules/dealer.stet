@@ -1,0 +1,105 @@
+// Makes up questions, with addresses from the private ranges that a hospital would use.
+import random { Rng }
+import ./address { Address }
+import ./block { Block, Edge }
+import ./question { Ask, Kind, Length, Question }
+import ./routes
+
+const rival_routes = 3
+
+pub fn deal(kind: Kind, length: Length, edit rng: Rng) -> Question {
+  claim result.kind() == kind and result.length == length
+
+  host = any_host(length, edit rng)
+  ask: Ask = match kind {
+    :mask => :mask
+    :first => :first
+    :last => :last
+    :neighbor => :neighbor(nearby_host(host, length, edit rng))
+    :route => routing(Block(host, length), nearby_host(host, length, edit rng), edit rng)
+  }
+
+  Question { host, length, ask }
+}
+
+// A question about the address that is just inside or just outside a block, at this edge.
+pub fn deal_at_edge(edge: Edge, length: Length, edit rng: Rng) -> Question {
+  claim result.length == length and result.tested_edge() == edge
+
+  host = any_host(length, edit rng)
+  own = Block(host, length)
+  probe = address_at(own, edge)
+  ask: Ask = if rng.chance(0.3) { routing(own, probe, edit rng) } else { :neighbor(probe) }
+  Question { host, length, ask }
+}
+
+fn routing(own: Block, destination: Address, edit rng: Rng) -> Ask {
+  // No rival outranks the question's own block, so the answer turns on judging that block.
+  claim result is :route(asked, table)
+    and asked == destination
+    and table.has(own)
+    and every route in table {
+      route == own
+        or route == routes.default_route
+        or route.prefix < own.prefix
+        or not route.holds(destination)
+    }
+
+  var listed: List<Block> = [own]
+  for length in rng.sample(lengths_around(own.prefix), rival_routes) {
+    if length < own.prefix and rng.chance(0.7) {
+      listed.push(Block(destination, length))
+    } else {
+      listed.push(near_miss(destination, length))
+    }
+  }
+
+  listed.sort_by(route => (route.first.bits, route.prefix))
+  :route(destination, listed + [routes.default_route])
+}
+
+fn lengths_around(length: Int) -> List<Length> {
+  [-5, -4, -3, -2, -1, 1, 2, 3].filter_map(offset => Length.of(length + offset))
+}
+
+// The block of this length that comes closest to the address without holding it.
+fn near_miss(address: Address, length: Length) -> Block {
+  claim not result.holds(address)
+
+  around = Block(address, length)
+  is_in_upper_half = address.bit(length)
+  Block(address_at(around, if is_in_upper_half { :after } else { :before }), length)
+}
+
+fn any_host(length: Length, edit rng: Rng) -> Address {
+  site = match rng.below(5) {
+    0 if length >= 20 => Block(Address(192, 168, 0, 0), 16)
+    1 if length >= 16 => Block(Address(172, 16, 0, 0), 12)
+    else => Block(Address(10, 0, 0, 0), 8)
+  }
+
+  host_in(Block(host_in(site, edit rng), length), edit rng)
+}
+
+// Another device, which is as likely to be in the host's block as to be in one next door.
+fn nearby_host(host: Address, length: Length, edit rng: Rng) -> Address {
+  own = Block(host, length)
+  if rng.chance(0.5) {
+    next_door = Block(address_at(own, if rng.chance(0.5) { :before } else { :after }), length)
+    return host_in(next_door, edit rng)
+  }
+
+  // Two devices can't have one address, so a repeat has all of its host bits flipped.
+  other = host_in(own, edit rng)
+  if other == host { Address { bits: host.bits ^ ~block.mask(length).bits } } else { other }
+}
+
+// A device can have any address in a block except the first and the last.
+fn host_in(subnet: Block, edit rng: Rng) -> Address {
+  Address { bits: u32(Int(subnet.first.bits) + 1 + rng.below(subnet.size() - 2)) }
+}
+
+fn address_at(subnet: Block, edge: Edge) -> Address {
+  subnet.address_at(edge)
+    else panic("the private ranges are far from the ends of the address space")
+}
