@@ -1,0 +1,43 @@
+import ./helpers { about, cidr, ip, routing }
+
+fn finished(question: Question, reply: Reply) -> Round {
+  var played = Round(question, [])
+  _ = played.accept(:whole(reply))
+  played
+}
+
+test "a miss breaks out its own step, and weakens its own length" {
+  var learner = Learner()
+  learner.record_round(finished(about("10.20.4.77/27", :last), :address(ip("10.20.4.96"))))
+  expect learner.ladder.broken.keys() == [:end]
+  expect learner.standing(27).strength() == :weak
+  expect learner.standing(28).strength() == :untried
+}
+
+test "a misjudged route weakens that route's length" {
+  var learner = Learner()
+  question = routing("10.20.4.100", ["10.20.4.64/27", "10.20.4.112/28", "0.0.0.0/0"])
+  learner.record_round(finished(question, :route(cidr("10.20.4.112/28"))))
+  expect learner.standing(28).strength() == :weak
+  expect learner.standing(27).strength() == :untried
+}
+
+test "a right answer after a wrong small one earns nothing" {
+  question = about("10.20.4.77/27", :neighbor(ip("10.20.4.96")))
+  var learner = Learner(), played = Round(question, [:block_size])
+  _ = played.accept(:number(16))
+  learner.record_piece(question, :block_size, 16)
+  before = learner
+  _ = played.accept(:whole(:inside(false)))
+  learner.record_round(played)
+  expect learner == before
+}
+
+test "only the latest mistakes are kept, newest first" {
+  var learner = Learner()
+  for octet in 0..60 {
+    learner.record_round(finished(about("10.20.4.77/27", :last), :address(ip("1.1.1.{octet}"))))
+  }
+
+  expect learner.mistakes.size == 50 and learner.mistakes[0].reply == :address(ip("1.1.1.59"))
+}
