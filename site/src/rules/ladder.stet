@@ -10,6 +10,19 @@ pub type Rung = pieces | prompt | trial
 // `length` and `kind` say where the slip was made, so that the step is practiced there.
 pub data Breakout { rung: Rung, length: Length, kind: Kind }
 
+// The kind of question in which to practice a step. That's the kind in which it went wrong, unless
+// such a question couldn't move it up a rung.
+pub fn Breakout.kind_to_practice(self, step: Step) -> Kind {
+  is_guessable_trial = @rung is :trial and @kind is :neighbor
+  if step.is_needed_for(@kind, @length) and not is_guessable_trial { return @kind }
+  match step {
+    :mask => :mask
+    :octet | :start => :first
+    :size | :end | :fill => :last
+    :specificity => :route
+  }
+}
+
 pub type Ladder { pub readonly broken: Map<Step, Breakout> = Map() }
 pub Ladder is Json
 

@@ -7,6 +7,9 @@ import ./routes
 // The prefix lengths that the drill asks about.
 pub type Length = Int where 8 <= it <= 30
 
+pub const all_lengths: List<Length> =
+  List.filled_by(33, prefix => prefix).filter_map(prefix => Length.of(prefix))
+
 pub type Kind = mask | first | last | neighbor | route
 
 pub type Ask =

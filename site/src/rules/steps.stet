@@ -3,7 +3,7 @@
 import json { Json }
 import ./address { OctetIndex }
 import ./block
-import ./question { Length, Question }
+import ./question { Kind, Length, Question }
 
 pub type Step = octet | size | mask | start | end | fill | specificity
 pub Step is Json
@@ -55,13 +55,16 @@ pub fn Piece.step(self) -> Step {
 }
 
 pub fn Step.is_part_of(self, question: Question) -> Bool {
-  kind = question.kind()
+  @is_needed_for(question.kind(), question.length)
+}
+
+pub fn Step.is_needed_for(self, kind: Kind, length: Length) -> Bool {
   match self {
     :octet | :size => true
     :mask => kind is :mask
     :start => kind is :first | :last | :neighbor
     :end => kind is :last | :neighbor | :route
-    :fill => kind is :first | :last and question.length < 24
+    :fill => kind is :first | :last and length < 24
     :specificity => kind is :route
   }
 }

@@ -1,0 +1,107 @@
+import ./block { Edge }
+import ./helpers { about, ip }
+import ./question { Length, Reply }
+
+type Move =
+  | right
+  | wrong_piece
+  | wrong_length(Length)
+  | flipped_bit(Length)
+  | off_by_one
+  | guided
+  | rescope(Scope)
+
+fn answer_pieces(edit drill: Drill, error: Int = 0) {
+  while drill.round.open_piece() is some(piece) {
+    drill.enter(:number((piece.answer(drill.round.question) + error) % 257))
+  }
+}
+
+fn reply_for(asked: Question, move: Move) -> Reply {
+  if move is :right | :wrong_piece | :guided | :rescope(_) { return asked.answer() }
+  match (asked.ask, asked.answer(), move) {
+    (:route(_, table), _, :wrong_length(n) | :flipped_bit(n)) => :route(table[n % table.size])
+    (_, :inside(is_inside), _) => :inside(not is_inside)
+    (_, _, :wrong_length(length)) => Question { ..asked, length }.answer()
+    (_, :address(right), :flipped_bit(n)) =>
+      :address(Address { bits: right.bits ^ (1 << (31 - n)) })
+    (_, :address(right), _) => :address(Address { bits: right.bits ^ 1 })
+    else => asked.answer()
+  }
+}
+
+fn play(edit drill: Drill, move: Move, seed: Int) {
+  if move is :rescope(scope) { drill.set_scope(scope, seed) }
+  if move is :guided { drill.walk_through() }
+  answer_pieces(edit drill, error: if move is :wrong_piece { 1 } else { 0 })
+  drill.enter(:whole(reply_for(drill.round.question, move)))
+  drill.next(seed + drill.number)
+}
+
+fn is_repaired(drill: Drill) -> Bool {
+  drill.learner.ladder.broken.is_empty()
+    and question.all_lengths.all(length => drill.learner.standing(length).owed.is_empty())
+}
+
+test "whatever has gone wrong, right answers fold every step in and settle every edge" (
+  moves: List<Move>,
+  seed: u32,
+) {
+  var drill = Drill()
+  for move in moves { play(edit drill, move, seed) }
+  expect json.try_decode<Drill>(json.encode(drill)) == drill
+
+  // At worst 23 lengths owe four edges each, and one is asked every other round.
+  drill.set_scope(:from(24), seed)
+  for _ in 0..=2 * 23 * 4 {
+    if is_repaired(drill) { break }
+    play(edit drill, :right, seed)
+  }
+
+  expect is_repaired(drill)
+}
+
+test "the eight rounds after a miss try all four edges of its length" (length: Length, seed: u32) {
+  var drill = Drill(about("10.20.4.77/{length}", :last)), edges = Set<Edge>()
+  play(edit drill, :off_by_one, seed)
+  expect drill.purpose == :step(:end) and drill.round.pieces == [:next_start, :block_end]
+  for _ in 0..8 {
+    asked = drill.round.question
+    if asked.length == length and asked.tested_edge() is some(edge) { _ = edges.add(edge) }
+    play(edit drill, :right, seed)
+  }
+
+  expect edges.size == 4 and is_repaired(drill)
+}
+
+test "someone who keeps missing still gets edge checks" (seed: u32) {
+  var drill = Drill(), checks = 0
+  for _ in 0..13 {
+    if drill.purpose is :edge { checks += 1 }
+    play(edit drill, :off_by_one, seed)
+  }
+
+  expect checks >= 4
+}
+
+test "a malformed address changes nothing" {
+  var drill = Drill(about("10.20.4.77/27", :last))
+  expect drill.submit(each("10.20.4.", "10.20.4.395", "ten")) fails :not_an_address(_)
+  expect drill == Drill(about("10.20.4.77/27", :last))
+}
+
+test "with one length chosen, nothing else is asked" (length: Length, seed: u32) {
+  var drill = Drill()
+  play(edit drill, :off_by_one, seed)
+  drill.set_scope(:only(length), seed)
+  for _ in 0..8 {
+    expect drill.round.question.length == length
+    play(edit drill, :right, seed)
+  }
+}
+
+test "a question can't be skipped" {
+  var drill = Drill()
+  drill.next(1)
+  expect drill == Drill()
+}
