@@ -1,5 +1,5 @@
 import addr
-import ./helpers { cidr, ip }
+import ./examples { cidr, ip }
 
 expect mask(0) == ip("0.0.0.0")
 expect mask(19) == ip("255.255.224.0")

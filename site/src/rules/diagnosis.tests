@@ -1,4 +1,4 @@
-import ./helpers { about, cidr, ip, routing }
+import ./examples { about, cidr, ip, routing }
 import ./question { Ask }
 
 fn typed(device: Str, ask: Ask, given: Str) -> Slip? {

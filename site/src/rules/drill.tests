@@ -1,5 +1,5 @@
 import ./block { Edge }
-import ./helpers { about, ip }
+import ./examples { about, ip }
 import ./question { Length, Reply }
 
 type Move =

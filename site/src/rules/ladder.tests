@@ -1,4 +1,4 @@
-import ./helpers { about, ip }
+import ./examples { about, ip }
 
 fn on_trial() -> Ladder {
   Ladder {

@@ -1,4 +1,4 @@
-import ./helpers { about, cidr, ip, routing }
+import ./examples { about, cidr, ip, routing }
 
 fn finished(question: Question, reply: Reply) -> Round {
   var played = Round(question, [])

@@ -1,4 +1,4 @@
-import ./helpers { about, cidr, ip, routing }
+import ./examples { about, cidr, ip, routing }
 
 test "each kind of question has its answer" {
   pump = "10.20.37.9/20"

@@ -1,4 +1,4 @@
-import ./helpers { about, ip }
+import ./examples { about, ip }
 
 test "the small questions come first, and nothing is answered twice" {
   var round = Round(about("10.20.4.77/27", :last), [:block_size])

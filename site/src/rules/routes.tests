@@ -1,4 +1,4 @@
-import ./helpers { cidr, ip }
+import ./examples { cidr, ip }
 
 test "the longest prefix wins, among the routes that hold the address" {
   routes = [cidr("10.20.0.0/16"), cidr("10.20.4.64/27"), cidr("10.20.4.0/24")]

@@ -1,4 +1,4 @@
-import ./helpers { about, ip, routing }
+import ./examples { about, ip, routing }
 
 fn worked(question: Question) -> List<(Int, Int)> {
   Step.all.filter(step => step.is_part_of(question)).map(step => {

@@ -1,0 +1,42 @@
+// The small questions ahead of a whole one: those that have been answered, and the open one.
+import icons { Icon }
+import ../rules/question { Question }
+import ../rules/round { Round }
+import ../rules/steps { Piece }
+import ../words/asking
+import ./answers { Field }
+
+pub view Pieces(round: Round) {
+  <ol class="pieces" aria-label="Smaller questions" aria-live="polite">
+    for index, number in round.numbers key index {
+      <Answered piece={round.pieces[index]} asked={round.question} number={number}/>
+    }
+    if round.open_piece() is some(piece) {
+      <li class="open" key={piece}>
+        <p class="eyebrow">
+          "{asking.step_name(piece.step())} · {round.numbers.size + 1} of {round.pieces.size}"
+        </p>
+        if piece.step() is :specificity and round.question.ask is :route(_, table) {
+          <ul class="table mono" aria-label="Routes">
+            for index, route in table key index { <li>"{route}"</li> }
+          </ul>
+        }
+        <Field label={asking.small_question(piece, round.question)} is_address={false}/>
+      </li>
+    }
+  </ol>
+}
+
+view Answered(piece: Piece, asked: Question, number: Int) {
+  live right = piece.answer(asked)
+  live is_missed = number != @right
+
+  <li class="answered" class.missed={@is_missed}>
+    <div class="line">
+      <Icon name={if @is_missed { icons.x } else { icons.check }}/>
+      <span>{asking.small_question(piece, asked)}</span>
+      if @is_missed { <del class="mono">"{number}"</del> }
+      <strong class="mono">"{@right}"</strong>
+    </div>
+  </li>
+}

@@ -1,0 +1,52 @@
+import icons { Icon }
+import ../rules/drill { Drill }
+import ../session
+import ../words/asking
+import ./answers { WholeAnswer }
+import ./devices { Scene }
+import ./pieces { Pieces }
+
+pub view QuestionCard(drill: Drill) {
+  live round = drill.round
+
+  <article class="panel question">
+    <header>
+      <p class="eyebrow">"Question {drill.number}"</p>
+      match drill.purpose {
+        :fresh => {}
+        :step(step) => <span class="badge warning">"Practicing: {asking.step_name(step)}"</span>
+        :edge => <span class="badge warning">"Edge check: /{@round.question.length}"</span>
+      }
+    </header>
+    <h2 id="question">{asking.title(@round.question)}</h2>
+    <Scene asked={@round.question}/>
+    if not @round.pieces.is_empty() { <Pieces round={@round}/> }
+    if @round.reply is some(reply) {
+      <h3>
+        if reply == @round.question.answer() { "Right" } else { "Not quite" }
+      </h3>
+      <NextButton/>
+    } else {
+      if @round.open_piece() is none { <WholeAnswer asked={@round.question}/> }
+      if not @round.is_guided {
+        <button class="ghost guide" on.click={if event.click_count < 2 { session.walk_through() }}>
+          <Icon name={icons.footprints}/>
+          "Walk me through it"
+        </button>
+      }
+    }
+  </article>
+}
+
+// A double click or a held Enter that gave the answer mustn't also dismiss its explanation.
+view NextButton() {
+  <button
+    class="primary next"
+    autofocus
+    on.click={if event.click_count < 2 { session.next() }}
+    on.keydown.enter={if event.repeat { event.prevent_default() }}
+  >
+    "Next"
+    <Icon name={icons.corner_down_left}/>
+  </button>
+}
