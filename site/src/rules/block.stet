@@ -51,6 +51,13 @@ pub fn Block.holds(self, address: Address) -> Bool {
   address.bits & mask(@prefix).bits == @first.bits
 }
 
+// The network bits in which the address differs from the block.
+pub fn Block.clashes(self, address: Address) -> u32 {
+  claim (result == 0) == @holds(address)
+
+  (address.bits ^ @first.bits) & mask(@prefix).bits
+}
+
 // The four addresses at which an off-by-one shows: two just inside a block, and two just outside.
 pub type Edge = before | first | last | after
 pub Edge is Json

@@ -12,3 +12,15 @@
 
 .table { display: flex; flex-wrap: wrap; gap: 0.4rem; margin: 0; padding: 0; list-style: none }
 .table li { padding: 0.3rem 0.7rem; background: var(--card) }
+
+.working { font-size: 0.95rem }
+
+.octet-pair {
+  display: grid;
+  grid-template-columns: 4rem minmax(0, 11rem);
+  align-items: end;
+  gap: 0.3rem;
+  margin: -0.3rem 0 0.4rem;
+}
+
+.octet-pair strong { font-size: 0.85rem; line-height: 1.75rem }

@@ -4,7 +4,9 @@ import ../rules/question { Question }
 import ../rules/round { Round }
 import ../rules/steps { Piece }
 import ../words/asking
+import ../words/explaining
 import ./answers { Field }
+import ./bits { Octet }
 
 pub view Pieces(round: Round) {
   <ol class="pieces" aria-label="Smaller questions" aria-live="polite">
@@ -38,5 +40,23 @@ view Answered(piece: Piece, asked: Question, number: Int) {
       if @is_missed { <del class="mono">"{number}"</del> }
       <strong class="mono">"{@right}"</strong>
     </div>
+    if @is_missed {
+      <p class="working">{explaining.working(piece, asked)}</p>
+      if piece is :block_size | :mask_octet | :block_start | :next_start | :block_end {
+        <OctetPair right={@right} given={number} network_bits={Piece.network_bits.answer(asked)}/>
+      }
+    }
   </li>
+}
+
+// 256 doesn't fit in eight bits, so it's left to the words.
+view OctetPair(right: Int, given: Int, network_bits: Int) {
+  (some(right_bits), some(given_bits)) = (u8.of(right), u8.of(given)) else return
+
+  <div class="octet-pair">
+    <strong class="success">"Answer"</strong>
+    <Octet value={right_bits} network_bits={network_bits}/>
+    <strong class="danger">"Yours"</strong>
+    <Octet value={given_bits} network_bits={network_bits} marked={right_bits ^ given_bits}/>
+  </div>
 }

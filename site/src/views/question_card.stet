@@ -5,6 +5,7 @@ import ../words/asking
 import ./answers { WholeAnswer }
 import ./devices { Scene }
 import ./pieces { Pieces }
+import ./review { Review }
 
 pub view QuestionCard(drill: Drill) {
   live round = drill.round
@@ -22,10 +23,7 @@ pub view QuestionCard(drill: Drill) {
     <Scene asked={@round.question}/>
     if not @round.pieces.is_empty() { <Pieces round={@round}/> }
     if @round.reply is some(reply) {
-      <h3>
-        if reply == @round.question.answer() { "Right" } else { "Not quite" }
-      </h3>
-      <NextButton/>
+      <Review asked={@round.question} reply={reply}><NextButton/></Review>
     } else {
       if @round.open_piece() is none { <WholeAnswer asked={@round.question}/> }
       if not @round.is_guided {
@@ -43,6 +41,7 @@ view NextButton() {
   <button
     class="primary next"
     autofocus
+    aria-describedby="verdict"
     on.click={if event.click_count < 2 { session.next() }}
     on.keydown.enter={if event.repeat { event.prevent_default() }}
   >

@@ -1,0 +1,92 @@
+// What is shown once a whole question has been answered: the verdict, and the bits behind it.
+import icons { Icon }
+import ../rules/address { Address }
+import ../rules/block { Block }
+import ../rules/diagnosis
+import ../rules/question { Question, Reply }
+import ../rules/routes
+import ../words/explaining
+import ./bits { BitRow, Legend, Tone }
+
+// `children` is drawn beside the verdict.
+pub view Review(asked: Question, reply: Reply, children: view()) {
+  live miss = diagnosis.examine(asked, reply)
+
+  <section class="review">
+    <header class="verdict" class.missed={@miss is not none}>
+      <Icon name={if @miss is none { icons.circle_check } else { icons.stethoscope }}/>
+      <div id="verdict">
+        if @miss is some(miss) {
+          <h3>"Not quite: {explaining.slip_name(miss.slip).lower_ascii()}"</h3>
+          <p>{explaining.slip_detail(miss)}</p>
+        } else {
+          <h3>"Right"</h3>
+        }
+      </div>
+      children()
+    </header>
+    <p class="reason">{explaining.reason(asked)}</p>
+    <div class="rows">
+      match asked.ask {
+        :neighbor(other) => <PairBits asked={asked} other={other}/>
+        :route(destination, table) => <RouteBits
+          destination={destination}
+          table={table}
+          reply={reply}
+        />
+        else => <AddressBits asked={asked} reply={reply}/>
+      }
+    </div>
+  </section>
+}
+
+view AddressBits(asked: Question, reply: Reply) {
+  (:address(right), :address(given)) = (asked.answer(), reply) else return
+  differing = right.bits ^ given.bits
+
+  if asked.ask is not :mask {
+    <BitRow label="Device" address={asked.host} prefix={asked.length}/>
+  }
+  <BitRow label="Answer" address={right} prefix={asked.length} tone={:right}/>
+  if differing == 0 {
+    <Legend/>
+  } else {
+    <BitRow label="Yours" address={given} prefix={asked.length} marked={differing} tone={:wrong}/>
+    <Legend marked={differing.count_ones().with_noun("wrong bit", "wrong bits")}/>
+  }
+}
+
+view PairBits(asked: Question, other: Address) {
+  clashes = asked.block().clashes(other)
+
+  <BitRow label="Device" address={asked.host} prefix={asked.length}/>
+  <BitRow label="Other" address={other} prefix={asked.length} marked={clashes}/>
+  <Legend marked={if clashes != 0 { "Network bits that differ" } else { none }}/>
+}
+
+view RouteBits(destination: Address, table: [Block], reply: Reply) {
+  best = routes.most_specific(table, destination)
+
+  <BitRow label="Packet" address={destination} prefix={best.prefix}/>
+  for index, route in table key index {
+    is_chosen = reply == :route(route)
+    tone: Tone = if route == best { :right } else if is_chosen { :wrong } else { :plain }
+    <BitRow
+      label="/{route.prefix}{if is_chosen { " · yours" } else { "" }}"
+      note={
+        if route == best {
+          "longest match"
+        } else if route.holds(destination) {
+          "matches"
+        } else {
+          "no match"
+        }
+      }
+      address={route.first}
+      prefix={route.prefix}
+      marked={route.clashes(destination)}
+      tone={tone}
+    />
+  }
+  <Legend marked="Network bits that differ"/>
+}

@@ -1,0 +1,70 @@
+import test_tabs { BrowserTab, css }
+import ../helpers { answer, open_at }
+import ../rules/examples { about, ip, routing }
+import ../rules/question { Ask }
+
+with test_tabs
+
+// The bits of one row that have this class, run together.
+fn bits_in(tab: BrowserTab, row: Int, class: Str = "") -> Text {
+  tab.texts(css(".bit-row:nth-child({row}) .bit{class}")).join("")
+}
+
+test "a wrong boundary is lined up under the right one, with its wrong bits marked" {
+  tab = open_at(about("10.20.4.77/27", :last))
+  answer(tab, "10.20.4.96")
+  expect tab.texts(css(".bit-row .label")) == ["Device", "Answer", "Yours"]
+  expect bits_in(tab, 1) == "00001010000101000000010001001101"
+  expect bits_in(tab, 2) == "00001010000101000000010001011111"
+  expect bits_in(tab, 3) == "00001010000101000000010001100000"
+  expect bits_in(tab, 3, ".network") == "000010100001010000000100011"
+  expect bits_in(tab, 3, ".marked") == "100000" and tab.is_visible("6 wrong bits")
+  expect tab.is_visible("The block runs from 10.20.4.64 to 10.20.4.95.")
+}
+
+test "for two devices, only the network bits that differ are marked" {
+  tab = open_at(about("10.20.4.77/27", :neighbor(ip("10.20.4.98"))))
+  tab.click("Yes")
+  expect tab.is_visible("They share 26 leading bits, but a /27 needs 27.")
+  expect bits_in(tab, 2) == "00001010000101000000010001100010"
+  expect bits_in(tab, 2, ".marked") == "1" and bits_in(tab, 2, ".marked.cut") == "1"
+}
+
+test "each route says whether it matches" {
+  tab = open_at(routing("10.20.4.96", ["10.20.4.64/27", "10.20.4.0/24", "0.0.0.0/0"]))
+  tab.click("10.20.4.64/27")
+  expect tab.texts(css(".bit-row strong")) == ["Packet", "/27 · yours", "/24", "/0"]
+  expect tab.texts(css(".bit-row small")) == ["no match", "longest match", "matches"]
+  expect tab.count(css(".bit.marked")) == 1 and bits_in(tab, 2, ".marked") == "0"
+}
+
+test "the verdict names the slip, with its numbers" {
+  (ask, typed, name, detail) = each(
+    (
+      Ask.last,
+      "10.20.39.255",
+      "wrong block size",
+      "/21, which has 2,048 addresses. A /20 has 4,096",
+    ),
+    (Ask.last, "10.20.48.0", "off by one", "ends exactly at 10.20.47.255,"),
+    (Ask.first, "10.20.32.1", "off by one", "starts exactly at 10.20.32.0,"),
+    (Ask.first, "10.20.47.255", "wrong end", "That’s the block’s last address."),
+    (Ask.last, "10.20.47.0", "unfinished octets", "The 3rd octet is right."),
+    (Ask.mask, "255.255.255.240", "wrong octet", "the 4th octet. A /20 is worked in the 3rd"),
+  )
+  tab = open_at(about("10.20.37.9/20", ask))
+  answer(tab, typed)
+  expect tab.is_visible("Not quite: {name}") and tab.has_text(css("#verdict"), detail)
+}
+
+test "a missed small question is worked, and compared in binary too" {
+  tab = open_at(about("10.20.4.77/27", :mask))
+  tab.click("Walk me through it")
+  for number in [3, 4, 3, 32, 3, 240] { answer(tab, "{number}") }
+  expect tab.texts(css(".working")) == [
+    "The network takes 3 of this octet’s 8 bits, which leaves 5.",
+    "Take the block size from 256: 256 − 32 = 224.",
+  ]
+  expect tab.texts(css(".octet-pair .bit")).join("") == "1110000011110000"
+  expect tab.count(css(".bit.marked")) == 1
+}

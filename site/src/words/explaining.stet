@@ -1,0 +1,95 @@
+// The words that explain an answer, and what was wrong with a miss.
+import ../rules/diagnosis { Miss, Slip }
+import ../rules/question { Question, Reply }
+import ../rules/steps { Piece }
+import ./asking { ordinal }
+
+pub fn slip_name(slip: Slip) -> Str {
+  match slip {
+    :wrong_size(_) => "Wrong block size"
+    :wrong_octet(_) => "Wrong octet"
+    :off_by_one(_) => "Off by one"
+    :other_end(_) => "Wrong end"
+    :wrong_block => "Wrong block"
+    :unfilled => "Unfinished octets"
+    :wildcard => "Inverted mask"
+    :not_a_mask => "Gap in the mask"
+    :too_broad => "Route too broad"
+    :miscopied => "Miscopied octet"
+    :unclear => "No familiar pattern"
+  }
+}
+
+pub fn slip_detail(miss: Miss) -> Text {
+  (prefix, first, last) = (miss.block.prefix, miss.block.first, miss.block.last())
+  octet = octet_of(prefix)
+  match miss.slip {
+    :wrong_size(used) => "That would be right for a /{used}, which has {addresses(used)}. A /{prefix} has {addresses(prefix)}."
+    :wrong_octet(used) => "That would be right for a /{used}, which is worked in the {octet_of(used)}. A /{prefix} is worked in the {octet}."
+    :off_by_one(:first) => "The /{prefix} block starts exactly at {first}, where every host bit is 0. That address is inside it, and the one before isn’t."
+    :off_by_one(:last) => "The /{prefix} block ends exactly at {last}, where every host bit is 1. That address is inside it, and the one after isn’t."
+    :other_end(:first) => "That’s the block’s last address. In its first, every host bit is 0."
+    :other_end(:last) => "That’s the block’s first address. In its last, every host bit is 1."
+    :wrong_block => "That’s an edge of a /{prefix} block, but not of the one that holds the device."
+    :unfilled =>
+      "The {octet} is right. All that comes after it is host bits, so those have to be set too."
+    :wildcard =>
+      "That’s the wildcard mask, with every bit flipped. A subnet mask has its ones on the left."
+    :not_a_mask =>
+      "A mask is an unbroken run of ones and then zeros, but yours has a one after a zero."
+    :too_broad =>
+      "That route does hold the address, but {miss.block} holds it with a longer prefix."
+    :miscopied =>
+      "Your arithmetic is right. Everything before the {octet} should be copied as it is."
+    :unclear => "This doesn’t look like a slip in any one step, so none is broken out. A walk-through on the next question may find it."
+  }
+}
+
+fn addresses(prefix: Int) -> Text { Int(1 << (32 - prefix)).with_noun("address", "addresses") }
+
+fn octet_of(prefix: Int) -> Text { "{ordinal(min(prefix / 8, 3))} octet" }
+
+// Why the right answer is right.
+pub fn reason(asked: Question) -> Text {
+  (own, length) = (asked.block(), asked.length)
+  match asked.ask {
+    :mask => "{length} ones and then {32 - length} zeros make {reply_text(asked.answer())}."
+    :first | :last => "The block runs from {own.first} to {own.last()}."
+    :neighbor(other) => {
+      shared = asked.host.shared_bits(other).with_noun("leading bit", "leading bits")
+      "They share {shared}, {if own.holds(other) { "and" } else { "but" }} a /{length} needs {length}."
+    }
+    :route(_, _) =>
+      "Of the routes that hold the address, {reply_text(asked.answer())} has the longest prefix."
+  }
+}
+
+pub fn reply_text(reply: Reply) -> Text {
+  match reply {
+    :address(address) => "{address}"
+    :inside(is_inside) => if is_inside { "Yes" } else { "No" }
+    :route(route) => "{route}"
+  }
+}
+
+// How a small question is worked.
+pub fn working(piece: Piece, asked: Question) -> Text {
+  (length, right) = (asked.length, piece.answer(asked))
+  (full, extra) = (Piece.full_octets.answer(asked), Piece.network_bits.answer(asked))
+  (size, start) = (Piece.block_size.answer(asked), Piece.block_start.answer(asked))
+  match piece {
+    :full_octets | :network_bits => "An octet has 8 bits, and {length} = {full} × 8 + {extra}."
+    :cut_octet => "{length} = {full} × 8 + {extra}, so the host bits begin in octet {right}."
+    :host_bits => "The network takes {extra} of this octet’s 8 bits, which leaves {right}."
+    :block_size => "Each host bit doubles a block, and {8 - extra} of them make {right}."
+    :mask_octet => "Take the block size from 256: 256 − {size} = {right}."
+    :whole_blocks | :block_start =>
+      "{start / size} × {size} = {start}, and {start + size} would be too far."
+    :next_start => "{start} + {size} = {right}."
+    :block_end => "The start counts as one of the {size}, so {start} + {size} − 1 = {right}."
+    :fill_bit => "Host bits count up from all zeros in the first address to all ones in the last."
+    :fill_octet => "Those octets are all host bits. Eight zeros make 0, and eight ones make 255."
+    :matching_routes => "Count each route whose block holds the address, and the default route too."
+    :longest_match => "Rule out the routes that don’t hold the address, and then take the longest."
+  }
+}
