@@ -12,7 +12,9 @@
   --network-ink: light-dark(#07524e, #9be5dd);
 }
 
-body { background: light-dark(#f1f5f4, #0f1413) }
+html, body { background: light-dark(#f1f5f4, #0f1413) }
+
+h1, h2, h3, p { margin: 0 }
 
 .mono { font-family: var(--mono) }
 

@@ -2,11 +2,12 @@
 import icons { Icon }
 import ../rules/address { Address }
 import ../rules/block { Block }
-import ../rules/diagnosis
+import ../rules/diagnosis { Miss }
 import ../rules/question { Question, Reply }
 import ../rules/routes
 import ../words/explaining
 import ./bits { BitRow, Legend, Tone }
+import ./ruler { Pin, Ruler }
 
 // `children` is drawn beside the verdict.
 pub view Review(asked: Question, reply: Reply, children: view()) {
@@ -37,6 +38,7 @@ pub view Review(asked: Question, reply: Reply, children: view()) {
         else => <AddressBits asked={asked} reply={reply}/>
       }
     </div>
+    <AnswerRuler asked={asked} reply={reply} miss={@miss}/>
   </section>
 }
 
@@ -89,4 +91,29 @@ view RouteBits(destination: Address, table: [Block], reply: Reply) {
     />
   }
   <Legend marked="Network bits that differ"/>
+}
+
+view AnswerRuler(asked: Question, reply: Reply, miss: Miss?) {
+  middle = miss?.block else asked.block()
+  device = Pin { label: "Device", address: asked.host }
+
+  match (asked.ask, reply) {
+    (:first | :last, :address(given)) => {
+      yours = Pin { label: "Yours", address: given, is_wrong: miss is not none }
+      <Ruler middle={middle} above={device} below={yours} imagined={imagined(miss, given)}/>
+    }
+    (:neighbor(address), _) => {
+      other = Pin { label: "Other", address }
+      <Ruler middle={middle} above={device} below={other} imagined={imagined(miss, asked.host)}/>
+    }
+    (:route(address, _), _) => {
+      packet = Pin { label: "Packet", address }
+      <Ruler middle={middle} above={packet} imagined={imagined(miss, middle.first)}/>
+    }
+    else => {}
+  }
+}
+
+fn imagined(miss: Miss?, member: Address) -> Block? {
+  if (try miss).slip is :wrong_size(used) | :wrong_octet(used) { Block(member, used) } else { none }
 }

@@ -68,3 +68,20 @@ test "a missed small question is worked, and compared in binary too" {
   expect tab.texts(css(".octet-pair .bit")).join("") == "1110000011110000"
   expect tab.count(css(".bit.marked")) == 1
 }
+
+test "the number line shows the real block, and the one that the answer had in mind" {
+  tab = open_at(about("10.20.4.77/27", :last))
+  answer(tab, "10.20.4.79")
+  expect tab.texts(css(".block span")) == [".32", ".63", ".64", ".95", ".96", ".127"]
+  expect tab.texts(css(".block.own span")) == [".64", ".95"]
+  expect tab.texts(css(".pin")) == ["Device .77", "Yours .79"]
+  expect tab.attribute(css(".above .stem"), "style") == "left: 47.5%;"
+  expect tab.attribute(css(".below .stem"), "style") == "left: 49.5%;"
+  expect tab.attribute(css(".imagined"), "style") == "left: 34%; width: 16%;"
+}
+
+test "an answer that is off the number line points the way" {
+  tab = open_at(about("10.20.4.77/27", :last))
+  answer(tab, "255.255.255.255")
+  expect tab.texts(css(".pin")) == ["Device .77", "Yours 255.255.255.255 →"]
+}
