@@ -26,6 +26,8 @@ h1, h2, h3, p { margin: 0 }
   min-width: 0;
 }
 
+.hint { color: var(--muted-foreground); font-size: 0.85rem; line-height: 1.4 }
+
 .eyebrow {
   color: var(--muted-foreground);
   font-size: 0.75rem;

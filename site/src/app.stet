@@ -1,16 +1,14 @@
-import ./session
-import ./views/question_card { QuestionCard }
+import widgets/toasts
+import widgets/tooltips
+import ./views/drill_screen { DrillScreen }
 
 view Page() {
   <div class="page">
     <header class="top">
       <h1><img src="/icon.svg" alt=""/>"Subnets in Your Head"</h1>
     </header>
-    <main>
-      <QuestionCard
-        drill={session.current}
-        key={(session.current.number, session.current.round.question.host)}
-      />
-    </main>
+    <main><DrillScreen/></main>
+    <toasts.ToastList/>
+    <tooltips.Tooltips/>
   </div>
 }

@@ -2,6 +2,7 @@ import icons { Icon }
 import ../rules/drill { Drill }
 import ../session
 import ../words/asking
+import ../words/news
 import ./answers { WholeAnswer }
 import ./devices { Scene }
 import ./pieces { Pieces }
@@ -24,6 +25,7 @@ pub view QuestionCard(drill: Drill) {
     if not @round.pieces.is_empty() { <Pieces round={@round}/> }
     if @round.reply is some(reply) {
       <Review asked={@round.question} reply={reply}><NextButton/></Review>
+      if news.after_miss(@round.question, reply) is some(line) { <p class="coming-up">{line}</p> }
     } else {
       if @round.open_piece() is none { <WholeAnswer asked={@round.question}/> }
       if not @round.is_guided {

@@ -1,0 +1,51 @@
+import test_tabs { css, open_tab }
+import ../helpers { answer, open_at, play_right, saved }
+import ../rules/examples { about }
+
+with test_tabs
+
+test "a step is pulled aside and folds back in, while its length's edges are checked" {
+  tab = open_at(about("10.20.4.77/27", :last))
+  expect tab.count(css(".broken")) == 0
+  answer(tab, "10.20.4.96")
+  expect tab.is_visible(
+    "Coming up: “Upper edge” in smaller questions, and addresses just inside and just outside /27 blocks."
+  )
+  expect tab.texts(css(".broken .name")) == ["Upper edge"]
+  expect tab.texts(css(".broken small")) == ["Asked in two pieces · /27"]
+  expect tab.is_visible("/27: weak, 0 of 4 edges checked") and tab.count(css(".reached")) == 1
+  tab.click("Next")
+
+  play_right(tab)
+  expect tab.texts(css(".broken small")) == ["Asked as one prompt · /27"]
+  expect tab.is_visible("Edge check: /27") and tab.is_visible("Upper edge · 1 of 1")
+
+  play_right(tab)
+  expect tab.texts(css(".broken small")) == ["Now try it unaided · /27"]
+  expect tab.is_visible("/27: weak, 1 of 4 edges checked") and tab.count(css(".settled")) == 1
+
+  for _ in 0..3 { play_right(tab) }
+  expect tab.count(css(".broken")) == 0 and tab.is_visible("“Upper edge” is folded back in.")
+
+  for _ in 0..3 { play_right(tab) }
+  expect tab.count(css(".tile.is-weak")) == 0
+  expect tab.is_visible("You’ve found all four edges of /27.")
+}
+
+test "one length can be drilled until it's solid, and then let go" {
+  tab = open_tab("/")
+  tab.click("/19: not tried yet")
+  for _ in 0..3 { play_right(tab) }
+  expect tab.texts(css(".tile.is-solid")) == ["19"]
+  tab.click("/19: solid, 3 right and 0 missed")
+  expect tab.attribute("/16–30", "aria-pressed") == "true"
+}
+
+test "changing the range leaves a half-answered round to be finished" {
+  tab = open_tab("/")
+  tab.click("Walk me through it")
+  answer(tab, "3")
+  before = saved(tab).round
+  tab.click("/8–30")
+  expect saved(tab).round == before and saved(tab).scope == :from(8)
+}

@@ -1,0 +1,36 @@
+.segmented { display: flex; width: 100% }
+.segmented button { flex: 1; padding-inline: 0 }
+
+.tiles { display: grid; grid-template-columns: repeat(8, minmax(0, 1fr)); gap: 3px }
+
+.tile {
+  display: grid;
+  place-content: center;
+  justify-items: center;
+  gap: 2px;
+  min-width: 0;
+  height: 2.4rem;
+  padding: 0;
+  border: 1px solid transparent;
+  border-radius: 6px;
+  background: var(--secondary);
+  font-size: 0.85rem;
+  font-weight: 600;
+  line-height: 1.1;
+  transition: background 0.4s;
+}
+
+.tile:hover { border-color: var(--ring) }
+.tile[aria-pressed="true"] { border: 2px solid var(--foreground) }
+.unasked.is-untried { background: none; box-shadow: inset 0 0 0 1px var(--border); color: var(--muted-foreground); font-weight: 400 }
+
+.is-weak { background: light-dark(#ffe2a8, #523a10); color: light-dark(#6b4400, #ffd98f) }
+.is-learning { background: var(--network); color: var(--network-ink) }
+.is-solid { background: var(--primary); color: var(--primary-foreground) }
+
+.dots { display: flex; gap: 2px }
+.dots b { width: 5px; height: 5px; border: 1px solid; border-radius: 50% }
+.dots .settled { background: currentColor }
+
+.key { display: flex; gap: 1rem; color: var(--muted-foreground); font-size: 0.78rem }
+.key i { display: inline-block; width: 0.7rem; height: 0.7rem; margin-right: 0.35rem; border-radius: 3px; vertical-align: -1px }

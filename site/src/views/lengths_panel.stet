@@ -1,0 +1,65 @@
+// How well each prefix length is known, with a row for each octet, and which ones to be asked.
+import ../rules/block { Edge }
+import ../rules/learner { Learner }
+import ../rules/plan { Scope }
+import ../rules/question { Length }
+import ../rules/standing { Standing, Strength }
+import ../session
+
+const range_starts: List<Length> = [24, 16, 8]
+
+pub view LengthsPanel(learner: Learner, scope: Scope) {
+  <section class="panel side-panel">
+    <h2>"Prefix lengths"</h2>
+    <p class="hint">"Choose a range, or one length to drill by itself."</p>
+    <div class="segmented" role="group" aria-label="Range">
+      for shortest in range_starts {
+        <button
+          aria-pressed={scope == :from(shortest)}
+          on.click={session.set_scope(:from(shortest))}
+        >
+          "/{shortest}–30"
+        </button>
+      }
+    </div>
+    <div class="tiles">
+      for length in question.all_lengths {
+        <Tile length={length} standing={learner.standing(length)} scope={scope}/>
+      }
+    </div>
+    <p class="key">
+      for strength in [Strength.weak, :learning, :solid] {
+        <span><i class="is-{strength.name}"></i>{strength.name}</span>
+      }
+    </p>
+  </section>
+}
+
+// The dots only count the edges that are settled. To say which they are would give answers away.
+view Tile(length: Length, standing: Standing, scope: Scope) {
+  live settled = Edge.all.size - standing.owed.size
+  live summary = match standing.strength() {
+    :untried => "/{length}: not tried yet"
+    :weak => "/{length}: weak, {@settled} of 4 edges checked"
+    else =>
+      "/{length}: {standing.strength().name}, {standing.right} right and {standing.missed} missed"
+  }
+
+  live is_chosen = scope == :only(length)
+
+  <button
+    class="plain tile is-{standing.strength().name}"
+    class.unasked={not scope.has(length)}
+    aria-label={@summary}
+    data-tip={@summary}
+    aria-pressed={@is_chosen}
+    on.click={session.set_scope(if @is_chosen { :from(length / 8 * 8) } else { :only(length) })}
+  >
+    "{length}"
+    if standing.strength() is :weak {
+      <span class="dots">
+        for dot in 0..4 { <b class.settled={dot < @settled}></b> }
+      </span>
+    }
+  </button>
+}
