@@ -99,3 +99,22 @@ test "half-typed text doesn't carry over when another tab moves on" {
   while saved(other).round.question.ask is not :last { play_right(other) }
   expect tab.value("Broadcast address") == ""
 }
+
+test "a key answers, but only once" {
+  tab = open_tab("/")
+  tab.press("n")
+  tab.press("y")
+  expect tab.is_visible("Right") and saved(tab).learner.mistakes.is_empty()
+}
+
+test "a number picks a route, but not while a small question is open" {
+  tab = open_at(routing("10.20.4.96", ["10.20.4.64/27", "10.20.4.0/24", "0.0.0.0/0"]))
+  tab.click("Walk me through it")
+  tab.press_in("Check", "2")
+  expect not saved(tab).round.is_finished()
+  for number in [3, 4, 5, 32, 96, 95] { answer(tab, "{number}") }
+  expect tab.texts(css(".table li")) == ["10.20.4.64/27", "10.20.4.0/24", "0.0.0.0/0"]
+  for number in [2, 24] { answer(tab, "{number}") }
+  tab.press("2")
+  expect tab.is_visible("Right") and tab.count(css(".missed")) == 0
+}

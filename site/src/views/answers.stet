@@ -1,6 +1,8 @@
 // The controls with which a question is answered.
-import ../rules/block { Block }
-import ../rules/question { Question, Reply }
+import widgets/shortcuts { Command }
+import ../keys
+import ../rules/question { Reply }
+import ../rules/round { Round }
 import ../rules/routes
 import ../session
 import ../words/asking
@@ -9,11 +11,13 @@ const wards: List<Text> = [
   "Radiology", "Intensive care", "Pharmacy", "Pathology", "Maternity", "Emergency", "Surgery",
 ]
 
-pub view WholeAnswer(asked: Question) {
-  match asked.ask {
-    :neighbor(_) => <YesOrNo/>
-    :route(_, table) => <RouteChoices table={table}/>
-    else => <Field label={asking.kind_name(asked.kind())} is_address={true}/>
+pub view WholeAnswer(round: Round) {
+  commands = keys.commands(round)
+
+  if commands.is_empty() {
+    <Field label={asking.kind_name(round.question.kind())} is_address={true}/>
+  } else {
+    <Choices commands={commands} first_ward={round.question.length}/>
   }
 }
 
@@ -60,37 +64,35 @@ pub view Field(label: Str, is_address: Bool) {
 }
 
 // The focus goes to the group and not to a button, so that a stray Enter can't answer.
-view YesOrNo() {
-  <div class="choices pair" role="group" aria-labelledby="question" tabindex="-1" autofocus>
-    <Choice reply={:inside(true)} label="Yes">"Yes, the same block"</Choice>
-    <Choice reply={:inside(false)} label="No">"No, different blocks"</Choice>
-  </div>
-}
-
-view RouteChoices(table: [Block]) {
-  <div class="choices" role="group" aria-labelledby="question" tabindex="-1" autofocus>
-    for index, route in table key index {
-      <Choice reply={:route(route)} label="{route}">
-        <span class="mono">"{route}"</span>
-        <small>
-          if route == routes.default_route {
-            "Default route"
-          } else {
-            {wards[(table[0].prefix + index) % wards.size]}
-          }
-        </small>
-      </Choice>
+view Choices(commands: [Command<Reply>], first_ward: Int) {
+  <div
+    class="choices"
+    class.pair={commands.size == 2}
+    role="group"
+    aria-labelledby="question"
+    tabindex="-1"
+    autofocus
+  >
+    for index, command in commands key index {
+      // The second half of a double click on Next may land here, and isn't an answer.
+      <button
+        class="choice"
+        aria-label={command.label}
+        on.click={if event.click_count < 2 { session.choose(command.id) }}
+      >
+        <span class="wide-only"><shortcuts.KeyCaps keys={command.keys}/></span>
+        if command.id is :route(route) {
+          ward = wards[(first_ward + index) % wards.size]
+          <span class="mono">{command.label}</span>
+          <small>
+            if route == routes.default_route { "Default route" } else { "To {ward}" }
+          </small>
+        } else if command.id == :inside(true) {
+          "Yes, the same block"
+        } else {
+          "No, different blocks"
+        }
+      </button>
     }
   </div>
-}
-
-// The second half of a double click on Next may land here, and isn't an answer.
-view Choice(reply: Reply, label: Str, children: view()) {
-  <button
-    class="choice"
-    aria-label={label}
-    on.click={if event.click_count < 2 { session.choose(reply) }}
-  >
-    children()
-  </button>
 }

@@ -27,7 +27,7 @@ pub view QuestionCard(drill: Drill) {
       <Review asked={@round.question} reply={reply}><NextButton/></Review>
       if news.after_miss(@round.question, reply) is some(line) { <p class="coming-up">{line}</p> }
     } else {
-      if @round.open_piece() is none { <WholeAnswer asked={@round.question}/> }
+      if @round.open_piece() is none { <WholeAnswer round={@round}/> }
       if not @round.is_guided {
         <button class="ghost guide" on.click={if event.click_count < 2 { session.walk_through() }}>
           <Icon name={icons.footprints}/>
