@@ -12,3 +12,4 @@
 h1 { display: flex; align-items: center; gap: 0.65rem; font-size: 1.25rem; letter-spacing: -0.02em }
 h1 img { width: 2rem }
 main { padding: 0 }
+main :global([role="tabpanel"]) { margin: 0; padding: 0 }

@@ -1,24 +1,47 @@
 import widgets/shortcuts
+import widgets/tabs
 import widgets/toasts
 import widgets/tooltips
 import ./keys
 import ./session
 import ./views/drill_screen { DrillScreen }
+import ./views/explore_screen { ExploreScreen }
+
+table Screen | label: Str {
+  drill      | "Drill"
+  explore    | "Explore"
+}
 
 view Page() {
+  var screen = Screen.drill
   var listener = shortcuts.Listener()
 
   fn press(key: KeyEvent) {
-    if @listener.press(key, keys.commands(session.current.round)) is some(reply) {
-      session.choose(reply)
-    }
+    if @screen is not :drill { return }
+    reply = @listener.press(key, keys.commands(session.current.round)) else return
+    session.choose(reply)
   }
 
   <div class="page" on.keydown={press(event)}>
     <header class="top">
       <h1><img src="/icon.svg" alt=""/>"Subnets in Your Head"</h1>
+      <tabs.Tabs
+        id="screens"
+        aria-label="Screens"
+        items={Screen.all}
+        selected={@screen}
+        on.select={@screen = value}
+      >
+        view label(item) { {item.label} }
+      </tabs.Tabs>
     </header>
-    <main><DrillScreen/></main>
+    <main>
+      <tabs.Panel id="screens">
+        // The drill is only hidden, so that it keeps a half-typed answer.
+        <div hidden={@screen is not :drill}><DrillScreen/></div>
+        if @screen is :explore { <ExploreScreen/> }
+      </tabs.Panel>
+    </main>
     <toasts.ToastList/>
     <tooltips.Tooltips/>
   </div>

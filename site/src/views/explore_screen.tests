@@ -1,0 +1,74 @@
+import test_tabs { BrowserTab, css, open_tab }
+import ../helpers { open_at }
+import ../rules/examples { about }
+
+with test_tabs
+
+fn explore() -> BrowserTab {
+  tab = open_tab("/")
+  tab.click("Explore")
+  tab
+}
+
+fn rows(tab: BrowserTab) -> List<Text> {
+  tab.texts(css(".bench .decimal")).chunks(4).map(octets => octets.join("."))
+}
+
+test "the bench follows the slider" {
+  tab = explore()
+  expect tab.is_visible("Different subnets")
+  expect rows(tab)
+    == ["172.18.37.9", "172.18.48.20", "255.255.240.0", "172.18.32.0", "172.18.47.255"]
+  expect tab.texts(css(".method strong")) == ["3", "16", "32", "47"]
+  expect tab.texts(css(".method .hint")) == [
+    "20 = 2 × 8 + 4, so the host bits begin in octet 3.",
+    "Each host bit doubles a block, and 4 of them make 16.",
+    "2 × 16 = 32, and 48 would be too far.",
+    "The start counts as one of the 16, so 32 + 16 − 1 = 47.",
+  ]
+  tab.type("Prefix length", "19")
+  expect tab.is_visible("Same subnet")
+  expect tab.texts(css(".method strong")) == ["3", "32", "32", "63"]
+}
+
+test "the other address jumps to each edge" {
+  tab = explore()
+  for (button, at, verdict) in [
+    ("Just before", "172.18.31.255", "Different subnets"),
+    ("First", "172.18.32.0", "Same subnet"),
+    ("Last", "172.18.47.255", "Same subnet"),
+    ("Just after", "172.18.48.0", "Different subnets"),
+  ] {
+    tab.click(button)
+    expect tab.value("Other address") == at and tab.is_visible(verdict)
+  }
+}
+
+test "the ends of the address space have nothing beyond them" {
+  tab = explore()
+  tab.type("Device", "255.255.255.255")
+  expect tab.is_disabled("Just after") and tab.count(css(".bench .block")) == 2
+  tab.type("Device", "0.0.0.0")
+  expect tab.is_disabled("Just before")
+}
+
+test "a malformed address shows no verdict" {
+  tab = explore()
+  tab.type("Device", "172.18.370.9")
+  expect tab.is_visible("The 3rd octet is over 255.") and rows(tab) == []
+}
+
+test "the drill's keys do nothing here" {
+  tab = explore()
+  tab.press("y")
+  expect tab.stored(:local, "subnets") is none
+}
+
+test "a half-typed answer is still there after a visit" {
+  tab = open_at(about("10.20.4.77/27", :last))
+  tab.type("Broadcast address", "10.20.")
+  tab.click("Explore")
+  expect not tab.is_visible("Broadcast address")
+  tab.click("Drill")
+  expect tab.value("Broadcast address") == "10.20."
+}
