@@ -13,3 +13,4 @@ h1 { display: flex; align-items: center; gap: 0.65rem; font-size: 1.25rem; lette
 h1 img { width: 2rem }
 main { padding: 0 }
 main :global([role="tabpanel"]) { margin: 0; padding: 0 }
+.alert { margin-bottom: 1rem }

@@ -1,3 +1,4 @@
+import widgets/dialog
 import widgets/shortcuts
 import widgets/tabs
 import widgets/toasts
@@ -6,10 +7,14 @@ import ./keys
 import ./session
 import ./views/drill_screen { DrillScreen }
 import ./views/explore_screen { ExploreScreen }
+import ./views/progress_screen { ProgressScreen }
+
+claim before session.erase() { dialog.confirm returned true }
 
 table Screen | label: Str {
   drill      | "Drill"
   explore    | "Explore"
+  progress   | "Progress"
 }
 
 view Page() {
@@ -36,12 +41,19 @@ view Page() {
       </tabs.Tabs>
     </header>
     <main>
+      if session.is_unreadable {
+        <p class="alert warning">
+          "Your saved progress couldn’t be read, so the drill has started afresh."
+        </p>
+      }
       <tabs.Panel id="screens">
         // The drill is only hidden, so that it keeps a half-typed answer.
         <div hidden={@screen is not :drill}><DrillScreen/></div>
         if @screen is :explore { <ExploreScreen/> }
+        if @screen is :progress { <ProgressScreen/> }
       </tabs.Panel>
     </main>
+    <dialog.ConfirmDialog/>
     <toasts.ToastList/>
     <tooltips.Tooltips/>
   </div>

@@ -118,3 +118,10 @@ test "a number picks a route, but not while a small question is open" {
   tab.press("2")
   expect tab.is_visible("Right") and tab.count(css(".missed")) == 0
 }
+
+test "a save that can't be read gives a fresh drill, and says so" {
+  tab = open_tab("/")
+  tab.store(:local, "subnets", "[1, 2")
+  tab.reload()
+  expect tab.has_text(css(".alert"), "couldn’t be read") and tab.is_visible("Question 1")
+}

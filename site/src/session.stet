@@ -7,20 +7,24 @@ import ./rules/question { Reply }
 import ./rules/round { Retype }
 import ./words/news
 
-live store = storage.slot("subnets", Drill())
+live store = storage.slot("subnets", Drill(), on.outside_change: @asked_at = none)
+
+// This is none for a question that she may have seen before, as after a reload.
+var asked_at: Moment? = none
 
 pub live current = @store.value
+pub live is_unreadable = @store.is_unreadable
 
 // Another tab may have moved on, so an answer counts only if it's for the round that was on show.
 pub fn submit(typed: Str) fails Retype {
-  shown = @current
-  @store.change(saved => if saved.round == shown.round { saved.submit(typed) })
+  (shown, took) = (@current, time_taken())
+  @store.change(saved => if saved.round == shown.round { saved.submit(typed, took: took) })
   celebrate(shown)
 }
 
 pub fn choose(reply: Reply) {
-  shown = @current
-  @store.change(saved => if saved.round == shown.round { saved.enter(:whole(reply)) })
+  (shown, took) = (@current, time_taken())
+  @store.change(saved => if saved.round == shown.round { saved.enter(:whole(reply), took: took) })
   celebrate(shown)
 }
 
@@ -29,12 +33,21 @@ pub fn walk_through() { @store.change(saved => saved.walk_through()) }
 pub fn next() {
   seed = new_seed()
   @store.change(saved => saved.next(seed))
+  @asked_at = Clock.now()
 }
 
 pub fn set_scope(scope: Scope) {
   seed = new_seed()
   @store.change(saved => saved.set_scope(scope, seed))
+  @asked_at = none
 }
+
+pub fn erase() {
+  @store.set(Drill())
+  @asked_at = none
+}
+
+fn time_taken() -> Duration? { Clock.now() - try @asked_at }
 
 fn celebrate(before: Drill) {
   for line in news.recoveries(before.learner, @current.learner) {

@@ -3,6 +3,7 @@ import json { Json }
 import random
 import ./address { Address }
 import ./learner { Learner }
+import ./pace { Pace }
 import ./plan { Beat, Purpose, Scope }
 import ./question { Question }
 import ./round { Entry, Retype, Round }
@@ -20,6 +21,7 @@ pub type Drill {
   pub readonly purpose: Purpose = :fresh,
   pub readonly scope: Scope = :from(24),
   pub readonly number: Int = 1,
+  pub readonly pace: Pace = Pace(),
   beat: Beat = :step,
 }
 
@@ -29,17 +31,18 @@ pub fn Drill.new(first: Question = opening) -> Drill {
   Drill { learner: Learner(), round: Round(first, []) }
 }
 
-pub fn Drill.submit(edit self, typed: Str) fails Retype {
+pub fn Drill.submit(edit self, typed: Str, took: Duration? = none) fails Retype {
   // What is sent back leaves no trace.
   claim if fails { identical(self, old self) }
 
   // Where an address is wanted, text is sent back exactly when it isn't one.
   claim if (old @round).open_piece() is none { fails == (address.parse(typed.trim()) fails) }
 
-  @enter(@round.read(typed))
+  @enter(@round.read(typed), took: took)
 }
 
-pub fn Drill.enter(edit self, entry: Entry) {
+// `took` is how long the question has been showing, if that's known.
+pub fn Drill.enter(edit self, entry: Entry, took: Duration? = none) {
   claim if (old @round).is_finished() { identical(self, old self) }
 
   asked = @round.open_piece()
@@ -48,6 +51,7 @@ pub fn Drill.enter(edit self, entry: Entry) {
     @learner.record_piece(@round.question, piece, number)
   } else {
     @learner.record_round(@round)
+    if took is some(time) and @round.pieces.is_empty() and @round.is_clean() { @pace.record(time) }
   }
 }
 
