@@ -125,3 +125,20 @@ test "a save that can't be read gives a fresh drill, and says so" {
   tab.reload()
   expect tab.has_text(css(".alert"), "couldn’t be read") and tab.is_visible("Question 1")
 }
+
+test "the welcome goes once the first question is under way" {
+  tab = open_tab("/")
+  expect tab.is_visible(css(".welcome"))
+  tab.click("No")
+  expect not tab.is_visible(css(".welcome"))
+}
+
+test "every screen fits a small phone" {
+  set_time_limit(120s)
+  tab = open_at(routing("192.168.200.224", ["192.168.200.192/27", "0.0.0.0/0"]))
+  tab.resize(340, 700)
+  for control in ["Drill", "192.168.200.192/27", "Explore", "Progress"] {
+    tab.click(control)
+    expect not tab.overflows_horizontally(css("html"))
+  }
+}

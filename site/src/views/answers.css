@@ -18,10 +18,13 @@
   height: auto;
   min-height: 3.1rem;
   padding-inline: 1rem;
+  border: 1.5px solid var(--ring);
+  background: var(--card);
   font-size: 1.05rem;
+  font-weight: 600;
 }
 
-.choice:hover { border-color: var(--ring); background: var(--selected) }
+.choice:hover { background: var(--selected) }
 .choice small { margin-left: auto; color: var(--muted-foreground); font-weight: 400 }
 
 @container (width < 24rem) { .choice small { display: none } }

@@ -1,6 +1,6 @@
 .bit-row { display: grid; grid-template-columns: 7rem minmax(0, 1fr); align-items: end; gap: 0 0.5rem }
 .label { display: grid; align-content: center; min-height: 1.75rem; font-size: 0.85rem; line-height: 1.25 }
-.label small { color: var(--muted-foreground) }
+.label small { color: var(--muted-foreground); font-size: 0.8rem }
 .tone-right .label, .tone-right .label small { color: var(--success) }
 .tone-wrong .label, .tone-wrong .label small { color: var(--destructive) }
 
@@ -23,7 +23,7 @@
   content: "";
   position: absolute;
   z-index: 1;
-  inset: -3px -2px -5px auto;
+  inset: -1px -2px -3px auto;
   width: 3px;
   border-radius: 2px;
   background: var(--warning-mark);

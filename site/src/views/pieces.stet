@@ -18,7 +18,7 @@ pub view Pieces(round: Round) {
         <p class="eyebrow">
           "{asking.step_name(piece.step())} · {round.numbers.size + 1} of {round.pieces.size}"
         </p>
-        if piece.step() is :specificity and round.question.ask is :route(_, table) {
+        if round.question.ask is :route(_, table) {
           <ul class="table mono" aria-label="Routes">
             for index, route in table key index { <li>"{route}"</li> }
           </ul>
