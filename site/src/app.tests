@@ -73,6 +73,7 @@ test "a walk-through asks every step, and breaks out only the one that is missed
   expect tab.texts(css(".missed .line .mono")) == ["40", "39"]
   answer(tab, "10.20.39.255")
   expect saved(tab).learner.ladder.broken.keys() == [:end]
+  expect tab.has_text(css(".coming-up"), "get one with no slip or walk-through")
 }
 
 test "an address that no device could have is shown as a line from a log" {

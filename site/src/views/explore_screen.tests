@@ -22,7 +22,7 @@ test "the bench follows the slider" {
   expect tab.texts(css(".method strong")) == ["3", "16", "32", "47"]
   expect tab.texts(css(".method .hint")) == [
     "20 = 2 × 8 + 4, so the host bits begin in octet 3.",
-    "Each host bit doubles a block, and 4 of them make 16.",
+    "Each host bit doubles it. This octet has 4, which gives 16.",
     "2 × 16 = 32, and 48 would be too far.",
     "The start counts as one of the 16, so 32 + 16 − 1 = 47.",
   ]

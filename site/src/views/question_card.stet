@@ -25,7 +25,7 @@ pub view QuestionCard(drill: Drill) {
     if not @round.pieces.is_empty() { <Pieces round={@round}/> }
     if @round.reply is some(reply) {
       <Review asked={@round.question} reply={reply}><NextButton/></Review>
-      if news.after_miss(@round.question, reply) is some(line) { <p class="coming-up">{line}</p> }
+      if news.outlook(@round, drill.scope) is some(line) { <p class="coming-up">{line}</p> }
     } else {
       if @round.open_piece() is none { <WholeAnswer round={@round}/> }
       if not @round.is_guided {

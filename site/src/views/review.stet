@@ -18,8 +18,8 @@ pub view Review(asked: Question, reply: Reply, children: view()) {
       <Icon name={if @miss is none { icons.circle_check } else { icons.stethoscope }}/>
       <div id="verdict">
         if @miss is some(miss) {
-          <h3>"Not quite: {explaining.slip_name(miss.slip).lower_ascii()}"</h3>
-          <p>{explaining.slip_detail(miss)}</p>
+          <h3>{explaining.headline(miss.slip, reply)}</h3>
+          <p>{explaining.slip_detail(miss, reply)}</p>
         } else {
           <h3>"Right"</h3>
         }

@@ -25,7 +25,8 @@ test "a wrong boundary is lined up under the right one, with its wrong bits mark
 test "for two devices, only the network bits that differ are marked" {
   tab = open_at(about("10.20.4.77/27", :neighbor(ip("10.20.4.98"))))
   tab.click("Yes")
-  expect tab.is_visible("They share 26 leading bits, but a /27 needs 27.")
+  expect tab.is_visible("Not quite: probably wrong block size")
+  expect tab.is_visible("They share 26 leading bits, but would need 27 to be in one /27.")
   expect bits_in(tab, 2) == "00001010000101000000010001100010"
   expect bits_in(tab, 2, ".marked") == "1" and bits_in(tab, 2, ".marked.cut") == "1"
 }

@@ -20,10 +20,17 @@ pub fn slip_name(slip: Slip) -> Str {
   }
 }
 
-pub fn slip_detail(miss: Miss) -> Text {
+// A choice says much less about its cause than a typed address does.
+pub fn headline(slip: Slip, reply: Reply) -> Text {
+  is_a_guess = reply is not :address(_) and slip is not :unclear | :too_broad
+  "Not quite: {if is_a_guess { "probably " } else { "" }}{slip_name(slip).lower_ascii()}"
+}
+
+pub fn slip_detail(miss: Miss, reply: Reply) -> Text {
   (prefix, first, last) = (miss.block.prefix, miss.block.first, miss.block.last())
   octet = octet_of(prefix)
   match miss.slip {
+    :wrong_size(used) if reply is :route(_) => "That route would match as a /{used}, with {addresses(used)}. A /{prefix} has {addresses(prefix)}."
     :wrong_size(used) => "That would be right for a /{used}, which has {addresses(used)}. A /{prefix} has {addresses(prefix)}."
     :wrong_octet(used) => "That would be right for a /{used}, which is worked in the {octet_of(used)}. A /{prefix} is worked in the {octet}."
     :off_by_one(:first) => "The /{prefix} block starts exactly at {first}, where every host bit is 0. That address is inside it, and the one before isn’t."
@@ -57,7 +64,11 @@ pub fn reason(asked: Question) -> Text {
     :first | :last => "The block runs from {own.first} to {own.last()}."
     :neighbor(other) => {
       shared = asked.host.shared_bits(other).with_noun("leading bit", "leading bits")
-      "They share {shared}, {if own.holds(other) { "and" } else { "but" }} a /{length} needs {length}."
+      if own.holds(other) {
+        "They share {shared}, which is enough to be in one /{length}."
+      } else {
+        "They share {shared}, but would need {length} to be in one /{length}."
+      }
     }
     :route(_, _) =>
       "Of the routes that hold the address, {reply_text(asked.answer())} has the longest prefix."
@@ -81,7 +92,7 @@ pub fn working(piece: Piece, asked: Question) -> Text {
     :full_octets | :network_bits => "An octet has 8 bits, and {length} = {full} × 8 + {extra}."
     :cut_octet => "{length} = {full} × 8 + {extra}, so the host bits begin in octet {right}."
     :host_bits => "The network takes {extra} of this octet’s 8 bits, which leaves {right}."
-    :block_size => "Each host bit doubles a block, and {8 - extra} of them make {right}."
+    :block_size => "Each host bit doubles it. This octet has {8 - extra}, which gives {right}."
     :mask_octet => "Take the block size from 256: 256 − {size} = {right}."
     :whole_blocks | :block_start =>
       "{start / size} × {size} = {start}, and {start + size} would be too far."

@@ -1,14 +1,21 @@
 // What an answer means for the practice ahead.
 import ../rules/diagnosis
 import ../rules/learner { Learner }
-import ../rules/question { Question, Reply }
+import ../rules/plan { Scope }
+import ../rules/question { Length }
+import ../rules/round { Round }
 import ./asking
 
-pub fn after_miss(asked: Question, reply: Reply) -> Text? {
-  miss = try diagnosis.examine(asked, reply)
-  edges = "addresses just inside and just outside /{learner.weak_length(miss, asked)} blocks"
-  step = miss.slip.step() else return "Coming up: {edges}."
-  "Coming up: “{asking.step_name(step)}” in smaller questions, and {edges}."
+pub fn outlook(round: Round, scope: Scope) -> Text? {
+  if round.is_clean() { return none }
+  miss = diagnosis.examine(round.question, try round.reply)
+    else return "That was good practice. To move on, get one with no slip or walk-through."
+
+  length = learner.weak_length(miss, round.question)
+  when = if scope.repairs(length) { "Coming up" } else { "When you go back to a range" }
+  edges = "addresses just inside and just outside /{length} blocks"
+  step = miss.slip.step() else return "{when}: {edges}."
+  "{when}: “{asking.step_name(step)}” in smaller questions, and {edges}."
 }
 
 pub fn recoveries(before: Learner, after: Learner) -> List<Text> {
@@ -19,6 +26,4 @@ pub fn recoveries(before: Learner, after: Learner) -> List<Text> {
     + mended.map(length => "You’ve found all four edges of /{length}.")
 }
 
-fn is_weak(known: Learner, length: question.Length) -> Bool {
-  known.standing(length).strength() is :weak
-}
+fn is_weak(known: Learner, length: Length) -> Bool { known.standing(length).strength() is :weak }
