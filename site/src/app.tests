@@ -1,4 +1,4 @@
-import test_tabs { css, open_tab, role }
+import test_tabs { css, open_tab }
 import ./helpers { answer, open_at, play_right, saved }
 import ./rules/examples { about, ip, routing }
 
@@ -142,4 +142,25 @@ test "every screen fits a small phone" {
     tab.click(control)
     expect not tab.overflows_horizontally(css("html"))
   }
+}
+
+test "a held Enter doesn't skip the explanation" {
+  tab = open_at(about("10.20.4.77/27", :last))
+  tab.type("Broadcast address", "10.20.4.96")
+  tab.key_down("enter")
+  tab.key_repeat("enter")
+  tab.key_up("enter")
+  expect tab.is_visible("Not quite: off by one") and saved(tab).learner.mistakes.size == 1
+}
+
+test "a double click answers once" {
+  tab = open_tab("/")
+  tab.double_click("Yes")
+  expect tab.is_visible("Question 1") and saved(tab).learner.mistakes.size == 1
+}
+
+test "random use never panics" {
+  set_time_limit(120s)
+  tab = open_tab("/")
+  tab.run_random_steps(150)
 }

@@ -44,6 +44,20 @@ pub fn Learner.record_round(edit self, round: Round) {
     every step, _ in @ladder.broken { (old @ladder.broken).has(step) }
   }
 
+  // Only a clean round with no prompts folds a step in, and only one at an edge settles that edge.
+  claim every step, _ in old @ladder.broken {
+    @ladder.broken.has(step) or (round.is_clean() and round.pieces.is_empty())
+  }
+
+  claim every length: Length {
+    every edge in (old self).standing(length).owed {
+      @standing(length).owed.has(edge)
+        or (round.is_clean()
+          and round.question.length == length
+          and round.question.tested_edge() == edge)
+    }
+  }
+
   reply = round.reply else return
   question = round.question
   if diagnosis.examine(question, reply) is some(miss) {
@@ -67,14 +81,21 @@ pub fn weak_length(miss: Miss, question: Question) -> Length {
   Length.of(miss.block.prefix) else question.length
 }
 
-// What a miss does. Its step is broken into pieces, every other step stays as it was, and its
-// prefix length owes all four edges.
-pub spec fn is_blamed(before: Learner, after: Learner, step: Step?, length: Length) -> Bool {
-  (every edge: Edge { after.standing(length).owed.has(edge) }) and every other: Step {
+// What a miss does. Its prefix length owes all four edges, its step is broken into pieces, and
+// every other length and step stays as it was.
+spec fn is_blamed(before: Learner, after: Learner, step: Step?, length: Length) -> Bool {
+  owes_every_edge = every edge: Edge { after.standing(length).owed.has(edge) }
+  keeps_other_lengths = every other: Length {
+    other == length or after.standing(other) == before.standing(other)
+  }
+
+  breaks_only_its_step = every other: Step {
     if step == other {
       after.ladder.broken.get(other)?.rung == Rung.pieces
     } else {
       after.ladder.broken.get(other) == before.ladder.broken.get(other)
     }
   }
+
+  owes_every_edge and keeps_other_lengths and breaks_only_its_step
 }

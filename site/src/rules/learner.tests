@@ -1,4 +1,5 @@
 import ./examples { about, cidr, ip, routing }
+import ./question { Ask }
 
 fn finished(question: Question, reply: Reply) -> Round {
   var played = Round(question, [])
@@ -40,4 +41,21 @@ test "only the latest mistakes are kept, newest first" {
   }
 
   expect learner.mistakes.size == 50 and learner.mistakes[0].reply == :address(ip("1.1.1.59"))
+}
+
+test "each slip breaks out the step that it belongs to" {
+  (ask, typed, names) = each(
+    (Ask.mask, "255.255.255.240", "octet"),
+    (Ask.mask, "255.255.248.0", "size"),
+    (Ask.mask, "255.255.241.0", "mask"),
+    (Ask.first, "10.20.32.1", "start"),
+    (Ask.first, "10.20.48.0", "start"),
+    (Ask.last, "10.20.32.0", "end"),
+    (Ask.last, "10.20.47.0", "fill"),
+    (Ask.last, "10.21.47.255", ""),
+    (Ask.last, "1.2.3.4", ""),
+  )
+  var learner = Learner()
+  learner.record_round(finished(about("10.20.37.9/20", ask), :address(ip(typed))))
+  expect learner.ladder.broken.keys().map(step => step.name).join(" ") == names
 }
