@@ -49,6 +49,7 @@ test "after a wrong block size, just that step is asked in pieces" {
   expect tab.value("How many values of the 4th octet does one /27 block span?") == ""
   answer(tab, "32")
   expect tab.is_focused("Broadcast address") and tab.count(css(".missed")) == 0
+  expect tab.has_text(css(".whole"), "What is the last address of this device’s block?")
 }
 
 test "a walk-through asks every step, and breaks out only the one that is missed" {

@@ -1,5 +1,6 @@
 .mistakes, .again { display: grid; grid-template-columns: minmax(0, 1fr); gap: 1rem }
-.mistakes { --background: var(--card) }
+.mistakes :global(:is(tr, th, td)) { background: var(--card) }
+.mistakes :global(td::before) { font-family: var(--font-sans) }
 h2 { font-size: 1.15rem }
 
 .tally { display: grid; gap: 0.3rem; max-width: 40rem; margin: 0; padding: 0 }

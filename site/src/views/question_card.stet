@@ -27,7 +27,14 @@ pub view QuestionCard(drill: Drill) {
       <Review asked={@round.question} reply={reply}><NextButton/></Review>
       if news.outlook(@round, drill.scope) is some(line) { <p class="coming-up">{line}</p> }
     } else {
-      if @round.open_piece() is none { <WholeAnswer round={@round}/> }
+      if @round.open_piece() is none {
+        if not @round.pieces.is_empty() {
+          <p class="whole">
+            <span class="eyebrow">"Now the whole question"</span>{asking.title(@round.question)}
+          </p>
+        }
+        <WholeAnswer round={@round}/>
+      }
       if not @round.is_guided {
         <button class="ghost guide" on.click={if event.click_count < 2 { session.walk_through() }}>
           <Icon name={icons.footprints}/>

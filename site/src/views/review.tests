@@ -45,7 +45,7 @@ test "the verdict names the slip, with its numbers" {
       Ask.last,
       "10.20.39.255",
       "wrong block size",
-      "/21, which has 2,048 addresses. A /20 has 4,096",
+      "/21 block, which has 2,048 addresses. A /20 has 4,096",
     ),
     (Ask.last, "10.20.48.0", "off by one", "ends exactly at 10.20.47.255,"),
     (Ask.first, "10.20.32.1", "off by one", "starts exactly at 10.20.32.0,"),

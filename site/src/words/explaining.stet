@@ -31,8 +31,9 @@ pub fn slip_detail(miss: Miss, reply: Reply) -> Text {
   octet = octet_of(prefix)
   match miss.slip {
     :wrong_size(used) if reply is :route(_) => "That route would match as a /{used}, with {addresses(used)}. A /{prefix} has {addresses(prefix)}."
-    :wrong_size(used) => "That would be right for a /{used}, which has {addresses(used)}. A /{prefix} has {addresses(prefix)}."
-    :wrong_octet(used) => "That would be right for a /{used}, which is worked in the {octet_of(used)}. A /{prefix} is worked in the {octet}."
+    :wrong_size(used) =>
+      "That fits a /{used} block, which has {addresses(used)}. A /{prefix} has {addresses(prefix)}."
+    :wrong_octet(used) => "That fits a /{used} block, which is worked in the {octet_of(used)}. A /{prefix} is worked in the {octet}."
     :off_by_one(:first) => "The /{prefix} block starts exactly at {first}, where every host bit is 0. That address is inside it, and the one before isn’t."
     :off_by_one(:last) => "The /{prefix} block ends exactly at {last}, where every host bit is 1. That address is inside it, and the one after isn’t."
     :other_end(:first) => "That’s the block’s last address. In its first, every host bit is 0."
