@@ -59,9 +59,7 @@ pub fn parse(text: Str) -> Address fails Malformed {
   parts = text.split('.').list()
   [a, b, c, d] = parts else fail Malformed.octet_count(parts.size)
   prove text == "{a}.{b}.{c}.{d}"
-  (w, x, y, z) = (parse_octet(a, 0), parse_octet(b, 1), parse_octet(c, 2), parse_octet(d, 3))
-  prove text == "{w}.{x}.{y}.{z}"
-  Address(w, x, y, z)
+  Address(parse_octet(a, 0), parse_octet(b, 1), parse_octet(c, 2), parse_octet(d, 3))
 }
 
 fn parse_octet(text: Str, index: OctetIndex) -> u8 fails Malformed {
@@ -77,4 +75,16 @@ fn parse_octet(text: Str, index: OctetIndex) -> u8 fails Malformed {
   octet
 }
 
-pub proof fn every_address_reads_back(address: Address) { claim parse(address.dotted()) == address }
+pub proof fn every_address_reads_back(address: Address) {
+  claim parse(address.dotted()) == address
+
+  (a, b, c, d) = (address.octet(0), address.octet(1), address.octet(2), address.octet(3))
+
+  // Keeping the bits apart from the text makes for a much shorter search.
+  prove Address(a, b, c, d) == address
+  four_octets_are_read(a, b, c, d)
+}
+
+proof fn four_octets_are_read(a: u8, b: u8, c: u8, d: u8) {
+  claim parse("{a}.{b}.{c}.{d}") == Address(a, b, c, d)
+}
