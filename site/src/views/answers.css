@@ -6,7 +6,12 @@
 .entry button { height: 3.1rem; padding-inline: 1.5rem; font-size: 1rem }
 
 /* Amber and not red, since a typing mistake isn't a miss. */
-.entry input[aria-invalid="true"] { border-color: var(--warning-mark); outline-color: var(--warning-mark) }
+
+.entry input[aria-invalid="true"] {
+  border-color: var(--warning-mark);
+  outline-color: var(--warning-mark);
+}
+
 #retype { color: var(--warning) }
 
 .choices { display: grid; gap: 0.5rem; outline: none }

@@ -1,12 +1,42 @@
-.bit-row { display: grid; grid-template-columns: 7rem minmax(0, 1fr); align-items: end; gap: 0 0.5rem }
-.label { display: grid; align-content: center; min-height: 1.75rem; font-size: 0.85rem; line-height: 1.25 }
+.bit-row {
+  display: grid;
+  grid-template-columns: 7rem minmax(0, 1fr);
+  align-items: end;
+  gap: 0 0.5rem;
+}
+
+.label {
+  display: grid;
+  align-content: center;
+  min-height: 1.75rem;
+  font-size: 0.85rem;
+  line-height: 1.25;
+}
+
 .label small { color: var(--muted-foreground); font-size: 0.8rem }
 .tone-right .label, .tone-right .label small { color: var(--success) }
 .tone-wrong .label, .tone-wrong .label small { color: var(--destructive) }
 
-.octets { display: grid; grid-template-columns: repeat(4, minmax(0, 1fr)); gap: clamp(4px, 1.5cqw, 12px) }
-.octet { display: grid; grid-template-columns: repeat(8, minmax(0, 1fr)); gap: 1px; text-align: center }
-.decimal { grid-column: 1 / -1; color: var(--muted-foreground); font-size: 0.8rem; line-height: 1.3 }
+.octets {
+  display: grid;
+  grid-template-columns: repeat(4, minmax(0, 1fr));
+  gap: clamp(4px, 1.5cqw, 12px);
+}
+
+.octet {
+  display: grid;
+  grid-template-columns: repeat(8, minmax(0, 1fr));
+  gap: 1px;
+  text-align: center;
+}
+
+.decimal {
+  grid-column: 1 / -1;
+  color: var(--muted-foreground);
+  font-size: 0.8rem;
+  line-height: 1.3;
+}
+
 .octet:has(.marked) .decimal { color: var(--destructive); font-weight: 700 }
 
 .bit, .legend i { background: var(--secondary); border-radius: 3px }
@@ -29,8 +59,23 @@
   background: var(--warning-mark);
 }
 
-.legend { display: flex; flex-wrap: wrap; justify-content: end; gap: 0 1rem; margin-top: 0.3rem; color: var(--muted-foreground); font-size: 0.78rem }
-.legend i { display: inline-block; width: 0.7rem; height: 0.7rem; margin-right: 0.35rem; vertical-align: -1px }
+.legend {
+  display: flex;
+  flex-wrap: wrap;
+  justify-content: end;
+  gap: 0 1rem;
+  margin-top: 0.3rem;
+  color: var(--muted-foreground);
+  font-size: 0.78rem;
+}
+
+.legend i {
+  display: inline-block;
+  width: 0.7rem;
+  height: 0.7rem;
+  margin-right: 0.35rem;
+  vertical-align: -1px;
+}
 
 @container (width < 36rem) {
   .bit-row { grid-template-columns: minmax(0, 1fr) }

@@ -31,5 +31,11 @@
 
 @container (width < 42rem) {
   .scene { flex-direction: column; align-items: stretch }
-  .cable { flex-basis: 0.9rem; margin-left: 2.4rem; border-top: 0; border-left: 2px dashed var(--input) }
+
+  .cable {
+    flex-basis: 0.9rem;
+    margin-left: 2.4rem;
+    border-top: 0;
+    border-left: 2px dashed var(--input);
+  }
 }

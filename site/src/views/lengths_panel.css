@@ -22,7 +22,13 @@
 
 .tile:hover { border-color: var(--ring) }
 .tile[aria-pressed="true"] { border: 2px solid var(--foreground) }
-.unasked.is-untried { background: none; box-shadow: inset 0 0 0 1px var(--border); color: var(--muted-foreground); font-weight: 400 }
+
+.unasked.is-untried {
+  background: none;
+  box-shadow: inset 0 0 0 1px var(--border);
+  color: var(--muted-foreground);
+  font-weight: 400;
+}
 
 .is-weak { background: light-dark(#ffe2a8, #523a10); color: light-dark(#6b4400, #ffd98f) }
 .is-learning { background: var(--network); color: var(--network-ink) }
@@ -33,4 +39,12 @@
 .dots .settled { background: currentColor }
 
 .key { display: flex; gap: 1rem; color: var(--muted-foreground); font-size: 0.78rem }
-.key i { display: inline-block; width: 0.7rem; height: 0.7rem; margin-right: 0.35rem; border-radius: 3px; vertical-align: -1px }
+
+.key i {
+  display: inline-block;
+  width: 0.7rem;
+  height: 0.7rem;
+  margin-right: 0.35rem;
+  border-radius: 3px;
+  vertical-align: -1px;
+}

@@ -1,4 +1,12 @@
-.pieces { display: grid; grid-template-columns: minmax(0, 1fr); gap: 0.4rem; margin: 0; padding: 0; list-style: none }
+.pieces {
+  display: grid;
+  grid-template-columns: minmax(0, 1fr);
+  gap: 0.4rem;
+  margin: 0;
+  padding: 0;
+  list-style: none;
+}
+
 .pieces li { margin: 0; border-radius: 10px; animation: arrive 0.2s }
 
 .open { display: grid; gap: 0.4rem; padding: 1rem; background: var(--warning-soft) }

@@ -5,9 +5,22 @@
   gap: 1.1rem;
 }
 
-.question > header { display: flex; align-items: center; justify-content: space-between; min-height: 1.6rem }
+.question > header {
+  display: flex;
+  align-items: center;
+  justify-content: space-between;
+  min-height: 1.6rem;
+}
+
 h2 { margin-top: -0.7rem; font-size: clamp(1.25rem, 3.6cqw, 1.7rem); letter-spacing: -0.02em }
 .guide { justify-self: start; margin: -0.2rem 0 -0.5rem -0.6rem; color: var(--muted-foreground) }
 .next { height: 2.75rem; padding-inline: 1.3rem; font-size: 1rem }
-.coming-up { padding: 0.6rem 1rem; border-radius: 10px; background: var(--warning-soft); font-size: 0.9rem }
+
+.coming-up {
+  padding: 0.6rem 1rem;
+  border-radius: 10px;
+  background: var(--warning-soft);
+  font-size: 0.9rem;
+}
+
 .whole { display: grid; margin-bottom: -0.4rem; font-weight: 600 }

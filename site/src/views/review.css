@@ -1,4 +1,10 @@
-.review { container-type: inline-size; display: grid; grid-template-columns: minmax(0, 1fr); gap: 0.9rem; animation: arrive 0.2s }
+.review {
+  container-type: inline-size;
+  display: grid;
+  grid-template-columns: minmax(0, 1fr);
+  gap: 0.9rem;
+  animation: arrive 0.2s;
+}
 
 .verdict {
   --tone: var(--success);

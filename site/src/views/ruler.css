@@ -19,7 +19,13 @@
 
 .block span:last-child { margin-left: auto }
 .block.own { background: var(--network); color: var(--network-ink); font-weight: 700 }
-.imagined { position: absolute; inset-block: -4px; border: 2px dashed var(--destructive); border-radius: 6px }
+
+.imagined {
+  position: absolute;
+  inset-block: -4px;
+  border: 2px dashed var(--destructive);
+  border-radius: 6px;
+}
 
 .pin, .stem { position: absolute; background: var(--foreground) }
 .wrong { background: var(--destructive) }

@@ -24,7 +24,12 @@
   background: var(--ring);
 }
 
-.chain li.broken { margin: 0.3rem 0 0.3rem 1.5rem; padding: 0.45rem 0.75rem 0.45rem 1rem; background: var(--warning-soft) }
+.chain li.broken {
+  margin: 0.3rem 0 0.3rem 1.5rem;
+  padding: 0.45rem 0.75rem 0.45rem 1rem;
+  background: var(--warning-soft);
+}
+
 .chain li.broken::before { background: var(--warning-mark) }
 
 .broken::after {
