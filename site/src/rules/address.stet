@@ -64,6 +64,9 @@ pub fn parse(text: Str) -> Address fails Malformed {
 
 fn parse_octet(text: Str, index: OctetIndex) -> u8 fails Malformed {
   claim if succeeds { text == "{result}" }
+  claim every written: u8 {
+    if text == "{written}" { succeeds and result == written }
+  }
 
   if text.is_empty() { fail Malformed.bad_octet(index, :missing) }
   if not text.bytes.all(byte => byte.is_digit()) { fail Malformed.bad_octet(index, :not_digits) }
@@ -87,4 +90,8 @@ pub proof fn every_address_reads_back(address: Address) {
 
 proof fn four_octets_are_read(a: u8, b: u8, c: u8, d: u8) {
   claim parse("{a}.{b}.{c}.{d}") == Address(a, b, c, d)
+
+  // Digits are neither slashes nor dots, so the text splits back into the same four parts.
+  prove not "{a}.{b}.{c}.{d}".has('/')
+  prove "{a}.{b}.{c}.{d}".parts('.') == ["{a}", "{b}", "{c}", "{d}"]
 }
