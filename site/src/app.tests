@@ -165,3 +165,11 @@ test "random use never panics" {
   tab = open_tab("/")
   tab.run_random_steps(150)
 }
+
+test "two tabs that answer the same question record it once" {
+  (tab, other) = (open_tab("/"), open_tab("/"))
+  tab.press("y")
+  other.press("n")
+  record = saved(tab).learner.standing(27)
+  expect (record.right, record.missed) == (0, 1)
+}

@@ -105,3 +105,12 @@ test "a question can't be skipped" {
   drill.next(1)
   expect drill == Drill()
 }
+
+test "an answer that was wrong or had prompts isn't timed" {
+  var drill = Drill()
+  drill.enter(:whole(:inside(true)), took: 1s)
+  drill.next(1)
+  answer_pieces(edit drill)
+  drill.enter(:whole(drill.round.question.answer()), took: 1s)
+  expect drill.round.is_clean() and drill.pace.typical_seconds() is none
+}

@@ -1,6 +1,6 @@
 import test_tabs { css, open_tab }
 import ../helpers { answer, open_at, play_right, saved }
-import ../rules/examples { about }
+import ../rules/examples { about, routing }
 
 with test_tabs
 
@@ -48,4 +48,12 @@ test "changing the range leaves a half-answered round to be finished" {
   before = saved(tab).round
   tab.click("/8–30")
   expect saved(tab).round == before and saved(tab).scope == :from(8)
+}
+
+test "a route that is too broad breaks out the longest match" {
+  tab = open_at(routing("10.20.4.70", ["10.20.4.64/27", "0.0.0.0/0"]))
+  tab.click("0.0.0.0/0")
+  expect tab.texts(css(".broken .name")) == ["Longest match"]
+  tab.click("Next")
+  expect tab.is_focused("How many of these routes hold the address?")
 }

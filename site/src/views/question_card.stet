@@ -45,14 +45,13 @@ pub view QuestionCard(drill: Drill) {
   </article>
 }
 
-// A double click or a held Enter that gave the answer mustn't also dismiss its explanation.
+// A double click that gave the answer mustn't also dismiss its explanation.
 view NextButton() {
   <button
     class="primary next"
     autofocus
     aria-describedby="verdict"
     on.click={if event.click_count < 2 { session.next() }}
-    on.keydown.enter={if event.repeat { event.prevent_default() }}
   >
     "Next"
     <Icon name={icons.corner_down_left}/>

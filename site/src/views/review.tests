@@ -86,3 +86,23 @@ test "an answer that is off the number line points the way" {
   answer(tab, "255.255.255.255")
   expect tab.texts(css(".pin")) == ["Device .77", "Yours 255.255.255.255 →"]
 }
+
+test "a mask is explained, and has no number line" {
+  tab = open_at(about("10.20.4.77/27", :mask))
+  answer(tab, "255.255.255.224")
+  expect tab.is_visible("27 ones and then 5 zeros make 255.255.255.224.")
+  expect tab.count(css(".ruler")) == 0
+}
+
+test "a block that was imagined too small is drawn round the first device" {
+  tab = open_at(about("10.20.4.90/27", :neighbor(ip("10.20.4.66"))))
+  tab.click("No")
+  expect tab.attribute(css(".imagined"), "style") == "left: 50%; width: 16%;"
+}
+
+test "among routes, the number line shows the one that was misjudged" {
+  tab = open_at(routing("10.20.4.100", ["10.20.4.64/27", "10.20.4.112/28", "0.0.0.0/0"]))
+  tab.click("10.20.4.112/28")
+  expect tab.has_text(css("#verdict"), "would match as a /27, with 32 addresses. A /28 has 16")
+  expect tab.texts(css(".block.own span")) == [".112", ".127"]
+}
