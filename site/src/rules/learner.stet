@@ -45,8 +45,12 @@ pub fn Learner.record_round(edit self, round: Round) {
   }
 
   // Only a clean round with no prompts folds a step in, and only one at an edge settles that edge.
-  claim every step, _ in old @ladder.broken {
-    @ladder.broken.has(step) or (round.is_clean() and round.pieces.is_empty())
+  claim every step, breakout in old @ladder.broken {
+    @ladder.broken.has(step)
+      or (round.is_clean()
+        and round.pieces.is_empty()
+        and round.question.length == breakout.length
+        and round.question.kind() is not :neighbor)
   }
 
   claim every length: Length {
