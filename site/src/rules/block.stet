@@ -62,8 +62,20 @@ pub fn Block.clashes(self, address: Address) -> u32 {
 pub type Edge = before | first | last | after
 pub Edge is Json
 
+// Which address each edge is, as a number. That may be past either end of the address space.
+pub spec fn edge_number(start: Int, size: Int, edge: Edge) -> Int {
+  match edge {
+    :before => start - 1
+    :first => start
+    :last => start + size - 1
+    :after => start + size
+  }
+}
+
 // This is none for an edge that is past either end of the address space.
 pub fn Block.address_at(self, edge: Edge) -> Address? {
+  spec number = edge_number(@first.bits, @size(), edge)
+  claim if result is some(address) { address.bits == number } else { not (0 <= number < 1 << 32) }
   claim if result is some(address) { @holds(address) == (edge is :first | :last) }
 
   match edge {
@@ -76,6 +88,9 @@ pub fn Block.address_at(self, edge: Edge) -> Address? {
 
 pub fn Block.edge_of(self, address: Address) -> Edge? {
   claim if result is some(edge) { @address_at(edge) == address }
+  claim if result is none {
+    every edge: Edge { address.bits != edge_number(@first.bits, @size(), edge) }
+  }
 
   if @address_at(:before) == address { return :before }
   if @address_at(:first) == address { return :first }

@@ -26,6 +26,14 @@ pub fn deal(kind: Kind, length: Length, edit rng: Rng) -> Question {
 pub fn deal_at_edge(edge: Edge, length: Length, edit rng: Rng) -> Question {
   claim result.length == length and result.tested_edge() == edge
 
+  // She can't be right without knowing which side of the edge the address is on.
+  spec is_inside = edge is :first | :last
+  claim if result.ask is :route(_, table) {
+    table.has(result.block()) and (result.answer() == :route(result.block())) == is_inside
+  } else {
+    result.answer() == :inside(is_inside)
+  }
+
   host = any_host(length, edit rng)
   own = Block(host, length)
   probe = address_at(own, edge)

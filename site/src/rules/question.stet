@@ -28,6 +28,8 @@ pub Reply is Json
 pub fn Question.block(self) -> Block { Block(@host, @length) }
 
 pub fn Question.kind(self) -> Kind {
+  claim (result is :neighbor) == (@ask is :neighbor(_))
+
   match @ask {
     :mask => :mask
     :first => :first
@@ -38,8 +40,31 @@ pub fn Question.kind(self) -> Kind {
 }
 
 pub fn Question.answer(self) -> Reply {
+  // A mask has a one for each network bit, and then zeros.
+  claim if @ask is :mask {
+    result is :address(mask)
+      and every position in 0..32 { mask.bit(position) == (position < @length) }
+  }
+
+  // Both ends keep the device's network bits. The host bits are zeros at first, and ones at last.
+  claim if @ask is :first | :last {
+    result is :address(end) and every position in 0..32 {
+      end.bit(position) == if position < @length { @host.bit(position) } else { @ask is :last }
+    }
+  }
+
   // Two devices share a subnet exactly when they have that many leading bits in common.
   claim if @ask is :neighbor(other) { result == :inside(@host.shared_bits(other) >= @length) }
+
+  // The best route matches in all of its network bits, and no listed route that does so is longer.
+  claim if @ask is :route(destination, table) {
+    result is :route(best)
+      and (table.has(best) or best.prefix == 0)
+      and best.first.shared_bits(destination) >= best.prefix
+      and every route in table {
+        route.first.shared_bits(destination) < route.prefix or route.prefix <= best.prefix
+      }
+  }
 
   match @ask {
     :mask => :address(block.mask(@length))
@@ -58,4 +83,16 @@ pub fn Question.probe(self) -> Address? {
   }
 }
 
-pub fn Question.tested_edge(self) -> Edge? { @block().edge_of(try @probe()) }
+pub fn Question.tested_edge(self) -> Edge? {
+  // A question tests an edge exactly when it asks where that very address belongs.
+  claim every edge: Edge { (result == edge) == @asks_about(edge) }
+
+  @block().edge_of(try @probe())
+}
+
+// This finds the block by plain arithmetic, and shares nothing with the code's masks.
+pub spec fn Question.asks_about(self, edge: Edge) -> Bool {
+  size = 1 << (32 - @length)
+  start = @host.bits - @host.bits % size
+  @ask is :neighbor(asked) | :route(asked, _) and asked.bits == block.edge_number(start, size, edge)
+}
