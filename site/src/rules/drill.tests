@@ -1,5 +1,6 @@
 import ./block { Edge }
 import ./examples { about, ip }
+import ./ladder { Rung }
 import ./question { Length, Reply }
 
 type Move =
@@ -82,6 +83,16 @@ test "someone who keeps missing still gets edge checks" (seed: u32) {
   }
 
   expect checks >= 4
+}
+
+test "a step doesn't move on when the first of its pieces was wrong" {
+  var drill = Drill(about("10.20.4.77/27", :last))
+  drill.submit("10.20.4.79")
+  drill.next(1)
+  expect drill.round.pieces == [:host_bits, :block_size]
+  for typed in ["4", "32"] { drill.submit(typed) }
+  drill.enter(:whole(drill.round.question.answer()))
+  expect drill.learner.ladder.broken.get(:size)?.rung == Rung.pieces
 }
 
 test "a malformed address changes nothing" {

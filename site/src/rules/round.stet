@@ -20,10 +20,25 @@ pub type Round {
   pub readonly is_guided: Bool = false,
 }
   claim @numbers.size <= @pieces.size
+  // No answer is ever taken back or moved to another question, and a walk-through isn't forgotten.
+  claim every method {
+    @question == old @question
+      and @numbers.size >= old @numbers.size
+      and (@is_guided or not old @is_guided)
+      and (old @reply is none or identical(self, old self))
+      and every index, number in old @numbers {
+        @numbers[index] == number and @pieces[index] == (old @pieces)[index]
+      }
+  }
 
 pub Round is Json
 
-pub fn Round.new(question: Question, pieces: List<Piece>) -> Round { Round { question, pieces } }
+pub fn Round.new(question: Question, pieces: List<Piece>) -> Round {
+  claim result.question == question and result.pieces == pieces
+  claim result.numbers.is_empty() and result.reply is none and not result.is_guided
+
+  Round { question, pieces }
+}
 
 // The small question that is waiting for an answer, if any is.
 pub fn Round.open_piece(self) -> Piece? { @pieces.get(@numbers.size) }
@@ -34,11 +49,30 @@ pub fn Round.is_untouched(self) -> Bool { @numbers.is_empty() and @reply is none
 
 // Whether every answer was right, without a walk-through.
 pub fn Round.is_clean(self) -> Bool {
+  spec has_right_numbers = every index, piece in @pieces {
+    @numbers.get(index) is some(number) and number == piece.answer(@question)
+  }
+
+  claim result == (has_right_numbers and @reply == @question.answer() and not @is_guided)
+
   right_numbers = @pieces.map(piece => piece.answer(@question))
   not @is_guided and @numbers == right_numbers and @reply == @question.answer()
 }
 
 pub fn Round.read(self, typed: Str) -> Entry fails Retype {
+  // Text is read as just what it says, and is sent back only if that isn't what was asked for.
+  claim if @numbers.size == @pieces.size {
+    fails == (address.parse(typed.trim()) fails)
+      and if succeeds {
+        result is :whole(:address(given)) and typed.trim() == given.dotted()
+      }
+  } else {
+    succeeds == (typed.trim().parse_digits(10) is some(number) and number <= 256)
+      and if succeeds {
+        result is :number(small) and typed.trim().parse_digits(10) == small
+      }
+  }
+
   text = typed.trim()
   if @open_piece() is not none {
     number = text.parse_digits(10) else fail Retype.not_a_small_number
@@ -53,6 +87,8 @@ pub fn Round.read(self, typed: Str) -> Entry fails Retype {
 pub fn Round.accept(edit self, entry: Entry) -> Bool {
   claim result or identical(self, old self)
   claim if old @is_finished() { not result }
+  claim result == (old self).awaits(entry)
+  claim if result { is_answered(old self, self, entry) }
 
   if @is_finished() or (entry is :number(_)) != (@open_piece() is not none) { return false }
   match entry {
@@ -63,8 +99,33 @@ pub fn Round.accept(edit self, entry: Entry) -> Bool {
   true
 }
 
+// A round waits for a number while any small question is left, and then for one whole answer.
+pub spec fn Round.awaits(self, entry: Entry) -> Bool {
+  @reply is none and (entry is :number(_)) == (@numbers.size < @pieces.size)
+}
+
+// The entry has been added as it was given, and nothing else has changed.
+pub spec fn is_answered(before: Round, after: Round, entry: Entry) -> Bool {
+  has_entry = match entry {
+    :number(number) => after.numbers == before.numbers + [number] and after.reply is none
+    :whole(reply) => after.numbers == before.numbers and after.reply == reply
+  }
+
+  has_entry
+    and after.question == before.question
+    and after.pieces == before.pieces
+    and after.is_guided == before.is_guided
+}
+
 // Adds every small question that hasn't been answered yet.
 pub fn Round.walk_through(edit self) {
+  claim @numbers == old @numbers and @reply == old @reply
+  claim if @reply is none {
+    @is_guided and every piece: Piece {
+      if piece.step().is_part_of(@question) { @pieces.has(piece) }
+    }
+  }
+
   if @is_finished() { return }
   answered = @pieces[..@numbers.size]
   rest = Piece.all.filter(piece => piece.step().is_part_of(@question) and not answered.has(piece))

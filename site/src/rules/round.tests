@@ -27,3 +27,12 @@ test "a walk-through keeps what has been answered, and doesn't ask it again" {
   expect round.pieces
     == [:host_bits, :full_octets, :cut_octet, :block_size, :network_bits, :mask_octet]
 }
+
+test "one wrong small answer spoils a round, wherever it comes" {
+  (numbers, is_clean) = each(([5, 32], true), ([4, 32], false), ([5, 16], false), ([32, 5], false))
+  var round = Round(about("10.20.4.77/27", :last), [:host_bits, :block_size])
+  for number in numbers { expect round.accept(:number(number)) }
+  expect not round.is_clean()
+  expect round.accept(:whole(:address(ip("10.20.4.95"))))
+  expect round.is_clean() == is_clean
+}
