@@ -75,6 +75,9 @@ pub fn cut_octet(length: Length) -> OctetIndex { length / 8 }
 pub fn block_size(length: Length) -> Int { 256 >> (length % 8) }
 
 pub fn Piece.answer(self, question: Question) -> Int {
+  // The field takes 0 to 256, so a right answer is never sent back.
+  claim 0 <= result <= 256 or self is :matching_routes
+
   (length, cut) = (question.length, cut_octet(question.length))
   (first, last) = (question.block().first, question.block().last())
   asked_end = if question.ask is :last { last } else { first }
@@ -111,4 +114,41 @@ pub proof fn the_method_works(question: Question) {
   claim start == Piece.whole_blocks.answer(question) * size
   claim Piece.next_start.answer(question) == start + size
   claim Piece.block_end.answer(question) == start + size - 1
+}
+
+// The octet to work in is the one that has the first host bit.
+pub proof fn the_bits_are_counted(question: Question) {
+  spec full = Piece.full_octets.answer(question)
+  spec network = Piece.network_bits.answer(question)
+  claim 8 * full + network == question.length and 0 <= network < 8
+  claim Piece.cut_octet.answer(question) == full + 1
+  claim Piece.host_bits.answer(question) == 8 - network
+}
+
+// Someone who copies the earlier octets, and writes down her small answers, has the whole answer.
+pub proof fn the_pieces_make_the_address(question: Question, index: OctetIndex) {
+  spec cut = Piece.full_octets.answer(question)
+  claim if question.answer() is :address(right) {
+    right.octet(index) == match question.ask {
+      :mask if index < cut => 255
+      :mask if index == cut => Piece.mask_octet.answer(question)
+      :mask => 0
+      _ if index < cut => Int(question.host.octet(index))
+      :first if index == cut => Piece.block_start.answer(question)
+      :last if index == cut => Piece.block_end.answer(question)
+      else => Piece.fill_octet.answer(question)
+    }
+  }
+
+  claim Piece.fill_bit.answer(question) == if question.ask is :last { 1 } else { 0 }
+}
+
+// The small questions about routes count, and then rank, the ones that match in every network bit.
+pub proof fn the_routes_are_counted(question: Question) {
+  claim if question.ask is :route(destination, table) {
+    Piece.matching_routes.answer(question)
+        == table.count(route => route.first.shared_bits(destination) >= route.prefix)
+      and question.answer() is :route(best)
+      and Piece.longest_match.answer(question) == best.prefix
+  }
 }
