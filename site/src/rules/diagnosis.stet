@@ -1,6 +1,6 @@
 // Works out what went wrong, by looking for a slip that gives exactly the bits of the wrong answer.
 import ./address { Address }
-import ./block { Block, Prefix }
+import ./block { Block, Edge, Prefix }
 import ./question { Length, Question, Reply }
 import ./routes
 import ./steps { Step }
@@ -25,6 +25,8 @@ pub data Miss { slip: Slip, block: Block }
 
 // The step to break out. A slip that says nothing about the method has none.
 pub fn Slip.step(self) -> Step? {
+  claim every step: Step { (result == step) == is_slip_in(step, self) }
+
   match self {
     :wrong_octet(_) => :octet
     :wrong_size(_) => :size
@@ -37,8 +39,40 @@ pub fn Slip.step(self) -> Step? {
   }
 }
 
+// What can go wrong in each step.
+spec fn is_slip_in(step: Step, slip: Slip) -> Bool {
+  match step {
+    :octet => slip is :wrong_octet(_)
+    :size => slip is :wrong_size(_)
+    :mask => slip is :wildcard | :not_a_mask
+    :start => slip is :off_by_one(:first) | :other_end(:first) | :wrong_block
+    :end => slip is :off_by_one(:last) | :other_end(:last)
+    :fill => slip is :unfilled
+    :specificity => slip is :too_broad
+  }
+}
+
 pub fn examine(question: Question, reply: Reply) -> Miss? {
   claim (result is none) == (reply == question.answer())
+
+  // She misjudged a route that she took though it doesn't match, or else the one she passed over.
+  claim if result is some(miss) {
+    if question.ask is :route(destination, _) and reply is :route(chosen) {
+      if chosen.holds(destination) {
+        question.answer() == :route(miss.block)
+      } else {
+        miss.block == chosen
+      }
+    } else {
+      miss.block == Block(question.host, question.length)
+    }
+  }
+
+  // She is never sent to practice a step that the question didn't call for. To place an address in
+  // a route takes both of that route's edges.
+  claim if result?.slip.step() is some(step) {
+    step.is_part_of(question) or (step is :start and question.ask is :route(_, _))
+  }
 
   if reply == question.answer() { return none }
   (host, length) = (question.host, question.length)
@@ -161,6 +195,10 @@ fn through_cut(address: Address, length: Length) -> Int {
   address.bits >> (24 - 8 * steps.cut_octet(length))
 }
 
+spec fn blamed_step(question: Question, reply: Reply) -> Step? {
+  (try examine(question, reply)).slip.step()
+}
+
 // A boundary that is one address out is always called an off-by-one, at the end that was asked for.
 pub proof fn an_off_by_one_is_spotted(question: Question, given: Address) {
   require question.ask is :first | :last
@@ -168,6 +206,27 @@ pub proof fn an_off_by_one_is_spotted(question: Question, given: Address) {
 
   spec end = if question.ask is :first { End.first } else { End.last }
   claim examine(question, :address(given)) is some(miss) and miss.slip == :off_by_one(end)
+  claim blamed_step(question, :address(given)) == if end is :first { Step.start } else { Step.end }
+}
+
+// So is a wrong yes or no about an address that is just inside or just outside the block.
+pub proof fn a_misplaced_edge_is_spotted(question: Question, edge: Edge, is_inside: Bool) {
+  require question.ask is :neighbor(_) and question.asks_about(edge)
+  require is_inside == (edge is :before | :after)
+
+  spec step = if edge is :before | :first { Step.start } else { Step.end }
+  claim examine(question, :inside(is_inside))?.slip is some(:off_by_one(_))
+  claim blamed_step(question, :inside(is_inside)) == step
+
+  // Going by way of the edge keeps the search away from the bits.
+  prove question.tested_edge() == edge
+  prove question.answer() == :inside(not is_inside)
+}
+
+// A reply that is no length's mask, such as a wildcard, is blamed on the mask's value.
+pub proof fn a_broken_mask_is_spotted(host: Address, length: Length, given: Address) {
+  require any position in 0..31 { not given.bit(position) and given.bit(position + 1) }
+  claim blamed_step(Question { host, length, ask: :mask }, :address(given)) == Step.mask
 }
 
 // The mask of another prefix length is always traced to that length.
@@ -175,6 +234,9 @@ pub proof fn another_mask_is_spotted(host: Address, length: Length, used: Prefix
   require used != length
   claim examine(Question { host, length, ask: :mask }, :address(block.mask(used))) is some(miss)
     and (miss.slip == :wrong_size(used) or miss.slip == :wrong_octet(used))
+  claim if used / 8 == length / 8 {
+    blamed_step(Question { host, length, ask: :mask }, :address(block.mask(used))) == Step.size
+  }
 }
 
 // A wrong boundary that is right for a block of another size is always traced to such a size.
