@@ -68,6 +68,9 @@ pub fn examine(question: Question, reply: Reply) -> Miss? {
     }
   }
 
+  // She is never told of a slip that wouldn't have led to her answer.
+  claim if result is some(miss) { fits(miss, question, reply) }
+
   // She is never sent to practice a step that the question didn't call for. To place an address in
   // a route takes both of that route's edges.
   claim if result?.slip.step() is some(step) {
@@ -89,6 +92,8 @@ pub fn examine(question: Question, reply: Reply) -> Miss? {
 }
 
 fn examine_mask(length: Length, given: Address) -> Slip {
+  claim if given != block.mask(length) { fits_mask(result, length, given) }
+
   if given.bits == ~block.mask(length).bits { return :wildcard }
   leading_ones = (~given.bits).leading_zeros()
   if given == block.mask(leading_ones) { misread(length, leading_ones) } else { :not_a_mask }
@@ -96,6 +101,8 @@ fn examine_mask(length: Length, given: Address) -> Slip {
 
 // Where several slips would give the same address, the likeliest comes first.
 fn examine_end(host: Address, length: Length, end: End, given: Address) -> Slip {
+  claim if given != end_of(Block(host, length), end) { fits_end(result, host, length, end, given) }
+
   own = Block(host, length)
   right = end_of(own, end)
   if (Int(given.bits) - right.bits).abs() == 1 { return :off_by_one(end) }
@@ -141,11 +148,14 @@ fn stretch(length: Length, used: Length) -> Int {
 // Examines an address that was put on the wrong side of `member`'s block. A yes or a no is only one
 // bit of evidence, so this gives the smallest slip that would explain it.
 fn examine_placing(member: Address, prefix: Prefix, address: Address) -> Slip {
+  claim fits_placing(result, member, prefix, address)
+
   length = Length.of(prefix) else return :unclear
   if end_beside(Block(member, length), length, address) is some(end) { return :off_by_one(end) }
 
+  // No length is long enough to part an address from itself.
   shared = member.shared_bits(address)
-  used = if shared < length { shared } else { min(shared + 1, 32) }
+  used = Prefix.of(if shared < length { shared } else { shared + 1 }) else return :unclear
   if misread(length, used) is :wrong_size(_) { :wrong_size(used) } else { :unclear }
 }
 
@@ -193,6 +203,80 @@ fn end_of(whole: Block, end: End) -> Address {
 // The address as a number, without the octets that come after the cut one.
 fn through_cut(address: Address, length: Length) -> Int {
   address.bits >> (24 - 8 * steps.cut_octet(length))
+}
+
+// What each slip says about an answer.
+spec fn fits(miss: Miss, question: Question, reply: Reply) -> Bool {
+  (slip, host, length) = (miss.slip, question.host, question.length)
+  match (question.ask, reply) {
+    (:mask, :address(given)) => fits_mask(slip, length, given)
+    (:first, :address(given)) => fits_end(slip, host, length, :first, given)
+    (:last, :address(given)) => fits_end(slip, host, length, :last, given)
+    (:neighbor(other), :inside(_)) => fits_placing(slip, host, length, other)
+    (:route(destination, table), :route(chosen)) if slip is :too_broad =>
+      chosen.holds(destination) and (chosen.prefix < miss.block.prefix or not table.has(chosen))
+    (:route(destination, _), :route(_)) =>
+      fits_placing(slip, miss.block.first, miss.block.prefix, destination)
+    else => slip is :unclear
+  }
+}
+
+spec fn fits_mask(slip: Slip, length: Length, given: Address) -> Bool {
+  match slip {
+    :wrong_size(used) | :wrong_octet(used) =>
+      given == block.mask(used) and fits_length(slip, length)
+    :wildcard => every position in 0..32 { given.bit(position) == (position >= length) }
+    :not_a_mask => every prefix in 0..=32 { given != block.mask(prefix) }
+    else => false
+  }
+}
+
+spec fn fits_end(slip: Slip, host: Address, length: Length, end: End, given: Address) -> Bool {
+  own = Block(host, length)
+  (right, opposite) = if end is :first { (own.first, own.last()) } else { (own.last(), own.first) }
+  match slip {
+    :wrong_size(used) | :wrong_octet(used) => fits_length(slip, length)
+      and (is_end(given, Block(host, used), end) or is_end(given, Block(own.first, used), end))
+    :off_by_one(at) => at == end
+      and ((Int(given.bits) - right.bits).abs() == 1 or cut_distance(given, right, length) == 1)
+    :other_end(asked) => asked == end and given == opposite
+    :wrong_block => is_end(given, Block(given, length), end) and not own.holds(given)
+    :unfilled => cut_distance(given, right, length) == 0
+    :miscopied => every index in 0..4 {
+      index < length / 8 or given.octet(index) == right.octet(index)
+    }
+    :unclear => true
+    else => false
+  }
+}
+
+spec fn fits_placing(slip: Slip, member: Address, prefix: Prefix, address: Address) -> Bool {
+  own = Block(member, prefix)
+  match slip {
+    :wrong_size(used) =>
+      Block(member, used).holds(address) != own.holds(address) and fits_length(slip, prefix)
+    :off_by_one(:first) => cut_distance(address, own.first, prefix) <= 1
+    :off_by_one(:last) => cut_distance(address, own.last(), prefix) <= 1
+    :unclear => true
+    else => false
+  }
+}
+
+// Another length is a wrong size if it's worked in the same octet, or is only one bit out.
+spec fn fits_length(slip: Slip, length: Prefix) -> Bool {
+  :wrong_size(used) | :wrong_octet(used) = slip else return false
+  is_near = min(used, 31) / 8 == length / 8 or (used - length).abs() == 1
+  used != length and (slip is :wrong_size(_)) == is_near
+}
+
+spec fn is_end(address: Address, whole: Block, end: End) -> Bool {
+  address == if end is :first { whole.first } else { whole.last() }
+}
+
+// How far apart two addresses are, counted in the octet in which the host bits begin.
+spec fn cut_distance(one: Address, other: Address, length: Prefix) -> Int {
+  unit = if length < 16 { 65536 } else if length < 24 { 256 } else { 1 }
+  (Int(one.bits) / unit - other.bits / unit).abs()
 }
 
 spec fn blamed_step(question: Question, reply: Reply) -> Step? {

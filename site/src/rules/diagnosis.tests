@@ -47,6 +47,7 @@ test "two devices" {
   expect said("10.20.4.77/27", "10.20.4.110", true) == Slip.wrong_size(26)
   expect said("10.20.4.90/27", "10.20.4.66", false) == Slip.wrong_size(28)
   expect said("10.20.4.77/27", "10.99.4.78", true) == Slip.unclear
+  expect said("10.20.4.77/27", "10.20.4.77", false) == Slip.unclear
 }
 
 fn chose(destination: Str, route: Str) -> Miss? {
