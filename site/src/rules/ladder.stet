@@ -13,6 +13,10 @@ pub data Breakout { rung: Rung, length: Length, kind: Kind }
 // The kind of question in which to practice a step. That's the kind in which it went wrong, unless
 // such a question couldn't move it up a rung.
 pub fn Breakout.kind_to_practice(self, step: Step) -> Kind {
+  // Practice is never of a kind that would leave her stuck. From /24 on, there's nothing to fill.
+  claim step.is_needed_for(result, @length) or (step is :fill and @length >= 24)
+  claim if @rung is :trial { result is not :neighbor }
+
   is_guessable_trial = @rung is :trial and @kind is :neighbor
   if step.is_needed_for(@kind, @length) and not is_guessable_trial { return @kind }
   match step {
@@ -56,6 +60,8 @@ pub fn Ladder.climb(edit self, step: Step, question: Question, had_prompts: Bool
     @broken.has(step) == not is_earned
   }
 
+  claim @broken.get(step) == climbed((old @broken).get(step), step, question, had_prompts)
+
   if not step.is_part_of(question) { return }
   breakout = @broken.get(step) else return
   match breakout.rung {
@@ -68,6 +74,24 @@ pub fn Ladder.climb(edit self, step: Step, question: Question, had_prompts: Bool
   }
 }
 
+// Where a step stands after a clean round. No rung is skipped, and the slip's place is remembered.
+pub spec fn climbed(
+  was: Breakout?,
+  step: Step,
+  question: Question,
+  had_prompts: Bool,
+) -> Breakout? {
+  before = try was
+  is_fair =
+    not had_prompts and question.length == before.length and question.ask is not :neighbor(_)
+  match before.rung {
+    _ if not step.is_part_of(question) => before
+    :pieces => Breakout { ..before, rung: :prompt }
+    :prompt => Breakout { ..before, rung: :trial }
+    :trial => if is_fair { none } else { before }
+  }
+}
+
 // The small questions to ask ahead of this one, in the order that the steps are worked.
 pub fn Ladder.prompts_for(self, question: Question) -> List<Piece> {
   // Only a troublesome step is broken up, and it has its own prompt until it's on trial.
@@ -77,6 +101,10 @@ pub fn Ladder.prompts_for(self, question: Question) -> List<Piece> {
 
   claim every step, breakout in @broken {
     result.has(step.pieces().1) == (step.is_part_of(question) and breakout.rung is not :trial)
+  }
+
+  claim every step, breakout in @broken {
+    result.has(step.pieces().0) == (step.is_part_of(question) and breakout.rung is :pieces)
   }
 
   Piece.all.filter(piece => piece.step().is_part_of(question) and @asks(piece))

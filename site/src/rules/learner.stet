@@ -2,7 +2,7 @@
 import json { Json }
 import ./block { Edge }
 import ./diagnosis { Miss }
-import ./ladder { Ladder, Rung }
+import ./ladder { Breakout, Ladder }
 import ./question { Kind, Length, Question, Reply }
 import ./round { Round }
 import ./standing { Standing }
@@ -25,19 +25,13 @@ pub fn Learner.new() -> Learner { Learner {} }
 pub fn Learner.standing(self, length: Length) -> Standing { @standings.get(length) else Standing() }
 
 pub fn Learner.record_piece(edit self, question: Question, piece: Piece, number: Int) {
-  claim if number == piece.answer(question) {
-    identical(self, old self)
-  } else {
-    is_blamed(old self, self, piece.step(), question.length)
-  }
+  claim has_recorded_piece(old self, self, question, piece, number)
 
   if number != piece.answer(question) { @blame(piece.step(), question.length, question.kind()) }
 }
 
 pub fn Learner.record_round(edit self, round: Round) {
-  claim if round.reply is some(reply) and diagnosis.examine(round.question, reply) is some(miss) {
-    is_blamed(old self, self, miss.slip.step(), weak_length(miss, round.question))
-  }
+  claim has_recorded_round(old self, self, round)
 
   // A right answer never breaks a step out.
   claim if round.reply == round.question.answer() {
@@ -70,36 +64,115 @@ pub fn Learner.record_round(edit self, round: Round) {
     @mistakes.truncate(misses_kept)
   } else if round.is_clean() {
     @standings.get_or_insert(question.length, Standing()).record_right(question.tested_edge())
-    for step in Step.all { @ladder.climb(step, question, not round.pieces.is_empty()) }
+    for at, step in Step.all {
+      invariant every other: Step {
+        was = (old @ladder.broken).get(other)
+        @ladder.broken.get(other)
+          == if Int(other) < at {
+            ladder.climbed(was, other, question, not round.pieces.is_empty())
+          } else {
+            was
+          }
+      }
+
+      @ladder.climb(step, question, not round.pieces.is_empty())
+    }
   }
 }
 
 fn Learner.blame(edit self, step: Step?, length: Length, kind: Kind) {
-  claim is_blamed(old self, self, step, length)
+  claim is_blamed(old self, self, step, length, kind)
 
   @standings.get_or_insert(length, Standing()).record_miss()
   if step is some(troublesome) { @ladder.break_out(troublesome, length, kind) }
 }
 
 pub fn weak_length(miss: Miss, question: Question) -> Length {
+  claim result == if 8 <= miss.block.prefix <= 30 { miss.block.prefix } else { question.length }
+
   Length.of(miss.block.prefix) else question.length
 }
 
-// What a miss does. Its prefix length owes all four edges, its step is broken into pieces, and
-// every other length and step stays as it was.
-spec fn is_blamed(before: Learner, after: Learner, step: Step?, length: Length) -> Bool {
-  owes_every_edge = every edge: Edge { after.standing(length).owed.has(edge) }
-  keeps_other_lengths = every other: Length {
-    other == length or after.standing(other) == before.standing(other)
-  }
+// A wrong small answer is a miss in its own step, and a right one changes nothing.
+pub spec fn has_recorded_piece(
+  before: Learner,
+  after: Learner,
+  question: Question,
+  piece: Piece,
+  number: Int,
+) -> Bool {
+  if number == piece.answer(question) { return identical(after, before) }
+  is_blamed(before, after, piece.step(), question.length, question.kind())
+    and after.mistakes == before.mistakes
+}
 
+// A wrong whole answer is blamed and listed, a clean round is credited, and any other earns
+// nothing.
+pub spec fn has_recorded_round(before: Learner, after: Learner, round: Round) -> Bool {
+  question = round.question
+  if round.reply is some(reply) and diagnosis.examine(question, reply) is some(miss) {
+    is_blamed(before, after, miss.slip.step(), weak_length(miss, question), question.kind())
+      and is_listed(before, after, Mistake { question, reply })
+  } else if round.is_clean() {
+    is_credited(before, after, round) and after.mistakes == before.mistakes
+  } else {
+    identical(after, before)
+  }
+}
+
+// What a miss does. Its prefix length owes all four edges, its step is broken into pieces at that
+// length, and every other length and step stays as it was.
+spec fn is_blamed(
+  before: Learner,
+  after: Learner,
+  step: Step?,
+  length: Length,
+  kind: Kind,
+) -> Bool {
+  (was, now) = (before.standing(length), after.standing(length))
+  owes_every_edge = every edge: Edge { now.owed.has(edge) }
+  is_counted = now.missed == was.missed + 1 and now.right == was.right and now.streak == 0
   breaks_only_its_step = every other: Step {
     if step == other {
-      after.ladder.broken.get(other)?.rung == Rung.pieces
+      after.ladder.broken.get(other) == Breakout { rung: :pieces, length, kind }
     } else {
       after.ladder.broken.get(other) == before.ladder.broken.get(other)
     }
   }
 
-  owes_every_edge and keeps_other_lengths and breaks_only_its_step
+  owes_every_edge
+    and is_counted
+    and breaks_only_its_step
+    and keeps_other_lengths(before, after, length)
+}
+
+// The last 50 missed questions are kept, newest first.
+spec fn is_listed(before: Learner, after: Learner, mistake: Mistake) -> Bool {
+  after.mistakes == [mistake] + before.mistakes[..min(before.mistakes.size, 49)]
+}
+
+// What a clean round does. It settles the edge that it asked about, and moves its own steps on.
+spec fn is_credited(before: Learner, after: Learner, round: Round) -> Bool {
+  question = round.question
+  (was, now) = (before.standing(question.length), after.standing(question.length))
+  settles_its_edge = every edge: Edge {
+    now.owed.has(edge) == (was.owed.has(edge) and question.tested_edge() != edge)
+  }
+
+  is_counted = now.right == was.right + 1 and now.missed == was.missed
+  moves_its_steps = every step: Step {
+    after.ladder.broken.get(step)
+      == ladder.climbed(before.ladder.broken.get(step), step, question, not round.pieces.is_empty())
+  }
+
+  settles_its_edge
+    and is_counted
+    and moves_its_steps
+    and keeps_other_lengths(before, after, question.length)
+}
+
+spec fn keeps_other_lengths(before: Learner, after: Learner, length: Length) -> Bool {
+  every other: Length {
+    other == length or after.standing(other) == before.standing(other)
+  }
 }
