@@ -24,6 +24,17 @@ pub type Drill {
   pub readonly pace: Pace = Pace(),
   beat: Beat = :step,
 }
+  // Nothing is held against her, or credited to her, without a new answer to the question in hand.
+  claim every pub method {
+    identical(@learner, old @learner)
+      or (old @round.reply is none
+        and @round.question == old @round.question
+        and (@round.reply is not none or @round.numbers.size > old @round.numbers.size))
+  }
+  // However the drill is used, only a clean round folds a step in or settles an edge.
+  claim every pub method {
+    learner.has_earned_its_progress(old @learner, @learner, @round)
+  }
 
 pub Drill is Json
 
@@ -38,12 +49,28 @@ pub fn Drill.submit(edit self, typed: Str, took: Duration? = none) fails Retype 
   // Where an address is wanted, text is sent back exactly when it isn't one.
   claim if (old @round).open_piece() is none { fails == (address.parse(typed.trim()) fails) }
 
+  // Anything else is recorded as just what was typed.
+  claim if succeeds {
+    if (old @round).open_piece() is none {
+      has_taken(old self, self, :whole(:address(address.parse(typed.trim()))))
+    } else {
+      typed.trim().parse_digits(10) is some(number)
+        and 0 <= number <= 256
+        and has_taken(old self, self, :number(number))
+    }
+  }
+
+  claim if (old @round).open_piece() is not none {
+    succeeds == (typed.trim().parse_digits(10) is some(number) and number <= 256)
+  }
+
   @enter(@round.read(typed), took: took)
 }
 
 // `took` is how long the question has been showing, if that's known.
 pub fn Drill.enter(edit self, entry: Entry, took: Duration? = none) {
   claim if (old @round).is_finished() { identical(self, old self) }
+  claim has_taken(old self, self, entry)
 
   asked = @round.open_piece()
   if not @round.accept(entry) { return }
@@ -55,7 +82,33 @@ pub fn Drill.enter(edit self, entry: Entry, took: Duration? = none) {
   }
 }
 
-pub fn Drill.walk_through(edit self) { @round.walk_through() }
+// An entry that the round was waiting for goes into the round, and from there to the learner.
+spec fn has_taken(before: Drill, after: Drill, entry: Entry) -> Bool {
+  if not before.round.awaits(entry) { return identical(after, before) }
+  reaches_the_learner = match entry {
+    :number(number) => {
+      (asked, piece) = (before.round.question, before.round.pieces[before.round.numbers.size])
+      learner.has_recorded_piece(before.learner, after.learner, asked, piece, number)
+    }
+    :whole(_) => learner.has_recorded_round(before.learner, after.learner, after.round)
+  }
+
+  round.is_answered(before.round, after.round, entry)
+    and reaches_the_learner
+    and identical(after, Drill {
+      ..before,
+      round: after.round,
+      learner: after.learner,
+      pace: after.pace,
+    })
+}
+
+pub fn Drill.walk_through(edit self) {
+  claim identical(self, Drill { ..old self, round: @round })
+  claim @round.is_guided or @round.is_finished()
+
+  @round.walk_through()
+}
 
 pub fn Drill.next(edit self, seed: Int) {
   claim identical(@learner, old @learner)

@@ -38,23 +38,7 @@ pub fn Learner.record_round(edit self, round: Round) {
     every step, _ in @ladder.broken { (old @ladder.broken).has(step) }
   }
 
-  // Only a clean round with no prompts folds a step in, and only one at an edge settles that edge.
-  claim every step, breakout in old @ladder.broken {
-    @ladder.broken.has(step)
-      or (round.is_clean()
-        and round.pieces.is_empty()
-        and round.question.length == breakout.length
-        and round.question.kind() is not :neighbor)
-  }
-
-  claim every length: Length {
-    every edge in (old self).standing(length).owed {
-      @standing(length).owed.has(edge)
-        or (round.is_clean()
-          and round.question.length == length
-          and round.question.tested_edge() == edge)
-    }
-  }
+  claim has_earned_its_progress(old self, self, round)
 
   reply = round.reply else return
   question = round.question
@@ -91,6 +75,28 @@ pub fn weak_length(miss: Miss, question: Question) -> Length {
   claim result == if 8 <= miss.block.prefix <= 30 { miss.block.prefix } else { question.length }
 
   Length.of(miss.block.prefix) else question.length
+}
+
+// Only a clean round with no prompts folds a step in, and only one at an edge settles that edge.
+pub spec fn has_earned_its_progress(before: Learner, after: Learner, round: Round) -> Bool {
+  has_earned_its_steps = every step, breakout in before.ladder.broken {
+    after.ladder.broken.has(step)
+      or (round.is_clean()
+        and round.pieces.is_empty()
+        and round.question.length == breakout.length
+        and round.question.kind() is not :neighbor)
+  }
+
+  has_earned_its_edges = every length: Length {
+    every edge in before.standing(length).owed {
+      after.standing(length).owed.has(edge)
+        or (round.is_clean()
+          and round.question.length == length
+          and round.question.tested_edge() == edge)
+    }
+  }
+
+  has_earned_its_steps and has_earned_its_edges
 }
 
 // A wrong small answer is a miss in its own step, and a right one changes nothing.
