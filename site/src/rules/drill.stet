@@ -111,7 +111,13 @@ pub fn Drill.walk_through(edit self) {
 }
 
 pub fn Drill.next(edit self, seed: Int) {
-  claim identical(@learner, old @learner)
+  claim identical(@learner, old @learner) and @scope == old @scope
+  claim if old @round.is_finished() { @is_newly_dealt() } else { identical(self, old self) }
+
+  // However she answers, a weak length can't be put off.
+  claim if old @round.is_finished() and plan.has_weak_length(@learner, @scope) {
+    plan.probes_owed_edge(@learner, @round.question) or @longest_wait() < (old self).longest_wait()
+  }
 
   if not @round.is_finished() { return }
 
@@ -124,7 +130,12 @@ pub fn Drill.next(edit self, seed: Int) {
 
 // A question that hasn't been started is replaced, and any other is left to be finished.
 pub fn Drill.set_scope(edit self, scope: Scope, seed: Int) {
-  claim identical(@learner, old @learner)
+  claim identical(@learner, old @learner) and @scope == scope and @beat == old @beat
+  claim if scope != old @scope and old @round.numbers.is_empty() and old @round.reply is none {
+    @is_newly_dealt()
+  } else {
+    @round == old @round
+  }
 
   if scope == @scope { return }
   @scope = scope
@@ -132,7 +143,7 @@ pub fn Drill.set_scope(edit self, scope: Scope, seed: Int) {
 }
 
 fn Drill.deal(edit self, seed: Int) {
-  claim @round.pieces == @learner.ladder.prompts_for(@round.question)
+  claim @is_newly_dealt()
   claim if @beat is :first_edge | :second_edge and plan.has_weak_length(@learner, @scope) {
     plan.probes_owed_edge(@learner, @round.question)
   }
@@ -141,4 +152,22 @@ fn Drill.deal(edit self, seed: Int) {
   (purpose, asked) = plan.next_question(@learner, @scope, @beat, @round.question.kind(), edit rng)
   @purpose = purpose
   @round = Round(asked, @learner.ladder.prompts_for(asked))
+}
+
+// The round is unanswered, was chosen by the plan, and has just the broken-out steps' prompts.
+spec fn Drill.is_newly_dealt(self) -> Bool {
+  asked = @round.question
+  @round == Round(asked, @learner.ladder.prompts_for(asked))
+    and plan.is_planned(@learner, @scope, @beat, @purpose, asked)
+}
+
+// The most questions that can come between this one and the next edge check.
+spec fn Drill.longest_wait(self) -> Int {
+  claim 0 <= result <= 2
+
+  match @beat {
+    :first_edge => 2
+    :step if @purpose is not :fresh => 0
+    else => 1
+  }
 }

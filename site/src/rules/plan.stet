@@ -34,7 +34,11 @@ pub fn Scope.has(self, length: Length) -> Bool {
   }
 }
 
-pub fn Scope.repairs(self, length: Length) -> Bool { self is :from(_) or @has(length) }
+pub fn Scope.repairs(self, length: Length) -> Bool {
+  claim result == if self is :only(chosen) { length == chosen } else { true }
+
+  self is :from(_) or @has(length)
+}
 
 pub fn next_question(
   learner: Learner,
@@ -48,6 +52,8 @@ pub fn next_question(
     probes_owed_edge(learner, result.1)
   }
 
+  claim is_planned(learner, scope, beat, result.0, result.1)
+
   if beat is :step and step_practice(learner, scope, edit rng) is some(practice) { return practice }
   if beat is not :fresh and nearest_to_recovery(learner, scope) is some(length) {
     owed = learner.standing(length).owed
@@ -59,6 +65,11 @@ pub fn next_question(
 
 // The lowest rung goes first, since its prompts would spoil another step's trial.
 fn step_practice(learner: Learner, scope: Scope, edit rng: Rng) -> (Purpose, Question)? {
+  claim (result is not none) == has_broken_step(learner, scope)
+  claim if result is some((purpose, asked)) {
+    purpose is :step(step) and practices(learner, step, asked) and scope.repairs(asked.length)
+  }
+
   in_scope = learner.ladder.broken
     .map((step, breakout) => (step, breakout))
     .filter(((_, breakout)) => scope.repairs(breakout.length))
@@ -68,7 +79,9 @@ fn step_practice(learner: Learner, scope: Scope, edit rng: Rng) -> (Purpose, Que
 
 fn nearest_to_recovery(learner: Learner, scope: Scope) -> Length? {
   claim (result is not none) == has_weak_length(learner, scope)
-  claim if result is some(length) { not learner.standing(length).owed.is_empty() }
+  claim if result is some(length) {
+    scope.repairs(length) and not learner.standing(length).owed.is_empty()
+  }
 
   var nearest: Length? = none
   for length in 8..=30 {
@@ -82,12 +95,41 @@ fn nearest_to_recovery(learner: Learner, scope: Scope) -> Length? {
 }
 
 fn fresh_question(learner: Learner, scope: Scope, previous: Kind, edit rng: Rng) -> Question {
+  claim scope.has(result.length)
+
   lengths = question.all_lengths.filter(length => scope.has(length))
   weights =
     lengths.map(length => if learner.standing(length).strength() is :solid { 1.0 } else { 3.0 })
   picked = rng.weighted(weights) else panic("every scope has a length")
   kind = rng.choice(fresh_kinds.filter(kind => kind != previous)) else panic("there are five kinds")
   dealer.deal(kind, lengths[picked], edit rng)
+}
+
+// A question is what its purpose says, and a repair that is due is never passed over.
+pub spec fn is_planned(
+  learner: Learner,
+  scope: Scope,
+  beat: Beat,
+  purpose: Purpose,
+  asked: Question,
+) -> Bool {
+  is_step_due = beat is :step and has_broken_step(learner, scope)
+  is_edge_due = beat is not :fresh and has_weak_length(learner, scope) and not is_step_due
+  match purpose {
+    :step(step) => is_step_due and practices(learner, step, asked) and scope.repairs(asked.length)
+    :edge => is_edge_due and probes_owed_edge(learner, asked) and scope.repairs(asked.length)
+    :fresh => not is_step_due and not is_edge_due and scope.has(asked.length)
+  }
+}
+
+pub spec fn has_broken_step(learner: Learner, scope: Scope) -> Bool {
+  any _, breakout in learner.ladder.broken { scope.repairs(breakout.length) }
+}
+
+spec fn practices(learner: Learner, step: Step, asked: Question) -> Bool {
+  learner.ladder.broken.get(step) is some(breakout)
+    and asked.length == breakout.length
+    and asked.kind() == breakout.kind_to_practice(step)
 }
 
 pub spec fn has_weak_length(learner: Learner, scope: Scope) -> Bool {
