@@ -333,4 +333,10 @@ pub proof fn another_size_is_spotted(question: Question, used: Length) {
       and 8 <= found <= 30
       and Question { ..question, length: found }.answer() == given
   }
+
+  // Naming the end spares a long search through the bits of both answers.
+  spec end = if question.ask is :first { End.first } else { End.last }
+  prove every length: Length {
+    Question { ..question, length }.answer() == :address(end_of(Block(question.host, length), end))
+  }
 }
