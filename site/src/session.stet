@@ -15,25 +15,21 @@ var asked_at: Moment? = none
 pub live current = @store.value
 pub live is_unreadable = @store.is_unreadable
 
-// Another tab may have moved on, so an answer counts only if it's for the round that was on show.
 pub fn submit(typed: Str) fails Retype {
   (shown, took) = (@current, time_taken())
-  @store.change(saved => if saved.round == shown.round { saved.submit(typed, took: took) })
-  celebrate(shown)
+  if change_if_shown(saved => saved.submit(typed, took: took)) { celebrate(shown) }
 }
 
 pub fn choose(reply: Reply) {
   (shown, took) = (@current, time_taken())
-  @store.change(saved => if saved.round == shown.round { saved.enter(:whole(reply), took: took) })
-  celebrate(shown)
+  if change_if_shown(saved => saved.enter(:whole(reply), took: took)) { celebrate(shown) }
 }
 
-pub fn walk_through() { @store.change(saved => saved.walk_through()) }
+pub fn walk_through() { _ = change_if_shown(saved => saved.walk_through()) }
 
 pub fn next() {
   seed = new_seed()
-  @store.change(saved => saved.next(seed))
-  @asked_at = Clock.now()
+  if change_if_shown(saved => saved.next(seed)) { @asked_at = Clock.now() }
 }
 
 pub fn set_scope(scope: Scope) {
@@ -45,6 +41,14 @@ pub fn set_scope(scope: Scope) {
 pub fn erase() {
   @store.set(Drill())
   @asked_at = none
+}
+
+// Another tab may have moved on unheard. Then this only catches up with it, and returns false.
+fn change_if_shown<E>(make_change: pure fn(edit Drill) fails E) -> Bool fails E {
+  shown = @current.round
+  is_shown = @store.change(saved => drill.change_if_at(edit saved, shown, make_change))
+  if not is_shown { @asked_at = none }
+  is_shown
 }
 
 fn time_taken() -> Duration? { Clock.now() - try @asked_at }

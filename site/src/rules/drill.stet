@@ -154,6 +154,20 @@ fn Drill.deal(edit self, seed: Int) {
   @round = Round(asked, @learner.ladder.prompts_for(asked))
 }
 
+// Makes the change and returns true, unless the drill has moved on from the round that was shown.
+pub fn change_if_at<E>(
+  edit saved: Drill,
+  shown: Round,
+  make_change: pure fn(edit Drill) fails E,
+) -> Bool fails E {
+  claim if old saved.round != shown { succeeds and identical(saved, old saved) }
+  claim if succeeds { result == (old saved.round == shown) }
+
+  if saved.round != shown { return false }
+  make_change(edit saved)
+  true
+}
+
 // The round is unanswered, was chosen by the plan, and has just the broken-out steps' prompts.
 spec fn Drill.is_newly_dealt(self) -> Bool {
   asked = @round.question
