@@ -8,6 +8,7 @@ import ./routes
 const rival_routes = 3
 
 pub fn deal(kind: Kind, length: Length, edit rng: Rng) -> Question {
+  claim never panics
   claim result.kind() == kind and result.length == length
 
   host = any_host(length, edit rng)
@@ -24,6 +25,7 @@ pub fn deal(kind: Kind, length: Length, edit rng: Rng) -> Question {
 
 // A question about the address that is just inside or just outside a block, at this edge.
 pub fn deal_at_edge(edge: Edge, length: Length, edit rng: Rng) -> Question {
+  claim never panics
   claim result.length == length and result.tested_edge() == edge
 
   // She can't be right without knowing which side of the edge the address is on.
@@ -36,12 +38,15 @@ pub fn deal_at_edge(edge: Edge, length: Length, edit rng: Rng) -> Question {
 
   host = any_host(length, edit rng)
   own = Block(host, length)
+  proof a_block_stays_inland(host, length, 10)
   probe = address_at(own, edge)
   ask: Ask = if rng.chance(0.3) { routing(own, probe, edit rng) } else { :neighbor(probe) }
   Question { host, length, ask }
 }
 
 fn routing(own: Block, destination: Address, edit rng: Rng) -> Ask {
+  proved require is_inland(destination, 9)
+
   // No rival outranks the question's own block, so the answer turns on judging that block.
   claim result is :route(asked, table)
     and asked == destination
@@ -72,29 +77,41 @@ fn lengths_around(length: Int) -> List<Length> {
 
 // The block of this length that comes closest to the address without holding it.
 fn near_miss(address: Address, length: Length) -> Block {
+  proved require is_inland(address, 9)
   claim not result.holds(address)
 
   around = Block(address, length)
+  proof a_block_stays_inland(address, length, 9)
   is_in_upper_half = address.bit(length)
   Block(address_at(around, if is_in_upper_half { :after } else { :before }), length)
 }
 
 fn any_host(length: Length, edit rng: Rng) -> Address {
+  claim is_inland(result, 10)
+
   site = match rng.below(5) {
     0 if length >= 20 => Block(Address(192, 168, 0, 0), 16)
     1 if length >= 16 => Block(Address(172, 16, 0, 0), 12)
     else => Block(Address(10, 0, 0, 0), 8)
   }
 
-  host_in(Block(host_in(site, edit rng), length), edit rng)
+  member = host_in(site, edit rng)
+  prove is_inland(member, 10)
+  proof a_block_stays_inland(member, length, 10)
+  host_in(Block(member, length), edit rng)
 }
 
 // Another device, which is as likely to be in the host's block as to be in one next door.
 fn nearby_host(host: Address, length: Length, edit rng: Rng) -> Address {
+  proved require is_inland(host, 10)
+  claim is_inland(result, 9)
+
   own = Block(host, length)
+  proof a_block_stays_inland(host, length, 10)
   if rng.chance(0.5) {
-    next_door = Block(address_at(own, if rng.chance(0.5) { :before } else { :after }), length)
-    return host_in(next_door, edit rng)
+    next_door = address_at(own, if rng.chance(0.5) { :before } else { :after })
+    proof a_block_stays_inland(next_door, length, 9)
+    return host_in(Block(next_door, length), edit rng)
   }
 
   // Two devices can't have one address, so a repeat has all of its host bits flipped.
@@ -104,10 +121,24 @@ fn nearby_host(host: Address, length: Length, edit rng: Rng) -> Address {
 
 // A device can have any address in a block except the first and the last.
 fn host_in(subnet: Block, edit rng: Rng) -> Address {
+  claim subnet.first.bits < result.bits < subnet.last().bits
+
   Address { bits: u32(Int(subnet.first.bits) + 1 + rng.below(subnet.size() - 2)) }
 }
 
 fn address_at(subnet: Block, edge: Edge) -> Address {
   subnet.address_at(edge)
     else panic("the private ranges are far from the ends of the address space")
+}
+
+// The address is at least this many /8 blocks away from both ends of the address space.
+spec fn is_inland(address: Address, margin: Int) -> Bool {
+  margin * 0x1000000 <= address.bits < (256 - margin) * 0x1000000
+}
+
+proof fn a_block_stays_inland(member: Address, length: Length, margin: u8) {
+  require is_inland(member, margin)
+
+  spec whole = Block(member, length)
+  claim is_inland(whole.first, margin) and is_inland(whole.last(), margin)
 }

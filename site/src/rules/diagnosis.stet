@@ -53,6 +53,7 @@ spec fn is_slip_in(step: Step, slip: Slip) -> Bool {
 }
 
 pub fn examine(question: Question, reply: Reply) -> Miss? {
+  claim never panics
   claim (result is none) == (reply == question.answer())
 
   // She misjudged a route that she took though it doesn't match, or else the one she passed over.

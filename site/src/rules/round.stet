@@ -60,6 +60,8 @@ pub fn Round.is_clean(self) -> Bool {
 }
 
 pub fn Round.read(self, typed: Str) -> Entry fails Retype {
+  claim never panics
+
   // Text is read as just what it says, and is sent back only if that isn't what was asked for.
   claim if @numbers.size == @pieces.size {
     fails == (address.parse(typed.trim()) fails)

@@ -75,6 +75,8 @@ pub fn cut_octet(length: Length) -> OctetIndex { length / 8 }
 pub fn block_size(length: Length) -> Int { 256 >> (length % 8) }
 
 pub fn Piece.answer(self, question: Question) -> Int {
+  claim never panics
+
   // The field takes 0 to 256, so a right answer is never sent back.
   claim 0 <= result <= 256 or self is :matching_routes
 
