@@ -1,5 +1,5 @@
 import test_tabs { css, open_tab }
-import ./helpers { answer, open_at, play_right, saved }
+import ./helpers { answer, open_at, play_right, play_right_until, saved }
 import ./rules/examples { about, ip, routing }
 
 with test_tabs
@@ -98,7 +98,7 @@ test "half-typed text doesn't carry over when another tab moves on" {
   tab.type("Broadcast address", "10.20.4.9")
   other = open_tab("/")
   play_right(other)
-  while saved(other).round.question.ask is not :last { play_right(other) }
+  play_right_until(other, 60, drill => drill.round.question.ask is :last)
   expect tab.value("Broadcast address") == ""
 }
 

@@ -21,10 +21,16 @@ pub fn answer(tab: BrowserTab, text: Str) {
   tab.press("enter")
 }
 
+// Answers the small questions that are left correctly.
+pub fn answer_pieces(tab: BrowserTab) {
+  round = saved(tab).round
+  for piece in round.pieces[round.numbers.size..] { answer(tab, "{piece.answer(round.question)}") }
+}
+
 // Answers all that is left of the round correctly, and goes on to the next.
 pub fn play_right(tab: BrowserTab) {
   asked = saved(tab).round.question
-  while saved(tab).round.open_piece() is some(piece) { answer(tab, "{piece.answer(asked)}") }
+  answer_pieces(tab)
   match asked.answer() {
     :address(address) => answer(tab, "{address}")
     :inside(is_inside) => tab.click(if is_inside { "Yes" } else { "No" })
@@ -32,4 +38,14 @@ pub fn play_right(tab: BrowserTab) {
   }
 
   tab.click("Next")
+}
+
+// This fails if the round doesn't come up in time, where a plain loop would hang.
+pub fn play_right_until(tab: BrowserTab, within: Int, is_wanted: fn(Drill) -> Bool) {
+  for _ in 0..within {
+    if is_wanted(saved(tab)) { return }
+    play_right(tab)
+  }
+
+  expect is_wanted(saved(tab))
 }

@@ -48,6 +48,8 @@ test "each slip breaks out the step that it belongs to" {
     (Ask.mask, "255.255.255.240", "octet"),
     (Ask.mask, "255.255.248.0", "size"),
     (Ask.mask, "255.255.241.0", "mask"),
+    (Ask.mask, "0.0.15.255", "mask"),
+    (Ask.first, "10.20.47.255", "start"),
     (Ask.first, "10.20.32.1", "start"),
     (Ask.first, "10.20.48.0", "start"),
     (Ask.last, "10.20.32.0", "end"),

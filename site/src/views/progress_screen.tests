@@ -1,5 +1,5 @@
 import test_tabs { BrowserTab, css, open_tab, wait }
-import ../helpers { answer, open_at, play_right, saved }
+import ../helpers { answer, answer_pieces, open_at, play_right, play_right_until, saved }
 import ../rules/examples { about }
 
 with test_tabs
@@ -9,13 +9,11 @@ fn after_three_misses() -> BrowserTab {
   tab = open_at(about("10.20.4.77/27", :mask))
   answer(tab, "0.0.0.31")
   tab.click("Next")
+  expect tab.is_visible("Practicing: Mask value")
   for typed in ["5", "224", "0.0.0.31"] { answer(tab, typed) }
   tab.click("Next")
-  while saved(tab).purpose != :step(:mask) { play_right(tab) }
-  while saved(tab).round.open_piece() is some(piece) {
-    answer(tab, if piece is :network_bits { "3" } else { "224" })
-  }
-
+  play_right_until(tab, 4, drill => drill.purpose == :step(:mask))
+  answer_pieces(tab)
   answer(tab, "255.255.255.240")
   tab.click("Progress")
   tab
