@@ -23,6 +23,9 @@ test "a malformed address is sent back, and nothing is recorded" {
     ("10.20.4.950", "The 4th octet is over 255."),
     ("10..4.95", "The 2nd octet is missing."),
     ("1O.20.4.95", "The 1st octet has something other than digits."),
+    ("10.20.4.-95", "The 4th octet has something other than digits."),
+    ("10.20.4.9 5", "The 4th octet has something other than digits."),
+    ("10.20.4.95.", "An address has four parts with dots between them, and this has 5."),
     ("10.20.04.95", "The 3rd octet has a leading zero."),
     ("10.20.4.95/27", "Give just the address, without the slash."),
   ] {

@@ -34,6 +34,7 @@ test "boundaries in the last octet" {
 
 test "boundaries in an earlier octet" {
   expect typed("10.20.37.9/20", :last, each("10.20.48.0", "10.20.48.255")) == Slip.off_by_one(:last)
+  expect typed("10.20.37.9/20", :first, each("10.20.31.0", "10.20.33.0")) == Slip.off_by_one(:first)
   expect typed("10.20.37.9/20", :last, "10.20.47.0") == Slip.unfilled
   expect typed("10.20.37.9/20", :first, "10.20.32.9") == Slip.unfilled
   expect typed("10.20.37.9/20", :last, "10.20.37.255") == Slip.wrong_octet(24)
@@ -48,6 +49,14 @@ test "two devices" {
   expect said("10.20.4.90/27", "10.20.4.66", false) == Slip.wrong_size(28)
   expect said("10.20.4.77/27", "10.99.4.78", true) == Slip.unclear
   expect said("10.20.4.77/27", "10.20.4.77", false) == Slip.unclear
+}
+
+test "one out in the cut octet is an off-by-one on both sides of both edges, in a wide block" {
+  expect said("10.20.37.9/20", "10.20.31.70", true) == Slip.off_by_one(:first)
+  expect said("10.20.37.9/20", "10.20.32.70", false) == Slip.off_by_one(:first)
+  expect said("10.20.37.9/20", "10.20.47.70", false) == Slip.off_by_one(:last)
+  expect said("10.20.37.9/21", "10.20.40.70", true) == Slip.off_by_one(:last)
+  expect said("10.20.33.9/22", "10.20.36.70", true) == Slip.wrong_size(21)
 }
 
 fn chose(destination: Str, route: Str) -> Miss? {

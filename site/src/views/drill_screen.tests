@@ -41,6 +41,15 @@ test "one length can be drilled until it's solid, and then let go" {
   expect tab.attribute("/16–30", "aria-pressed") == "true"
 }
 
+test "each range button chooses its own range" {
+  tab = open_tab("/")
+  for shortest in [16, 8, 24] {
+    tab.click("/{shortest}–30")
+    expect saved(tab).scope == :from(shortest)
+    expect tab.count(css(".tile.unasked")) == shortest - 8
+  }
+}
+
 test "changing the range leaves a half-answered round to be finished" {
   tab = open_tab("/")
   tab.click("Walk me through it")

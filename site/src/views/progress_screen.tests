@@ -69,9 +69,10 @@ test "a miss opens with its own bits, however the table is sorted" {
 
 test "starting over asks first" {
   tab = after_three_misses()
+  before = saved(tab)
   tab.click("Start over")
   tab.click("Cancel")
-  expect saved(tab).learner.mistakes.size == 3
+  expect saved(tab) == before and before.learner.mistakes.size == 3
   tab.click("Start over")
   tab.click("Erase")
   expect saved(tab) == Drill()

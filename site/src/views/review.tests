@@ -22,11 +22,35 @@ test "a wrong boundary is lined up under the right one, with its wrong bits mark
   expect tab.is_visible("The block runs from 10.20.4.64 to 10.20.4.95.")
 }
 
+test "a wrong bit is marked in its own column, whichever octet it's in" {
+  tab = open_at(about("192.168.4.77/27", :first))
+  answer(tab, "64.169.36.66")
+  marked = [1, 2, 3, 4].flat_map(octet => [1, 2, 3, 4, 5, 6, 7, 8].map(place => {
+    // An octet's first child is its decimal value.
+    tab.count(css(".tone-wrong .octet:nth-child({octet}) .marked:nth-child({place + 1})"))
+  }))
+
+  expect bits_in(tab, 2) == "11000000101010000000010001000000"
+  expect bits_in(tab, 3) == "01000000101010010010010001000010"
+  expect marked.map(count => "{count}").join("") == "10000000000000010010000000000010"
+  expect tab.is_visible("4 wrong bits")
+}
+
+test "a wrong mask is lined up under the right one" {
+  tab = open_at(about("10.20.4.77/27", :mask))
+  answer(tab, "255.255.255.248")
+  expect tab.texts(css(".bit-row .label")) == ["Answer", "Yours"]
+  expect bits_in(tab, 1) == "11111111111111111111111111100000"
+  expect bits_in(tab, 2) == "11111111111111111111111111111000"
+  expect bits_in(tab, 2, ".marked") == "11"
+}
+
 test "for two devices, only the network bits that differ are marked" {
   tab = open_at(about("10.20.4.77/27", :neighbor(ip("10.20.4.98"))))
   tab.click("Yes")
   expect tab.is_visible("Not quite: probably wrong block size")
   expect tab.is_visible("They share 26 leading bits, but would need 27 to be in one /27.")
+  expect bits_in(tab, 1) == "00001010000101000000010001001101"
   expect bits_in(tab, 2) == "00001010000101000000010001100010"
   expect bits_in(tab, 2, ".marked") == "1" and bits_in(tab, 2, ".marked.cut") == "1"
 }
@@ -37,6 +61,8 @@ test "each route says whether it matches" {
   expect tab.texts(css(".bit-row strong")) == ["Packet", "/27 · yours", "/24", "/0"]
   expect tab.texts(css(".bit-row small")) == ["no match", "longest match", "matches"]
   expect tab.count(css(".bit.marked")) == 1 and bits_in(tab, 2, ".marked") == "0"
+  expect bits_in(tab, 1) == "00001010000101000000010001100000"
+  expect bits_in(tab, 2, ".network") == "000010100001010000000100010"
 }
 
 test "the verdict names the slip, with its numbers" {
