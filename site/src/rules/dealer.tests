@@ -32,6 +32,29 @@ test "a routing table has five different routes, and ends with the default" (
   expect table.last() == routes.default_route
 }
 
+test "the other device may be in the block on either side" {
+  var rng = random.new(1)
+  asked = List.filled_by(100, _ => deal(:neighbor, 27, edit rng))
+  offsets = asked.filter_map(one => Int((try one.probe()).bits) / 32 - one.host.bits / 32)
+  expect Set.of(offsets) == Set.of([-1, 0, 1])
+}
+
+test "the best route may be the question's own block, a broader rival or the default" {
+  var rng = random.new(1), own = 0, rival = 0, fallback = 0
+  for _ in 0..200 {
+    asked = deal(:route, 27, edit rng)
+    if asked.answer() == :route(asked.block()) {
+      own += 1
+    } else if asked.answer() == :route(routes.default_route) {
+      fallback += 1
+    } else {
+      rival += 1
+    }
+  }
+
+  expect own > 60 and rival > 60 and fallback > 0
+}
+
 test "every edge of every length can be dealt" {
   (edge, past_first, blocks) =
     each((Edge.before, -1, 0), (Edge.first, 0, 0), (Edge.last, -1, 1), (Edge.after, 0, 1))

@@ -28,6 +28,8 @@ pub table following(beat: Beat) -> Beat {
 const fresh_kinds: List<Kind> = [:neighbor, :neighbor, :mask, :first, :last, :route]
 
 pub fn Scope.has(self, length: Length) -> Bool {
+  claim result == (self == :only(length) or (self is :from(shortest) and shortest <= length))
+
   match self {
     :from(shortest) => length >= shortest
     :only(chosen) => length == chosen

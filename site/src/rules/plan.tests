@@ -1,0 +1,52 @@
+import ./examples { about }
+import ./round
+import ./steps { Piece }
+
+fn many_fresh(learner: Learner, scope: Scope) -> List<Question> {
+  var rng = random.new(1)
+  List.filled_by(600, _ => fresh_question(learner, scope, :mask, edit rng))
+}
+
+fn miss_piece(edit learner: Learner, length: Length, piece: Piece) {
+  learner.record_piece(about("10.20.4.77/{length}", :last), piece, 200)
+}
+
+fn get_right(edit learner: Learner, asked: Question) {
+  var played = round.Round(asked, [])
+  _ = played.accept(:whole(asked.answer()))
+  learner.record_round(played)
+}
+
+test "new questions reach every length in the range, and every kind but the last one asked" {
+  shortest = each(8, 16, 24)
+  asked = many_fresh(Learner(), :from(shortest))
+  for length in 8..=30 {
+    expect asked.any(one => one.length == length) == (length >= shortest)
+  }
+
+  for kind in Kind.all {
+    expect asked.any(one => one.kind() == kind) == (kind != :mask)
+  }
+}
+
+test "a solid length comes up less often" {
+  var learner = Learner()
+  for _ in 0..3 { get_right(edit learner, about("10.20.4.77/30", :last)) }
+  expect 120 < many_fresh(learner, :from(29)).count(asked => asked.length == 30) < 180
+}
+
+test "a step that is still in pieces is practiced before one that is on trial" {
+  var learner = Learner(), rng = random.new(1)
+  miss_piece(edit learner, 27, :block_size)
+  for _ in 0..2 { get_right(edit learner, about("10.20.4.77/26", :last)) }
+  miss_piece(edit learner, 20, :block_end)
+  (purpose, asked) = next_question(learner, :from(24), :step, :mask, edit rng)
+  expect purpose == :step(:end) and asked.length == 20
+}
+
+test "the weak length that owes the fewest edges is finished first" {
+  var learner = Learner(), rng = random.new(1)
+  for length in [20, 27, 29] { miss_piece(edit learner, length, :block_size) }
+  get_right(edit learner, dealer.deal_at_edge(:last, 27, edit rng))
+  expect nearest_to_recovery(learner, :from(24)) == 27
+}
