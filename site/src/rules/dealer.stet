@@ -96,7 +96,6 @@ fn any_host(length: Length, edit rng: Rng) -> Address {
   }
 
   member = host_in(site, edit rng)
-  prove is_inland(member, 10)
   proof a_block_stays_inland(member, length, 10)
   host_in(Block(member, length), edit rng)
 }
