@@ -74,6 +74,23 @@ test "a miss among routes names the route that was misjudged" {
     == Miss { slip: :wrong_size(27), block: cidr("10.20.4.112/28") }
 }
 
-test "any reply to any question can be examined" (question: Question, reply: Reply) {
-  expect (examine(question, reply) is none) == (reply == question.answer())
+// The blocks are built from plain values, since `stet test --js` can't generate a Block.
+test "any reply to any question can be examined" (
+  host: Address,
+  length: Length,
+  other: Address,
+  listed: List<(Address, Prefix)>,
+  given: Address,
+  prefix: Prefix,
+  is_inside: Bool,
+) {
+  table = listed.map(route => Block(route.0, route.1))
+  asks: List<Ask> = [:mask, :first, :last, :neighbor(other), :route(other, table)]
+  replies: List<Reply> = [:address(given), :inside(is_inside), :route(Block(given, prefix))]
+  for ask in asks {
+    question = Question { host, length, ask }
+    for reply in replies + table.map(route => Reply.route(route)) {
+      expect (examine(question, reply) is none) == (reply == question.answer())
+    }
+  }
 }
