@@ -9,40 +9,49 @@ A drill for IPv4 subnetting that runs in the browser. It asks for masks, for a b
 It's written in Stet, whose pages are experimental. It needs Node 22.15 or later to run, and Chromium for a few of its tests.
 
     stet run --watch    # serves it at http://127.0.0.1:8080
-    stet test
+    stet test           # add --js to try the rules as JavaScript, which is how they ship
     stet prove
     stet release        # writes the site to site/dist
 
 ## The rules that it keeps
 
-A *clean round* is a question that was answered correctly, along with any small questions ahead of it, without a walk-through. The proofs are about the functions in site/src/rules/, for calls that return. That the page calls them properly, all that it draws, and that nothing panics are only tested.
+A *clean round* is a question that was answered correctly, along with every small question ahead of it, without a walk-through. That is proved to be just what the code counts as clean.
+
+The proofs are about the functions in site/src/rules/, up to the methods of `Drill` that the page calls, and they cover calls that return. That the page calls them properly, saves the result and draws it is only tested. Reading an answer, examining it and making up a question of a given kind and length are proved never to panic. For the rest, including the choice of what to ask, that's only tested.
 
 **Answers come exactly from the bits.**
-- Proved: every bit of a mask, and of a block's first and last address. Two devices share a subnet exactly when they have that many leading bits in common. The best route holds the address, and no listed route that holds it is longer. The head arithmetic for block sizes, mask values and edges agrees with the bits.
-- Tested: that the other kinds of question ask for the right one of those results, and the rest of the small questions. Blocks are also compared with Stet's own address library.
+- Proved: the answer to each of the five kinds of question. That's every bit of a mask, and of a block's first and last address. Two devices share a subnet exactly when they have that many leading bits in common. The best route holds the address, and no listed route that holds it is longer. The small questions' answers agree with the bits, and together they make up the whole address or mask.
+- Tested: that the question on the screen is the one that's marked, by a player who reads only the screen and does her own arithmetic. Blocks are also compared with Stet's own address library.
+
+**An answer is recorded as it was given, for the round that was on show.**
+- Proved: an answer that the round is waiting for is added to it as it was typed or chosen, and is passed on to the learner's record. No answer is taken back or given twice, and nothing but an answer changes that record. The check that the page makes first changes nothing if the saved round isn't the one that it's given.
+- Tested: that answers, "Walk me through it" and Next all go through that check, with the round that was on show, even when the tab has missed another tab's save. "Start over" replaces the whole drill, and is proved to happen only after a yes in a dialog.
 
 **A miss is examined in binary.**
-- Proved: an answer is called a miss exactly when it's wrong. A boundary that is one address out is called an off-by-one. A wrong mask or boundary that would be right for another length from /8 to /30 is traced to such a length.
-- Tested: the other slips, and all diagnosis of yes-or-no answers and routes. A diagnosis is the likeliest explanation, and can't be certain.
+- Proved: an answer is called a miss exactly when it's wrong. A slip that's named fits the answer, so a wrong size is one that would have given it. A boundary that is one address out is called an off-by-one, and so is a wrong yes or no about an address at a block's edge. A wrong mask or boundary that would be right for another length from /8 to /30 is traced to such a length.
+- Tested: that the other slips are noticed at all, including every slip among routes, and which is named when several fit. So is the drawing of the bits. A diagnosis is the likeliest explanation, and can't be certain.
 
-**Only the troublesome step is broken up.** It's asked in two pieces, then as one prompt, and then left for you to do unaided. Each clean round that uses it moves it on.
-- Proved: a miss breaks out the step that it's blamed on, and changes no other. A new question has small questions only for steps that are broken out. A step folds back in only after a clean round with no prompts, at the length where it slipped, and never on a yes or a no.
-- Tested: which step each slip is blamed on, what counts as clean, the order of the stages, and that right answers always fold everything in eventually.
+**Only the troublesome step is broken up.** It's asked in two pieces, then as one prompt, and then left for you to do unaided.
+- Proved: which step each slip is blamed on. A miss breaks out that step at the length where it slipped, and changes no other. A new question has just the small questions that its broken-out steps have reached. Each clean round that uses a step moves it on one stage, as far as the unaided one. From there it folds back in exactly when such a round has no prompts, is at that length, and isn't a yes or a no. A turn that is set aside for steps practices one at that length, unless you've chosen to drill a length that has none.
+- Tested: which steps each kind of question uses, the order of the small questions, which step is practiced first, and that right answers always fold everything in eventually.
 
 **A weak prefix length is practiced just inside and just outside a block.**
-- Proved: after a miss, the length owes four edges, which are a block's first and last address and the two beside them. Only a clean round at that length and edge settles one. On a turn that is set aside for edges, the question is at an edge that is owed, unless you've chosen to drill a length that owes none.
-- Tested: that the two outside addresses are exactly one away, and that those turns come round, so that with right answers all four edges come up within eight questions of a first miss.
+- Proved: after a miss, the length owes four edges, which are a block's first and last address, the one just before it and the one just after. An edge is settled exactly by a clean round about that very address, at that length. An edge check's answer turns on which side of the edge the address is. While a length is weak and you keep to the same range, at most two questions come between checks of an edge that is owed, however you answer. If you choose to drill one length, only that one is asked.
+- Tested: which weak length goes first, and that with right answers all four edges come up within eight questions of a first miss.
 
 **A malformed address is sent back, and never recorded.**
-- Proved: apart from spaces round it, text is accepted exactly when it's an address written as four plain numbers with dots. Text that is sent back leaves the drill exactly as it was.
+- Proved: apart from spaces round it, text is accepted as an address exactly when it's written as four plain numbers with dots, and as a small answer exactly when it's a number from 0 to 256. Text that is sent back leaves the drill exactly as it was.
 - Tested: the messages, that the text stays in the field, and that the saved progress doesn't change.
+
+The totals and the typical time on the Progress screen, and the Explore bench, are only tested. Saved progress is checked as it's read, but only for its form, so one that has been edited by hand is believed.
 
 ## Where the brief was silent
 
 - A leading zero, as in 10.020.4.1, is malformed, since tools disagree on what it means. A comma becomes a dot as you type an answer, since some phones' number pads have no dot.
 - A well-formed address that can't be a mask, such as 255.255.255.223, is a miss.
 - A block includes its network and broadcast addresses. No device has those, so they're shown as lines from a firewall log.
-- Any miss makes its length weak. One that fits no known slip, or is only miscopied, breaks out no step.
+- Any miss makes its length weak. One that fits no known slip, or is only miscopied, breaks out no step. Among routes, the weak length is that of the route that was misjudged.
+- If another tab has moved the drill on, an answer here isn't counted, and the page catches up.
 
 ## The code
 
