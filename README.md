@@ -24,8 +24,8 @@ The proofs are about the functions in site/src/rules/, up to the methods of `Dri
 - Tested: that the question on the screen is the one that's marked, by a player who reads only the screen and does her own arithmetic. Blocks are also compared with Stet's own address library.
 
 **An answer is recorded as it was given, for the round that was on show.**
-- Proved: an answer that the round is waiting for is added to it as it was typed or chosen, and is passed on to the learner's record. No answer is taken back or given twice, and nothing but an answer changes that record. The check that the page makes first changes nothing if the saved round isn't the one that it's given.
-- Tested: that answers, "Walk me through it" and Next all go through that check, with the round that was on show, even when the tab has missed another tab's save. "Start over" replaces the whole drill, and is proved to happen only after a yes in a dialog.
+- Proved: an answer that the round is waiting for is added to it as it was typed or chosen, and is passed on to the learner's record. No answer is taken back or given twice, and within a drill nothing but an answer changes that record. The check that the page makes first changes nothing if the saved round isn't the one that it's given.
+- Tested: that answers, "Walk me through it" and Next all go through that check, with the round that was on show, even when the tab has missed another tab's save. "Start over" is outside these proofs, since it replaces the whole drill, and is tested to ask first.
 
 **A miss is examined in binary.**
 - Proved: an answer is called a miss exactly when it's wrong. A slip that's named fits the answer, so a wrong size is one that would have given it. A boundary that is one address out is called an off-by-one, and so is a wrong yes or no about an address at a block's edge. A wrong mask or boundary that would be right for another length from /8 to /30 is traced to such a length.
