@@ -2,6 +2,7 @@ import ./block { Edge }
 import ./examples { about, ip }
 import ./ladder { Rung }
 import ./question { Length, Reply }
+import ./steps { Piece }
 
 type Move =
   | right
@@ -124,4 +125,37 @@ test "an answer that was wrong or had prompts isn't timed" {
   answer_pieces(edit drill)
   drill.enter(:whole(drill.round.question.answer()), took: 1s)
   expect drill.round.is_clean() and drill.pace.typical_seconds() is none
+}
+
+// A drill in which each of these small questions has been missed, at its length.
+fn after_missing(misses: [(Piece, Length)]) -> Drill {
+  var known = Learner()
+  for (piece, length) in misses {
+    known.record_piece(about("10.20.4.77/{length}", :last), piece, 200)
+  }
+
+  Drill { ..Drill(), learner: known }
+}
+
+test "a length that she keeps missing doesn't take another's edge checks" {
+  var drill = after_missing([(:block_size, 25), (:block_size, 30)])
+  for _ in 0..40 {
+    play(edit drill, if drill.round.question.length == 30 { :off_by_one } else { :right }, 1)
+  }
+
+  expect drill.learner.standing(30).strength() == :weak
+  expect drill.learner.standing(25).owed == []
+}
+
+test "a step that she keeps missing doesn't take another's practice" {
+  var drill = after_missing([(:longest_match, 27), (:fill_octet, 20)])
+  for _ in 0..40 {
+    play(
+      edit drill,
+      if drill.round.question.ask is :route(_, _) { :wrong_piece } else { :right },
+      1,
+    )
+  }
+
+  expect drill.learner.ladder.broken.keys() == [:specificity]
 }
