@@ -2,7 +2,7 @@ import ./block { Edge }
 import ./examples { about, ip }
 import ./ladder { Rung }
 import ./question { Length, Reply }
-import ./steps { Piece }
+import ./steps { Piece, Step }
 
 type Move =
   | right
@@ -158,4 +158,43 @@ test "a step that she keeps missing doesn't take another's practice" {
   }
 
   expect drill.learner.ladder.broken.keys() == [:specificity]
+}
+
+// A step can't be tried unaided in a question that would have another step's prompts.
+fn can_be_practiced(drill: Drill, step: Step) -> Bool {
+  broken = drill.learner.ladder.broken
+  own = broken.get(step) else return false
+  own.rung is not :trial or broken.all((other, breakout) => {
+    breakout.rung is :trial or not other.is_needed_for(own.kind_to_practice(step), own.length)
+  })
+}
+
+// Steps get one question in four, and so does the length that has waited longest.
+test "however she answers, each weak length and each broken step gets its turn" (
+  misses: List<(Piece, Length)>,
+  habits: List<Move>,
+  seed: u32,
+) {
+  moves = habits.filter(move => move is not :rescope(_)) + [:wrong_piece]
+  var drill = after_missing(misses.filter(miss => miss.0.step() is not :fill or miss.1 < 24))
+  var length_waits = Map<Length, Int>(), step_waits = Map<Step, Int>()
+  for turn in 0..120 {
+    asked = drill.round.question
+    for length in question.all_lengths {
+      is_checked = asked.length == length and asked.tested_edge() is not none
+      is_waiting = drill.learner.standing(length).strength() is :weak and not is_checked
+      edit waited = length_waits.get_or_insert(length, 0)
+      waited = if is_waiting { waited + 1 } else { 0 }
+      expect waited <= 4 * 23
+    }
+
+    for step in Step.all {
+      is_waiting = can_be_practiced(drill, step) and drill.purpose != :step(step)
+      edit waited = step_waits.get_or_insert(step, 0)
+      waited = if is_waiting { waited + 1 } else { 0 }
+      expect waited <= 4 * 7
+    }
+
+    play(edit drill, moves[turn % moves.size], seed)
+  }
 }
