@@ -32,12 +32,12 @@ The proofs are about the functions in site/src/rules/, up to the methods of `Dri
 - Tested: that the other slips are noticed at all, including every slip among routes, and which is named when several fit. So is the drawing of the bits. A diagnosis is the likeliest explanation, and can't be certain.
 
 **Only the troublesome step is broken up.** It's asked in two pieces, then as one prompt, and then left for you to do unaided.
-- Proved: which step each slip is blamed on. A miss breaks out that step at the length where it slipped, and changes no other. A new question has just the small questions that its broken-out steps have reached. Each clean round that uses a step moves it on one stage, as far as the unaided one. From there it folds back in exactly when such a round has no prompts, is at that length, and isn't a yes or a no. A turn that is set aside for steps practices one at that length, unless you've chosen to drill a length that has none.
-- Tested: which steps each kind of question uses, the order of the small questions, which step is practiced first, and that right answers always fold everything in eventually.
+- Proved: which step each slip is blamed on. A miss breaks out that step at the length where it slipped, and changes no other. A new question has just the small questions that its broken-out steps have reached. Each clean round that uses a step moves it on one stage, as far as the unaided one. From there it folds back in exactly when such a round has no prompts, is at that length, and isn't a yes or a no. A turn that is set aside for steps practices one at that length, unless you've chosen to drill a length that has none. It goes to the step whose last turn was longest ago, passing over any that is held up.
+- Tested: which steps each kind of question uses, the order of the small questions, and that a step is held up just while other steps' prompts would spoil its unaided try. So is that any other step waits at most 28 questions however you answer, and that right answers always fold everything in eventually.
 
 **A weak prefix length is practiced just inside and just outside a block.**
-- Proved: after a miss, the length owes four edges, which are a block's first and last address, the one just before it and the one just after. An edge is settled exactly by a clean round about that very address, at that length. An edge check's answer turns on which side of the edge the address is. While a length is weak and you keep to the same range, at most two questions come between checks of an edge that is owed, however you answer. If you choose to drill one length, only that one is asked.
-- Tested: which weak length goes first, and that with right answers all four edges come up within eight questions of a first miss.
+- Proved: after a miss, the length owes four edges, which are a block's first and last address, the one just before it and the one just after. An edge is settled exactly by a clean round about that very address, at that length. An edge check's answer turns on which side of the edge the address is. While any length is weak and you keep to the same range, at most two questions come between checks of an edge that some length owes, however you answer. A turn that is set aside for the longest wait goes to the weak length whose last check was longest ago. If you choose to drill one length, only that one is asked.
+- Tested: that those turns come often enough for no weak length to wait more than 92 questions, even if all 23 are weak. So is that the other checks go to the length that owes the fewest edges, and that with right answers all four edges come up within eight questions of a first miss.
 
 **A malformed address is sent back, and never recorded.**
 - Proved: apart from spaces round it, text is accepted as an address exactly when it's written as four plain numbers with dots, and as a small answer exactly when it's a number from 0 to 256. Text that is sent back leaves the drill exactly as it was.

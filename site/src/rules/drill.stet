@@ -5,8 +5,10 @@ import ./address { Address }
 import ./learner { Learner }
 import ./pace { Pace }
 import ./plan { Beat, Purpose, Scope }
-import ./question { Question }
+import ./question { Length, Question }
 import ./round { Entry, Retype, Round }
+import ./steps { Step }
+import ./turns { Turns }
 
 // These two look like neighbors, and aren't.
 const opening = Question {
@@ -23,6 +25,7 @@ pub type Drill {
   pub readonly number: Int = 1,
   pub readonly pace: Pace = Pace(),
   beat: Beat = :step,
+  turns: Turns = Turns(),
 }
   // Nothing is held against her, or credited to her, without a new answer to the question in hand.
   claim every pub method {
@@ -114,23 +117,53 @@ pub fn Drill.next(edit self, seed: Int) {
   claim identical(@learner, old @learner) and @scope == old @scope
   claim if old @round.is_finished() { @is_newly_dealt() } else { identical(self, old self) }
 
-  // However she answers, a weak length can't be put off.
+  // However she answers, edge checks can't be put off.
   claim if old @round.is_finished() and plan.has_weak_length(@learner, @scope) {
     plan.probes_owed_edge(@learner, @round.question) or @longest_wait() < (old self).longest_wait()
   }
 
-  if not @round.is_finished() { return }
+  claim if old @round.is_finished() {
+    has_used_its_turn(old self, self) and @number == old @number + 1
+  }
 
-  // A miss on a new question is followed up at once, while it's fresh in her mind.
+  if not @round.is_finished() { return }
+  match @purpose {
+    :step(step) => @turns.record_practice(step, @number)
+    :edge => @turns.record_check(@round.question.length, @number)
+    :fresh => {}
+  }
+
+  // After a miss on a new question, steps get their turn at once, while it's fresh in her mind.
   is_new_miss = @purpose is :fresh and not @round.is_clean()
   @beat = if is_new_miss { :step } else { plan.following(@beat) }
   @number += 1
   @deal(seed)
 }
 
+// The step or the length that the question was set aside for goes to the back, and no other moves.
+spec fn has_used_its_turn(before: Drill, after: Drill) -> Bool {
+  moves_its_step = every step: Step {
+    after.turns.last_practice(step)
+      == if before.purpose == :step(step) {
+        before.number
+      } else {
+        before.turns.last_practice(step)
+      }
+  }
+
+  moves_its_length = every length: Length {
+    is_checked = before.purpose is :edge and before.round.question.length == length
+    after.turns.last_check(length)
+      == if is_checked { before.number } else { before.turns.last_check(length) }
+  }
+
+  moves_its_step and moves_its_length
+}
+
 // A question that hasn't been started is replaced, and any other is left to be finished.
 pub fn Drill.set_scope(edit self, scope: Scope, seed: Int) {
   claim identical(@learner, old @learner) and @scope == scope and @beat == old @beat
+  claim identical(@turns, old @turns)
   claim if scope != old @scope and old @round.numbers.is_empty() and old @round.reply is none {
     @is_newly_dealt()
   } else {
@@ -149,7 +182,8 @@ fn Drill.deal(edit self, seed: Int) {
   }
 
   var rng = random.new(seed)
-  (purpose, asked) = plan.next_question(@learner, @scope, @beat, @round.question.kind(), edit rng)
+  (purpose, asked) =
+    plan.next_question(@learner, @turns, @scope, @beat, @round.question.kind(), edit rng)
   @purpose = purpose
   @round = Round(asked, @learner.ladder.prompts_for(asked))
 }
@@ -173,6 +207,7 @@ spec fn Drill.is_newly_dealt(self) -> Bool {
   asked = @round.question
   @round == Round(asked, @learner.ladder.prompts_for(asked))
     and plan.is_planned(@learner, @scope, @beat, @purpose, asked)
+    and plan.jumps_no_queue(@learner, @turns, @scope, @beat, @purpose, asked)
 }
 
 // The most questions that can come between this one and the next edge check.

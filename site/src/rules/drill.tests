@@ -1,8 +1,8 @@
 import ./block { Edge }
 import ./examples { about, ip }
 import ./ladder { Rung }
-import ./question { Length, Reply }
-import ./steps { Piece, Step }
+import ./question { Reply }
+import ./steps { Piece }
 
 type Move =
   | right

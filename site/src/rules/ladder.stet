@@ -110,6 +110,14 @@ pub fn Ladder.prompts_for(self, question: Question) -> List<Piece> {
   Piece.all.filter(piece => piece.step().is_part_of(question) and @asks(piece))
 }
 
+// Whether the step is on trial, in a kind of question that still has another step's prompts.
+pub fn Ladder.is_held_up(self, step: Step) -> Bool {
+  own = @broken.get(step) else return false
+  own.rung is :trial and Piece.all.any(piece => {
+    piece.step().is_needed_for(own.kind_to_practice(step), own.length) and @asks(piece)
+  })
+}
+
 fn Ladder.asks(self, piece: Piece) -> Bool {
   breakout = @broken.get(piece.step()) else return false
   match breakout.rung {

@@ -5,6 +5,7 @@ import ./dealer
 import ./learner { Learner }
 import ./question { Kind, Length, Question }
 import ./steps { Step }
+import ./turns { Turns }
 
 // New questions come from the scope. Repairs go on at any length, unless the scope is just one.
 pub type Scope = from(Length) | only(Length)
@@ -44,6 +45,7 @@ pub fn Scope.repairs(self, length: Length) -> Bool {
 
 pub fn next_question(
   learner: Learner,
+  turns: Turns,
   scope: Scope,
   beat: Beat,
   previous: Kind,
@@ -55,9 +57,13 @@ pub fn next_question(
   }
 
   claim is_planned(learner, scope, beat, result.0, result.1)
+  claim jumps_no_queue(learner, turns, scope, beat, result.0, result.1)
 
-  if beat is :step and step_practice(learner, scope, edit rng) is some(practice) { return practice }
-  if beat is not :fresh and nearest_to_recovery(learner, scope) is some(length) {
+  if beat is :step and step_practice(learner, turns, scope, edit rng) is some(practice) {
+    return practice
+  }
+
+  if beat is not :fresh and length_to_check(learner, turns, scope, beat) is some(length) {
     owed = learner.standing(length).owed
     return (:edge, dealer.deal_at_edge(owed[rng.below(owed.size)], length, edit rng))
   }
@@ -65,35 +71,49 @@ pub fn next_question(
   (:fresh, fresh_question(learner, scope, previous, edit rng))
 }
 
-// The lowest rung goes first, since its prompts would spoil another step's trial.
-fn step_practice(learner: Learner, scope: Scope, edit rng: Rng) -> (Purpose, Question)? {
+// Steps take turns, except that a trial waits for as long as other steps' prompts would spoil it.
+fn step_practice(
+  learner: Learner,
+  turns: Turns,
+  scope: Scope,
+  edit rng: Rng,
+) -> (Purpose, Question)? {
   claim (result is not none) == has_broken_step(learner, scope)
   claim if result is some((purpose, asked)) {
     purpose is :step(step) and practices(learner, step, asked) and scope.repairs(asked.length)
   }
 
+  claim if result is some((:step(step), _)) { is_next_step(learner, turns, scope, step) }
+
   in_scope = learner.ladder.broken
     .map((step, breakout) => (step, breakout))
     .filter(((_, breakout)) => scope.repairs(breakout.length))
-  (step, breakout) = try in_scope.min_by(entry => Int(entry.1.rung))
+  (step, breakout) = try in_scope.min_by(
+    entry => (learner.ladder.is_held_up(entry.0), turns.last_practice(entry.0), Int(entry.1.rung))
+  )
   (:step(step), dealer.deal(breakout.kind_to_practice(step), breakout.length, edit rng))
 }
 
-fn nearest_to_recovery(learner: Learner, scope: Scope) -> Length? {
+// One edge check goes to the length that has waited longest, so that none is left out. The other
+// goes to the one that is nearest to recovery, so that they get finished.
+fn length_to_check(learner: Learner, turns: Turns, scope: Scope, beat: Beat) -> Length? {
   claim (result is not none) == has_weak_length(learner, scope)
   claim if result is some(length) {
     scope.repairs(length) and not learner.standing(length).owed.is_empty()
   }
 
-  var nearest: Length? = none
-  for length in 8..=30 {
-    owed = learner.standing(length).owed.size
-    if owed == 0 or not scope.repairs(length) { continue }
-    if nearest is some(other) and learner.standing(other).owed.size < owed { continue }
-    nearest = length
+  claim if beat is :first_edge and result is some(length) {
+    is_next_length(learner, turns, scope, length)
   }
 
-  nearest
+  weak = question.all_lengths.filter(
+    length => scope.repairs(length) and not learner.standing(length).owed.is_empty()
+  )
+  if beat is :first_edge {
+    weak.min_by(length => (turns.last_check(length), -length))
+  } else {
+    weak.min_by(length => (learner.standing(length).owed.size, -length))
+  }
 }
 
 fn fresh_question(learner: Learner, scope: Scope, previous: Kind, edit rng: Rng) -> Question {
@@ -121,6 +141,39 @@ pub spec fn is_planned(
     :step(step) => is_step_due and practices(learner, step, asked) and scope.repairs(asked.length)
     :edge => is_edge_due and probes_owed_edge(learner, asked) and scope.repairs(asked.length)
     :fresh => not is_step_due and not is_edge_due and scope.has(asked.length)
+  }
+}
+
+// A repair that she keeps missing can't take the turn of one that has waited longer.
+pub spec fn jumps_no_queue(
+  learner: Learner,
+  turns: Turns,
+  scope: Scope,
+  beat: Beat,
+  purpose: Purpose,
+  asked: Question,
+) -> Bool {
+  match purpose {
+    :step(step) => is_next_step(learner, turns, scope, step)
+    :edge if beat is :first_edge => is_next_length(learner, turns, scope, asked.length)
+    else => true
+  }
+}
+
+spec fn is_next_step(learner: Learner, turns: Turns, scope: Scope, step: Step) -> Bool {
+  every other, breakout in learner.ladder.broken {
+    if scope.repairs(breakout.length) and not learner.ladder.is_held_up(other) {
+      not learner.ladder.is_held_up(step)
+        and turns.last_practice(step) <= turns.last_practice(other)
+    }
+  }
+}
+
+spec fn is_next_length(learner: Learner, turns: Turns, scope: Scope, length: Length) -> Bool {
+  every other in 8..=30 {
+    if scope.repairs(other) and not learner.standing(other).owed.is_empty() {
+      turns.last_check(length) <= turns.last_check(other)
+    }
   }
 }
 

@@ -40,13 +40,23 @@ test "a step that is still in pieces is practiced before one that is on trial" {
   miss_piece(edit learner, 27, :block_size)
   for _ in 0..2 { get_right(edit learner, about("10.20.4.77/26", :last)) }
   miss_piece(edit learner, 20, :block_end)
-  (purpose, asked) = next_question(learner, :from(24), :step, :mask, edit rng)
+  (purpose, asked) = next_question(learner, Turns(), :from(24), :step, :mask, edit rng)
   expect purpose == :step(:end) and asked.length == 20
+}
+
+test "a trial waits out of turn only for a step whose prompts would spoil it" {
+  (piece, first) = each((Piece.block_end, Step.end), (Piece.longest_match, Step.size))
+  var learner = Learner(), taken = Turns(), rng = random.new(1)
+  miss_piece(edit learner, 27, :block_size)
+  for _ in 0..2 { get_right(edit learner, about("10.20.4.77/26", :last)) }
+  miss_piece(edit learner, 20, piece)
+  taken.record_practice(piece.step(), 5)
+  expect next_question(learner, taken, :from(24), :step, :mask, edit rng).0 == :step(first)
 }
 
 test "the weak length that owes the fewest edges is finished first" {
   var learner = Learner(), rng = random.new(1)
   for length in [20, 27, 29] { miss_piece(edit learner, length, :block_size) }
   get_right(edit learner, dealer.deal_at_edge(:last, 27, edit rng))
-  expect nearest_to_recovery(learner, :from(24)) == 27
+  expect length_to_check(learner, Turns(), :from(24), :second_edge) == 27
 }
