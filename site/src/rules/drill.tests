@@ -1,7 +1,8 @@
-import ./block { Edge }
-import ./examples { about, ip }
+import ./block { Block, Edge }
+import ./examples { about, ip, routing }
 import ./ladder { Rung }
 import ./question { Reply }
+import ./routes
 import ./steps { Piece }
 
 type Move =
@@ -196,5 +197,58 @@ test "however she answers, each weak length and each broken step gets its turn" 
     }
 
     play(edit drill, moves[turn % moves.size], seed)
+  }
+}
+
+// A slip that she makes whenever she has no prompts.
+table Habit      | step: Step {
+  double_size    | :size
+  half_size      | :size
+  first_usable   | :start
+  last_usable    | :end
+  zeros_after    | :fill
+  broadest_route | :specificity
+  first_match    | :specificity
+}
+
+fn reply_by(habit: Habit, asked: Question) -> Reply {
+  own = asked.block()
+  match (habit, asked.ask) {
+    (:double_size, :last) if asked.length == 21 => :address(Block(asked.host, 20).last())
+    (:half_size, :first) if asked.length == 21 => :address(Block(asked.host, 22).first)
+    (:first_usable, :first) => :address(Address { bits: own.first.bits + 1 })
+    (:last_usable, :last) => :address(Address { bits: own.last().bits - 1 })
+    (:last_usable, :route(destination, table)) =>
+      :route(routes.most_specific(table.filter(route => route.last() != destination), destination))
+    (:zeros_after, :last) if asked.length < 24 => :address(Address { bits: own.last().bits - 255 })
+    (:broadest_route, :route(_, _)) => :route(routes.default_route)
+    (:first_match, :route(destination, table)) =>
+      :route(table.first_where(route => route.holds(destination)) else routes.default_route)
+    else => asked.answer()
+  }
+}
+
+test "a step isn't folded in while she still makes its slip" {
+  listed = ["10.20.32.0/21", "10.20.0.0/16", "0.0.0.0/0"]
+  (habit, missed) = each(
+    (Habit.double_size, about("10.20.37.9/21", :last)),
+    (Habit.half_size, about("10.20.37.9/21", :first)),
+    (Habit.first_usable, about("10.20.37.9/21", :first)),
+    (Habit.last_usable, routing("10.20.39.255", listed)),
+    (Habit.zeros_after, about("10.20.37.9/21", :last)),
+    (Habit.broadest_route, routing("10.20.37.9", listed)),
+    (Habit.first_match, routing("10.20.37.9", [listed[1], listed[0], listed[2]])),
+  )
+  var drill = Drill(missed)
+  drill.enter(:whole(reply_by(habit, missed)))
+  drill.set_scope(each(Scope.only(21), Scope.from(16)), 1)
+  for turn in 0..300 {
+    expect drill.learner.ladder.broken.has(habit.step)
+    drill.next(turn)
+    answer_pieces(edit drill)
+    asked = drill.round.question
+    drill.enter(
+      :whole(if drill.round.pieces.is_empty() { reply_by(habit, asked) } else { asked.answer() })
+    )
   }
 }
