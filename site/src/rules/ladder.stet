@@ -74,6 +74,28 @@ pub fn Ladder.climb(edit self, step: Step, question: Question, had_prompts: Bool
   }
 }
 
+// Whether someone who still made the step's slip would get this question wrong.
+pub spec fn would_show_slip(step: Step, breakout: Breakout, asked: Question) -> Bool {
+  needs_its_length = every used in 8..=30 {
+    used == asked.length or Question { ..asked, length: used }.answer() != asked.answer()
+  }
+
+  // A slip in a typed answer may belong to that kind of answer alone.
+  repeats_the_kind = breakout.kind is :neighbor | :route or asked.kind() == breakout.kind
+  match step {
+    :octet | :size => asked.ask is :mask | :first | :last and needs_its_length and repeats_the_kind
+    :mask => asked.ask is :mask
+    :start => asked.ask is :first and needs_its_length
+    :end => asked.ask is :last and needs_its_length
+    :fill => asked.ask is :first | :last
+      and (breakout.kind is not :first | :last or asked.kind() == breakout.kind)
+      and asked.answer() is :address(right)
+      and right.octet(3) != asked.host.octet(3)
+    :specificity => asked.ask is :route(destination, table)
+      and table.count(route => route.first.shared_bits(destination) >= route.prefix) >= 2
+  }
+}
+
 // Where a step stands after a clean round. No rung is skipped, and the slip's place is remembered.
 pub spec fn climbed(
   was: Breakout?,

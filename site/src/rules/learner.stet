@@ -77,14 +77,15 @@ pub fn weak_length(miss: Miss, question: Question) -> Length {
   Length.of(miss.block.prefix) else question.length
 }
 
-// Only a clean round with no prompts folds a step in, and only one at an edge settles that edge.
+// Only a clean round with no prompts, in which the slip would have shown, folds a step in. Only one
+// at an edge settles that edge.
 pub spec fn has_earned_its_progress(before: Learner, after: Learner, round: Round) -> Bool {
   has_earned_its_steps = every step, breakout in before.ladder.broken {
     after.ladder.broken.has(step)
       or (round.is_clean()
         and round.pieces.is_empty()
         and round.question.length == breakout.length
-        and round.question.kind() is not :neighbor)
+        and ladder.would_show_slip(step, breakout, round.question))
   }
 
   has_earned_its_edges = every length: Length {
