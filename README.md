@@ -32,8 +32,10 @@ The proofs are about the functions in site/src/rules/, up to the methods of `Dri
 - Tested: that the other slips are noticed at all, including every slip among routes, and which is named when several fit. So is the drawing of the bits. A diagnosis is the likeliest explanation, and can't be certain.
 
 **Only the troublesome step is broken up.** It's asked in two pieces, then as one prompt, and then left for you to do unaided.
-- Proved: which step each slip is blamed on. A miss breaks out that step at the length where it slipped, and changes no other. A new question has just the small questions that its broken-out steps have reached. Each clean round that uses a step moves it on one stage, as far as the unaided one. From there it folds back in exactly when such a round has no prompts, is at that length, and isn't a yes or a no. A turn that is set aside for steps practices one at that length, unless you've chosen to drill a length that has none. It goes to the step whose last turn was longest ago, passing over any that is held up.
-- Tested: which steps each kind of question uses, the order of the small questions, and that a step is held up just while other steps' prompts would spoil its unaided try. So is that any other step waits at most 28 questions however you answer, and that right answers always fold everything in eventually.
+- Proved: which step each slip is blamed on. A miss breaks out that step at the length where it slipped, and changes no other. A new question has just the small questions that its broken-out steps have reached. Each clean round that uses a step moves it on one stage, as far as the unaided one.
+- Proved: from there it folds back in only on such a round that has no prompts, is at that length, and is a fair trial. For the longest match, that's a table in which several routes match. For any other step, it's a typed answer that no other length from /8 to /30 gives. An edge's trial asks for that very edge, and a trial of the later octets can't be passed by copying the device's. When a step's turn comes at this stage, it gets a fair trial, and a clean round of that with no prompts does fold it in.
+- Proved: a turn that is set aside for steps practices one at that length, unless you've chosen to drill a length that has none. It goes to the step whose last turn was longest ago, passing over any that is held up.
+- Tested: which steps each kind of question uses, the order of the small questions, and that a step is held up just while other steps' prompts would spoil its unaided try. So is that any other step waits at most 28 questions however you answer, that seven common wrong methods never fold a step in, and that right answers always fold everything in eventually.
 
 **A weak prefix length is practiced just inside and just outside a block.**
 - Proved: after a miss, the length owes four edges, which are a block's first and last address, the one just before it and the one just after. An edge is settled exactly by a clean round about that very address, at that length. An edge check's answer turns on which side of the edge the address is. While any length is weak and you keep to the same range, at most two questions come between checks of an edge that some length owes, however you answer. A turn that is set aside for the longest wait goes to the weak length whose last check was longest ago. If you choose to drill one length, only that one is asked.

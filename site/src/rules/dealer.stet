@@ -23,6 +23,18 @@ pub fn deal(kind: Kind, length: Length, edit rng: Rng) -> Question {
   Question { host, length, ask }
 }
 
+// A question in which a step can be tried unaided. At worst, about one in four will do.
+pub fn deal_telling(kind: Kind, length: Length, edit rng: Rng) -> Question {
+  proved require kind is not :neighbor
+  claim never panics
+  claim result.kind() == kind and result.length == length and result.is_telling()
+
+  loop {
+    asked = deal(kind, length, edit rng)
+    if asked.is_telling() { return asked }
+  }
+}
+
 // A question about the address that is just inside or just outside a block, at this edge.
 pub fn deal_at_edge(edge: Edge, length: Length, edit rng: Rng) -> Question {
   claim never panics

@@ -17,8 +17,9 @@ pub fn Breakout.kind_to_practice(self, step: Step) -> Kind {
   claim step.is_needed_for(result, @length) or (step is :fill and @length >= 24)
   claim if @rung is :trial { result is not :neighbor }
 
-  is_guessable_trial = @rung is :trial and @kind is :neighbor
-  if step.is_needed_for(@kind, @length) and not is_guessable_trial { return @kind }
+  // A slip in these steps shows in any typed answer. Each other step has one kind that asks for it.
+  would_show = step is :octet | :size | :fill and @kind is :mask | :first | :last
+  if step.is_needed_for(@kind, @length) and (@rung is not :trial or would_show) { return @kind }
   match step {
     :mask => :mask
     :octet | :start => :first
@@ -50,13 +51,14 @@ pub fn Ladder.climb(edit self, step: Step, question: Question, had_prompts: Bool
   claim if @broken.has(step) { (old @broken).has(step) }
 
   // A step folds back in only when it has been done unaided, at the prefix length where it went
-  // wrong, in a question that a coin couldn't have answered.
+  // wrong, in a telling question of the kind in which it's practiced.
   claim if (old @broken).get(step) is some(before) {
     spec is_earned = before.rung is :trial
       and step.is_part_of(question)
       and not had_prompts
       and question.length == before.length
-      and question.kind() is not :neighbor
+      and question.kind() == before.kind_to_practice(step)
+      and question.is_telling()
     @broken.has(step) == not is_earned
   }
 
@@ -68,7 +70,9 @@ pub fn Ladder.climb(edit self, step: Step, question: Question, had_prompts: Bool
     :pieces => @broken[step] = Breakout { ..breakout, rung: :prompt }
     :prompt => @broken[step] = Breakout { ..breakout, rung: :trial }
     :trial => {
-      is_fair_trial = question.length == breakout.length and question.kind() is not :neighbor
+      is_fair_trial = question.length == breakout.length
+        and question.kind() == breakout.kind_to_practice(step)
+        and question.is_telling()
       if is_fair_trial and not had_prompts { _ = @broken.swap_remove(step) }
     }
   }
@@ -84,10 +88,11 @@ pub spec fn would_show_slip(step: Step, breakout: Breakout, asked: Question) -> 
   repeats_the_kind = breakout.kind is :neighbor | :route or asked.kind() == breakout.kind
   match step {
     :octet | :size => asked.ask is :mask | :first | :last and needs_its_length and repeats_the_kind
-    :mask => asked.ask is :mask
+    :mask => asked.ask is :mask and needs_its_length
     :start => asked.ask is :first and needs_its_length
     :end => asked.ask is :last and needs_its_length
     :fill => asked.ask is :first | :last
+      and needs_its_length
       and (breakout.kind is not :first | :last or asked.kind() == breakout.kind)
       and asked.answer() is :address(right)
       and right.octet(3) != asked.host.octet(3)
@@ -103,9 +108,13 @@ pub spec fn climbed(
   question: Question,
   had_prompts: Bool,
 ) -> Breakout? {
+  claim if was is some(on_trial) and result is none { would_show_slip(step, on_trial, question) }
+
   before = try was
-  is_fair =
-    not had_prompts and question.length == before.length and question.ask is not :neighbor(_)
+  is_fair = not had_prompts
+    and question.length == before.length
+    and question.kind() == before.kind_to_practice(step)
+    and question.is_telling()
   match before.rung {
     _ if not step.is_part_of(question) => before
     :pieces => Breakout { ..before, rung: :prompt }

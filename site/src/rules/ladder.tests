@@ -34,3 +34,15 @@ test "a trial isn't passed with help, by a yes or no, or at another length" {
   ladder.climb(:size, about("10.20.4.77/24", :last), false)
   expect ladder == on_trial()
 }
+
+test "a trial isn't passed in another kind of question, or where another size gives the answer" {
+  var ladder = on_trial()
+  ladder.climb(:size, about("10.20.4.77/27", :mask), false)
+
+  // The first ends where its /26 does, and the second where its /28 does.
+  for device in ["10.20.4.100/27", "10.20.4.85/27"] {
+    ladder.climb(:size, about(device, :last), false)
+  }
+
+  expect ladder == on_trial()
+}

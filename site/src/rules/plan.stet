@@ -79,8 +79,8 @@ fn step_practice(
   edit rng: Rng,
 ) -> (Purpose, Question)? {
   claim (result is not none) == has_broken_step(learner, scope)
-  claim if result is some((purpose, asked)) {
-    purpose is :step(step) and practices(learner, step, asked) and scope.repairs(asked.length)
+  claim if result is some((purpose, dealt)) {
+    purpose is :step(step) and practices(learner, step, dealt) and scope.repairs(dealt.length)
   }
 
   claim if result is some((:step(step), _)) { is_next_step(learner, turns, scope, step) }
@@ -91,7 +91,14 @@ fn step_practice(
   (step, breakout) = try in_scope.min_by(
     entry => (learner.ladder.is_held_up(entry.0), turns.last_practice(entry.0), Int(entry.1.rung))
   )
-  (:step(step), dealer.deal(breakout.kind_to_practice(step), breakout.length, edit rng))
+  kind = breakout.kind_to_practice(step)
+  asked = if breakout.rung is :trial {
+    dealer.deal_telling(kind, breakout.length, edit rng)
+  } else {
+    dealer.deal(kind, breakout.length, edit rng)
+  }
+
+  (:step(step), asked)
 }
 
 // One edge check goes to the length that has waited longest, so that none is left out. The other
@@ -185,6 +192,7 @@ spec fn practices(learner: Learner, step: Step, asked: Question) -> Bool {
   learner.ladder.broken.get(step) is some(breakout)
     and asked.length == breakout.length
     and asked.kind() == breakout.kind_to_practice(step)
+    and (breakout.rung is not :trial or asked.is_telling())
 }
 
 pub spec fn has_weak_length(learner: Learner, scope: Scope) -> Bool {

@@ -75,6 +75,23 @@ pub fn Question.answer(self) -> Reply {
   }
 }
 
+// Whether it's hard to be right by a wrong method. A block often shares an end with one of another
+// size, and where few routes match, the first or the broadest of them is often the best.
+pub fn Question.is_telling(self) -> Bool {
+  match @ask {
+    :mask => true
+    :first | :last => @answer() is :address(end)
+      and end.octet(3) != @host.octet(3)
+      and all_lengths.all(
+        used => used == @length or Question { ..self, length: used }.answer() != @answer()
+      )
+    :neighbor(_) => false
+    // No route but the default is broader than a /8.
+    :route(destination, table) => table.count(route => route.holds(destination))
+      >= if @length == 8 { 2 } else { 3 }
+  }
+}
+
 // The address that has to be placed inside or outside the block, if there is one.
 pub fn Question.probe(self) -> Address? {
   match @ask {
