@@ -132,3 +132,13 @@ test "among routes, the number line shows the one that was misjudged" {
   expect tab.has_text(css("#verdict"), "would match as a /27, with 32 addresses. A /28 has 16")
   expect tab.texts(css(".block.own span")) == [".112", ".127"]
 }
+
+test "unfinished octets are explained with the bits that they should have had" {
+  (ask, typed, advice) = each(
+    (Ask.first, "10.20.32.9", "first address, every host bit is 0"),
+    (Ask.last, "10.20.47.9", "last, every host bit is 1"),
+  )
+  tab = open_at(about("10.20.37.9/20", ask))
+  answer(tab, typed)
+  expect tab.is_visible("Not quite: unfinished octets") and tab.has_text(css("#verdict"), advice)
+}
