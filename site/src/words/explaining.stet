@@ -39,8 +39,7 @@ pub fn slip_detail(miss: Miss, reply: Reply) -> Text {
     :other_end(:first) => "That’s the block’s last address. In its first, every host bit is 0."
     :other_end(:last) => "That’s the block’s first address. In its last, every host bit is 1."
     :wrong_block => "That’s an edge of a /{prefix} block, but not of the one that holds the device."
-    :unfilled =>
-      "The {octet} is right. All that comes after it is host bits, so those have to be set too."
+    :unfilled => "The {octet} is right. All that comes after it is host bits. In a block’s first address, every host bit is 0, and in its last, every host bit is 1."
     :wildcard =>
       "That’s the wildcard mask, with every bit flipped. A subnet mask has its ones on the left."
     :not_a_mask =>
