@@ -13,6 +13,15 @@ It's written in Stet, whose pages are experimental. It needs Node 22.15 or later
     stet prove
     stet release        # writes the site to site/dist
 
+## Open questions for the owner
+
+- **Should edge checks be harder to guess?** Most are a yes or a no, so someone who tosses a coin for those clears a weak length in about 14 checks. A check also counts after small questions that have worked out the edge. The alternative is to have her type the edge, or to count only unaided checks.
+- **Should a step remember every length at which it slipped?** It keeps only the latest, so after slips at /21 and then /24, a trial at /24 folds it in. The /21 still owes its edges. The alternative is a trial at each.
+- **Should a miscopied octet count as a miss?** It makes the length weak, though the page says that her arithmetic is right. At /8, /16 and /24 that name also covers any answer whose host octets are right, even the mask itself. The alternative is to send it back for retyping.
+- **Should picking a wrong route also count against the question's own length?** Only the misjudged route's length is marked, so the one that she's drilling can become solid across such a miss.
+- **Should changing the range keep a question that she's looking at?** Until one of its parts has been answered it's replaced, along with any half-typed text or walk-through, and even from a tab that hasn't shown it. Nothing is recorded. The alternative is to change range at the next question.
+- **Should a save that was edited by hand be checked further?** Totals are shown as they're given, and a table of ten or more routes breaks the question that has it. The page never writes such a save.
+
 ## The rules that it keeps
 
 A *clean round* is a question that was answered correctly, along with every small question ahead of it, without a walk-through. That is proved to be just what the code counts as clean.
@@ -34,12 +43,12 @@ The proofs are about the functions in site/src/rules/, up to the methods of `Dri
 **Only the troublesome step is broken up.** It's asked in two pieces, then as one prompt, and then left for you to do unaided.
 - Proved: which step each slip is blamed on. A miss breaks out that step at the length where it slipped, and changes no other. A new question has just the small questions that its broken-out steps have reached. Each clean round that uses a step moves it on one stage, as far as the unaided one.
 - Proved: from there it folds back in only on such a round that has no prompts, is at that length, and is a fair trial. For the longest match, that's a table in which several routes match. For any other step, it's a typed answer that no other length from /8 to /30 gives. An edge's trial asks for that very edge, and a trial of the later octets can't be passed by copying the device's. When a step's turn comes at this stage, it gets a fair trial, and a clean round of that with no prompts does fold it in.
-- Proved: a turn that is set aside for steps practices one at that length, unless you've chosen to drill a length that has none. It goes to the step whose last turn was longest ago, passing over any that is held up.
-- Tested: which steps each kind of question uses, the order of the small questions, and that a step is held up just while other steps' prompts would spoil its unaided try. So is that any other step waits at most 28 questions however you answer, that seven common wrong methods never fold a step in, and that right answers always fold everything in eventually.
+- Proved: a turn that is set aside for steps practices one at that length, unless you've chosen to drill a length that has none. It goes to the step whose last turn was longest ago, passing over any that is held up unless they all are.
+- Tested: which steps each kind of question uses, the order of the small questions, and that a step is held up just while other steps' prompts would spoil its unaided try. So is that, while you keep to a range, any other step waits at most 28 questions however you answer. So are seven common wrong methods, none of which folds its step in, and that right answers always fold everything in eventually.
 
 **A weak prefix length is practiced just inside and just outside a block.**
-- Proved: after a miss, the length owes four edges, which are a block's first and last address, the one just before it and the one just after. An edge is settled exactly by a clean round about that very address, at that length. An edge check's answer turns on which side of the edge the address is. While any length is weak and you keep to the same range, at most two questions come between checks of an edge that some length owes, however you answer. A turn that is set aside for the longest wait goes to the weak length whose last check was longest ago. If you choose to drill one length, only that one is asked.
-- Tested: that those turns come often enough for no weak length to wait more than 92 questions, even if all 23 are weak. So is that the other checks go to the length that owes the fewest edges, and that with right answers all four edges come up within eight questions of a first miss.
+- Proved: after a miss, the length owes four edges, which are a block's first and last address, the one just before it and the one just after. An edge is settled exactly by a clean round about that very address, at that length. An edge check's answer turns on which side of the edge the address is. While any length is weak and you keep to the same range, at most two questions come between checks of an edge that some length owes, however you answer. Some of those checks are set aside for the weak length whose last one was longest ago, and go to no other. If you choose to drill one length, only that one is asked.
+- Tested: that those come often enough for no weak length to wait more than 92 questions, even if all 23 are weak. So is that the other checks go to the length that owes the fewest edges, and that with right answers all four edges come up within eight questions of a first miss.
 
 **A malformed address is sent back, and never recorded.**
 - Proved: apart from spaces round it, text is accepted as an address exactly when it's written as four plain numbers with dots, and as a small answer exactly when it's a number from 0 to 256. Text that is sent back leaves the drill exactly as it was.

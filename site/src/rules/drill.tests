@@ -177,6 +177,8 @@ test "however she answers, each weak length and each broken step gets its turn" 
   seed: u32,
 ) {
   moves = habits.filter(move => move is not :rescope(_)) + [:wrong_piece]
+
+  // From /24 on there are no later octets, so those are never asked, and can't be missed.
   var drill = after_missing(misses.filter(miss => miss.0.step() is not :fill or miss.1 < 24))
   var length_waits = Map<Length, Int>(), step_waits = Map<Step, Int>()
   for turn in 0..120 {

@@ -17,9 +17,10 @@ pub fn Breakout.kind_to_practice(self, step: Step) -> Kind {
   claim step.is_needed_for(result, @length) or (step is :fill and @length >= 24)
   claim if @rung is :trial { result is not :neighbor }
 
-  // A slip in these steps shows in any typed answer. Each other step has one kind that asks for it.
-  would_show = step is :octet | :size | :fill and @kind is :mask | :first | :last
-  if step.is_needed_for(@kind, @length) and (@rung is not :trial or would_show) { return @kind }
+  // These are tried in the kind of typed answer where they slipped. Each other step has just one
+  // kind of question that asks for its result.
+  suits_a_trial = step is :octet | :size | :fill and @kind is :mask | :first | :last
+  if step.is_needed_for(@kind, @length) and (@rung is not :trial or suits_a_trial) { return @kind }
   match step {
     :mask => :mask
     :octet | :start => :first
