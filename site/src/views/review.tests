@@ -142,3 +142,18 @@ test "unfinished octets are explained with the bits that they should have had" {
   answer(tab, typed)
   expect tab.is_visible("Not quite: unfinished octets") and tab.has_text(css("#verdict"), advice)
 }
+
+test "only one wrong octet among the copied ones is called a miscopy" {
+  (length, typed, name) = each(
+    (24, "255.255.255.0", "no familiar pattern"),
+    (24, "0.0.0.0", "no familiar pattern"),
+    (8, "255.0.0.0", "no familiar pattern"),
+    (27, "10.2.4.64", "miscopied octet"),
+    (27, "10.4.20.64", "no familiar pattern"),
+  )
+  tab = open_at(about("10.20.4.77/{length}", :first))
+  answer(tab, typed)
+  expect tab.is_visible("Not quite: {name}")
+  expect tab.has_text(css("#verdict"), "Your arithmetic is right") == (name == "miscopied octet")
+  expect tab.texts(css(".tile.is-weak")) == ["{length}"] and tab.count(css(".broken")) == 0
+}
