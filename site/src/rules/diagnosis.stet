@@ -243,8 +243,8 @@ spec fn fits_end(slip: Slip, host: Address, length: Length, end: End, given: Add
     :other_end(asked) => asked == end and given == opposite
     :wrong_block => is_end(given, Block(given, length), end) and not own.holds(given)
     :unfilled => cut_distance(given, right, length) == 0
-    :miscopied => every index in 0..4 {
-      index < length / 8 or given.octet(index) == right.octet(index)
+    :miscopied => given != block.mask(length) and any wrong in 0..length / 8 {
+      every index in 0..4 { (given.octet(index) != right.octet(index)) == (index == wrong) }
     }
     :unclear => true
     else => false

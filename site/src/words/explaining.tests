@@ -1,4 +1,4 @@
-import ../rules/address { Address }
+import ../rules/address { Address, OctetIndex }
 import ../rules/question { Ask, Length }
 
 test "advice about host bits gives their value at the end that was asked for" (
@@ -13,5 +13,32 @@ test "advice about host bits gives their value at the end that was asked for" (
       advice = slip_detail(diagnosis.examine(asked, reply) else continue, reply)
       if advice.contains("host bit") { expect advice.contains("every host bit is {bit}") }
     }
+  }
+}
+
+test "her arithmetic is praised just when one copied octet is all that's wrong" (
+  host: Address,
+  length: Length,
+  changes: List<(OctetIndex, u8)>,
+) {
+  asked = Question { host, length, ask: each(Ask.first, Ask.last) }
+  :address(right) = asked.answer() else panic("a boundary is an address")
+  var octets = [right.octet(0), right.octet(1), right.octet(2), right.octet(3)]
+  for (index, octet) in changes {
+    octets[index] = octet
+    given = Address(octets[0], octets[1], octets[2], octets[3])
+    reply = Reply.address(given)
+    miss = diagnosis.examine(asked, reply) else continue
+    wrong = [0, 1, 2, 3].filter(at => octets[at] != right.octet(at))
+    is_copying_alone = wrong.all(at => at < length / 8)
+    is_miscopy =
+      is_copying_alone and wrong.size == 1 and reply != Question { ..asked, ask: :mask }.answer()
+
+    // An answer that is right for another length is put down to that instead.
+    is_traced =
+      question.all_lengths.any(used => Question { ..asked, length: used }.answer() == reply)
+    expect slip_detail(miss, reply).contains("arithmetic is right")
+      == (is_miscopy and not is_traced)
+    if is_copying_alone and not is_miscopy and not is_traced { expect miss.slip == :unclear }
   }
 }
