@@ -17,7 +17,6 @@ It's written in Stet, whose pages are experimental. It needs Node 22.15 or later
 
 - **Should edge checks be harder to guess?** Most are a yes or a no, so someone who tosses a coin for those clears a weak length in about 14 checks. A check also counts after small questions that have worked out the edge. The alternative is to have her type the edge, or to count only unaided checks.
 - **Should a step remember every length at which it slipped?** It keeps only the latest, so after slips at /21 and then /24, a trial at /24 folds it in. The /21 still owes its edges. The alternative is a trial at each.
-- **Should a miscopied octet count as a miss?** It makes the length weak, though the page says that her arithmetic is right. At /8, /16 and /24 that name also covers any answer whose host octets are right, even the mask itself. The alternative is to send it back for retyping.
 - **Should picking a wrong route also count against the question's own length?** Only the misjudged route's length is marked, so the one that she's drilling can become solid across such a miss.
 - **Should changing the range keep a question that she's looking at?** Until one of its parts has been answered it's replaced, along with any half-typed text or walk-through, and even from a tab that hasn't shown it. Nothing is recorded. The alternative is to change range at the next question.
 - **Should a save that was edited by hand be checked further?** Totals are shown as they're given, and a table of ten or more routes breaks the question that has it. The page never writes such a save.
@@ -38,7 +37,8 @@ The proofs are about the functions in site/src/rules/, up to the methods of `Dri
 
 **A miss is examined in binary.**
 - Proved: an answer is called a miss exactly when it's wrong. A slip that's named fits the answer, so a wrong size is one that would have given it. A boundary that is one address out is called an off-by-one, and so is a wrong yes or no about an address at a block's edge. A wrong mask or boundary that would be right for another length from /8 to /30 is traced to such a length.
-- Tested: that the other slips are noticed at all, including every slip among routes, and which is named when several fit. So is the drawing of the bits. A diagnosis is the likeliest explanation, and can't be certain.
+- Proved: an answer is called miscopied only when exactly one octet is wrong, that's an octet to be copied from the device, and the answer isn't the question's own mask. A miscopy is still a miss, and makes its length weak.
+- Tested: that the other slips are noticed at all, including every slip among routes, and which is named when several fit. So are the drawing of the bits, and that "Your arithmetic is right" is said of a miscopy alone. A diagnosis is the likeliest explanation, and can't be certain.
 
 **Only the troublesome step is broken up.** It's asked in two pieces, then as one prompt, and then left for you to do unaided.
 - Proved: which step each slip is blamed on. A miss breaks out that step at the length where it slipped, and changes no other. A new question has just the small questions that its broken-out steps have reached. Each clean round that uses a step moves it on one stage, as far as the unaided one.

@@ -117,10 +117,15 @@ fn examine_end(host: Address, length: Length, end: End, given: Address) -> Slip 
   // She may have found the right start, and then added the wrong size to it.
   if length_that_gives(given, own.first, length, end) is some(used) { return misread(length, used) }
 
-  copied_bits = 8 * steps.cut_octet(length)
-  if (given.bits ^ right.bits) <<% copied_bits == 0 { return :miscopied }
-  is_nearby = given.shared_bits(right) >= copied_bits
+  if is_miscopy(given, right, length) { return :miscopied }
+  is_nearby = given.shared_bits(right) >= 8 * steps.cut_octet(length)
   if is_nearby and given == end_of(Block(given, length), end) { :wrong_block } else { :unclear }
+}
+
+// The mask can be just one octet away from a boundary, but to give it is a wrong method.
+fn is_miscopy(given: Address, right: Address, length: Length) -> Bool {
+  wrong = [0, 1, 2, 3].filter(index => given.octet(index) != right.octet(index))
+  wrong is [only] and only < steps.cut_octet(length) and given != block.mask(length)
 }
 
 // The likeliest prefix length for which `given` would be the right answer.
@@ -244,7 +249,9 @@ spec fn fits_end(slip: Slip, host: Address, length: Length, end: End, given: Add
     :wrong_block => is_end(given, Block(given, length), end) and not own.holds(given)
     :unfilled => cut_distance(given, right, length) == 0
     :miscopied => given != block.mask(length) and any wrong in 0..length / 8 {
-      every index in 0..4 { (given.octet(index) != right.octet(index)) == (index == wrong) }
+      every index in 0..4 {
+        (given.octet(index) != right.octet(index)) == (index == wrong)
+      }
     }
     :unclear => true
     else => false
@@ -340,4 +347,14 @@ pub proof fn another_size_is_spotted(question: Question, used: Length) {
   prove every length: Length {
     Question { ..question, length }.answer() == :address(end_of(Block(question.host, length), end))
   }
+
+  another_size_is_no_edge_slip(question.host, question.length, used, end)
+}
+
+// The two slips that are looked for ahead of a wrong size never give another size's boundary.
+proof fn another_size_is_no_edge_slip(host: Address, length: Length, used: Length, end: End) {
+  spec own = Block(host, length)
+  spec given = end_of(Block(host, used), end)
+  claim (Int(given.bits) - end_of(own, end).bits).abs() != 1
+  claim given != if end is :first { own.last() } else { own.first }
 }
