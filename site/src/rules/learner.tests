@@ -61,3 +61,22 @@ test "each slip breaks out the step that it belongs to" {
   learner.record_round(finished(about("10.20.37.9/20", ask), :address(ip(typed))))
   expect learner.ladder.broken.keys().map(step => step.name).join(" ") == names
 }
+
+test "a missed route restarts the run at the length for which it was dealt" {
+  listed = ["10.20.0.0/16", "10.20.4.64/27", "10.20.4.80/28", "0.0.0.0/0"].map(route => cidr(route))
+  dealt = about("10.20.4.77/27", :route(ip("10.20.4.77"), listed))
+  clean = finished(about("10.20.4.77/27", :last), :address(ip("10.20.4.95")))
+  var learner = Learner()
+
+  // With three behind her, /27 is solid before the miss.
+  for _ in 0..each(2, 3) { learner.record_round(clean) }
+  learner.record_round(finished(dealt, :route(cidr("10.20.4.80/28"))))
+  expect learner.standing(28).strength() == :weak
+  expect question.all_lengths.sum(length => learner.standing(length).missed) == 1
+  for _ in 0..3 {
+    expect learner.standing(27).strength() == :learning
+    learner.record_round(clean)
+  }
+
+  expect learner.standing(27).strength() == :solid
+}
