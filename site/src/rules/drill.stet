@@ -38,6 +38,7 @@ pub type Drill {
   claim every pub method {
     learner.has_earned_its_progress(old @learner, @learner, @round)
   }
+  claim every pub method { keeps_true_runs(old self, self) }
 
 pub Drill is Json
 
@@ -104,6 +105,26 @@ spec fn has_taken(before: Drill, after: Drill, entry: Entry) -> Bool {
       learner: after.learner,
       pace: after.pace,
     })
+}
+
+// A length's run counts only the clean rounds at that length since its last missed question.
+spec fn keeps_true_runs(before: Drill, after: Drill) -> Bool {
+  (played, asked) = (after.round, after.round.question)
+  has_ended = before.round.reply is none and played.reply is not none
+  at = before.round.numbers.size
+  has_missed = (has_ended and played.reply != asked.answer())
+    or (played.numbers.get(at) is some(number) and number != played.pieces[at].answer(asked))
+
+  every length: Length {
+    (was, now) = (before.learner.standing(length).streak, after.learner.standing(length).streak)
+    if length == asked.length and has_missed {
+      now == 0
+    } else if length == asked.length and has_ended and played.is_clean() {
+      now == was or now == was + 1
+    } else {
+      now == was or now == 0
+    }
+  }
 }
 
 pub fn Drill.walk_through(edit self) {

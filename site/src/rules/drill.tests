@@ -33,11 +33,15 @@ fn reply_for(asked: Question, move: Move) -> Reply {
   }
 }
 
-fn play(edit drill: Drill, move: Move, seed: Int) {
-  if move is :rescope(scope) { drill.set_scope(scope, seed) }
+fn finish(edit drill: Drill, move: Move) {
   if move is :guided { drill.walk_through() }
   answer_pieces(edit drill, error: if move is :wrong_piece { 1 } else { 0 })
   drill.enter(:whole(reply_for(drill.round.question, move)))
+}
+
+fn play(edit drill: Drill, move: Move, seed: Int) {
+  if move is :rescope(scope) { drill.set_scope(scope, seed) }
+  finish(edit drill, move)
   drill.next(seed + drill.number)
 }
 
@@ -252,5 +256,25 @@ test "a step isn't folded in while she still makes its slip" {
     drill.enter(
       :whole(if drill.round.pieces.is_empty() { reply_by(habit, asked) } else { asked.answer() })
     )
+  }
+}
+
+test "no length is solid until three clean rounds have followed its last missed question" (
+  length: Length,
+  moves: List<Move>,
+  seed: u32,
+) {
+  var drill = Drill(), clean_rounds = Map<Length, Int>()
+  drill.set_scope(:only(length), seed)
+  for move in moves.flat_map(move => [Move.right, :right, move]) {
+    if move is :rescope(scope) { drill.set_scope(scope, seed) }
+    finish(edit drill, move)
+    (played, asked) = (drill.round, drill.round.question)
+    has_missed = played.reply != asked.answer()
+      or played.numbers != played.pieces.map(piece => piece.answer(asked))
+    edit run = clean_rounds.get_or_insert(asked.length, 0)
+    if has_missed { run = 0 } else if move is not :guided { run += 1 }
+    if drill.learner.standing(asked.length).strength() is :solid { expect run >= 3 }
+    drill.next(seed + drill.number)
   }
 }

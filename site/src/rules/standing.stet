@@ -20,6 +20,7 @@ pub fn Standing.new() -> Standing { Standing {} }
 
 pub fn Standing.strength(self) -> Strength {
   claim (result is :weak) == not @owed.is_empty()
+  claim if result is :solid { @streak >= 3 }
 
   if not @owed.is_empty() { return :weak }
   if @right == 0 { return :untried }
