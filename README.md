@@ -17,7 +17,6 @@ It's written in Stet, whose pages are experimental. It needs Node 22.15 or later
 
 - **Should edge checks be harder to guess?** Most are a yes or a no, so someone who tosses a coin for those clears a weak length in about 14 checks. A check also counts after small questions that have worked out the edge. The alternative is to have her type the edge, or to count only unaided checks.
 - **Should a step remember every length at which it slipped?** It keeps only the latest, so after slips at /21 and then /24, a trial at /24 folds it in. The /21 still owes its edges. The alternative is a trial at each.
-- **Should picking a wrong route also count against the question's own length?** Only the misjudged route's length is marked, so the one that she's drilling can become solid across such a miss.
 - **Should changing the range keep a question that she's looking at?** Until one of its parts has been answered it's replaced, along with any half-typed text or walk-through, and even from a tab that hasn't shown it. Nothing is recorded. The alternative is to change range at the next question.
 - **Should a save that was edited by hand be checked further?** Totals are shown as they're given, and a table of ten or more routes breaks the question that has it. The page never writes such a save.
 
@@ -49,6 +48,9 @@ The proofs are about the functions in site/src/rules/, up to the methods of `Dri
 **A weak prefix length is practiced just inside and just outside a block.**
 - Proved: after a miss, the length owes four edges, which are a block's first and last address, the one just before it and the one just after. An edge is settled exactly by a clean round about that very address, at that length. An edge check's answer turns on which side of the edge the address is. While any length is weak and you keep to the same range, at most two questions come between checks of an edge that some length owes, however you answer. Some of those checks are set aside for the weak length whose last one was longest ago, and go to no other. If you choose to drill one length, only that one is asked.
 - Tested: that those come often enough for no weak length to wait more than 92 questions, even if all 23 are weak. So is that the other checks go to the length that owes the fewest edges, and that with right answers all four edges come up within eight questions of a first miss.
+
+**No length is solid until three clean rounds have followed its last missed question.**
+- Proved: solid takes a run of three, and only a clean round at that length adds to its run, while it isn't weak. Any wrong answer, whole or small, restarts the run at the length for which the question was dealt. Among routes, only the misjudged route's length becomes weak, and the miss is counted once.
 
 **A malformed address is sent back, and never recorded.**
 - Proved: apart from spaces round it, text is accepted as an address exactly when it's written as four plain numbers with dots, and as a small answer exactly when it's a number from 0 to 256. Text that is sent back leaves the drill exactly as it was.

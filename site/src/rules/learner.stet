@@ -3,7 +3,7 @@ import json { Json }
 import ./block { Edge }
 import ./diagnosis { Miss }
 import ./ladder { Breakout, Ladder }
-import ./question { Kind, Length, Question, Reply }
+import ./question { Length, Question, Reply }
 import ./round { Round }
 import ./standing { Standing }
 import ./steps { Piece, Step }
@@ -27,7 +27,7 @@ pub fn Learner.standing(self, length: Length) -> Standing { @standings.get(lengt
 pub fn Learner.record_piece(edit self, question: Question, piece: Piece, number: Int) {
   claim has_recorded_piece(old self, self, question, piece, number)
 
-  if number != piece.answer(question) { @blame(piece.step(), question.length, question.kind()) }
+  if number != piece.answer(question) { @blame(piece.step(), question.length, question) }
 }
 
 pub fn Learner.record_round(edit self, round: Round) {
@@ -43,7 +43,7 @@ pub fn Learner.record_round(edit self, round: Round) {
   reply = round.reply else return
   question = round.question
   if diagnosis.examine(question, reply) is some(miss) {
-    @blame(miss.slip.step(), weak_length(miss, question), question.kind())
+    @blame(miss.slip.step(), weak_length(miss, question), question)
     @mistakes.insert(0, Mistake { question, reply })
     @mistakes.truncate(misses_kept)
   } else if round.is_clean() {
@@ -64,11 +64,13 @@ pub fn Learner.record_round(edit self, round: Round) {
   }
 }
 
-fn Learner.blame(edit self, step: Step?, length: Length, kind: Kind) {
-  claim is_blamed(old self, self, step, length, kind)
+// `length` is the one that was misjudged, which among routes needn't be the question's own.
+fn Learner.blame(edit self, step: Step?, length: Length, question: Question) {
+  claim is_blamed(old self, self, step, length, question)
 
   @standings.get_or_insert(length, Standing()).record_miss()
-  if step is some(troublesome) { @ladder.break_out(troublesome, length, kind) }
+  @standings.get_or_insert(question.length, Standing()).restart_run()
+  if step is some(troublesome) { @ladder.break_out(troublesome, length, question.kind()) }
 }
 
 pub fn weak_length(miss: Miss, question: Question) -> Length {
@@ -109,7 +111,7 @@ pub spec fn has_recorded_piece(
   number: Int,
 ) -> Bool {
   if number == piece.answer(question) { return identical(after, before) }
-  is_blamed(before, after, piece.step(), question.length, question.kind())
+  is_blamed(before, after, piece.step(), question.length, question)
     and after.mistakes == before.mistakes
 }
 
@@ -118,7 +120,7 @@ pub spec fn has_recorded_piece(
 pub spec fn has_recorded_round(before: Learner, after: Learner, round: Round) -> Bool {
   question = round.question
   if round.reply is some(reply) and diagnosis.examine(question, reply) is some(miss) {
-    is_blamed(before, after, miss.slip.step(), weak_length(miss, question), question.kind())
+    is_blamed(before, after, miss.slip.step(), weak_length(miss, question), question)
       and is_listed(before, after, Mistake { question, reply })
   } else if round.is_clean() {
     is_credited(before, after, round) and after.mistakes == before.mistakes
@@ -128,29 +130,32 @@ pub spec fn has_recorded_round(before: Learner, after: Learner, round: Round) ->
 }
 
 // What a miss does. Its prefix length owes all four edges, its step is broken into pieces at that
-// length, and every other length and step stays as it was.
+// length, and the run restarts at the question's own length. All else stays as it was.
 spec fn is_blamed(
   before: Learner,
   after: Learner,
   step: Step?,
   length: Length,
-  kind: Kind,
+  question: Question,
 ) -> Bool {
   (was, now) = (before.standing(length), after.standing(length))
   owes_every_edge = every edge: Edge { now.owed.has(edge) }
   is_counted = now.missed == was.missed + 1 and now.right == was.right and now.streak == 0
   breaks_only_its_step = every other: Step {
     if step == other {
-      after.ladder.broken.get(other) == Breakout { rung: :pieces, length, kind }
+      after.ladder.broken.get(other) == Breakout { rung: :pieces, length, kind: question.kind() }
     } else {
       after.ladder.broken.get(other) == before.ladder.broken.get(other)
     }
   }
 
-  owes_every_edge
-    and is_counted
-    and breaks_only_its_step
-    and keeps_other_lengths(before, after, length)
+  restarts_only_its_run = every other: Length {
+    kept = before.standing(other)
+    other == length
+      or after.standing(other) == if other == question.length { kept.without_run() } else { kept }
+  }
+
+  owes_every_edge and is_counted and breaks_only_its_step and restarts_only_its_run
 }
 
 // The last 50 missed questions are kept, newest first.
@@ -166,20 +171,17 @@ spec fn is_credited(before: Learner, after: Learner, round: Round) -> Bool {
     now.owed.has(edge) == (was.owed.has(edge) and question.tested_edge() != edge)
   }
 
-  is_counted = now.right == was.right + 1 and now.missed == was.missed
+  is_counted = now.right == was.right + 1
+    and now.missed == was.missed
+    and now.streak == if was.strength() is :weak { was.streak } else { was.streak + 1 }
   moves_its_steps = every step: Step {
     after.ladder.broken.get(step)
       == ladder.climbed(before.ladder.broken.get(step), step, question, not round.pieces.is_empty())
   }
 
-  settles_its_edge
-    and is_counted
-    and moves_its_steps
-    and keeps_other_lengths(before, after, question.length)
-}
-
-spec fn keeps_other_lengths(before: Learner, after: Learner, length: Length) -> Bool {
-  every other: Length {
-    other == length or after.standing(other) == before.standing(other)
+  keeps_other_lengths = every other: Length {
+    other == question.length or after.standing(other) == before.standing(other)
   }
+
+  settles_its_edge and is_counted and moves_its_steps and keeps_other_lengths
 }

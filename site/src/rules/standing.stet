@@ -35,6 +35,10 @@ pub fn Standing.record_miss(edit self) {
   @streak = 0
 }
 
+pub fn Standing.restart_run(edit self) { @streak = 0 }
+
+pub spec fn Standing.without_run(self) -> Standing { Standing { ..self, streak: 0 } }
+
 pub fn Standing.record_right(edit self, tested: Edge?) {
   // Nothing settles an edge but a right answer at that very edge.
   claim every edge: Edge {
