@@ -157,3 +157,16 @@ test "only one wrong octet among the copied ones is called a miscopy" {
   expect tab.has_text(css("#verdict"), "Your arithmetic is right") == (name == "miscopied octet")
   expect tab.texts(css(".tile.is-weak")) == ["{length}"] and tab.count(css(".broken")) == 0
 }
+
+test "a wrong No isn't put down to a far-fetched length" {
+  (length, other, detail, steps) = each(
+    (24, "10.20.4.76", "doesn’t look like a slip in any one step", 0),
+    (24, "10.20.4.79", "doesn’t look like a slip in any one step", 0),
+    (24, "10.20.4.90", "That fits a /28 block", 1),
+    (30, "10.20.4.78", "That fits a /31 block", 1),
+  )
+  tab = open_at(about("10.20.4.77/{length}", :neighbor(ip(other))))
+  tab.click("No")
+  expect tab.has_text(css("#verdict"), detail) and tab.count(css(".broken")) == steps
+  expect tab.is_visible("Not quite: no familiar pattern") == (steps == 0)
+}
