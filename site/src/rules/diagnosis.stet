@@ -261,8 +261,9 @@ spec fn fits_end(slip: Slip, host: Address, length: Length, end: End, given: Add
 spec fn fits_placing(slip: Slip, member: Address, prefix: Prefix, address: Address) -> Bool {
   own = Block(member, prefix)
   match slip {
-    :wrong_size(used) =>
-      Block(member, used).holds(address) != own.holds(address) and fits_length(slip, prefix)
+    :wrong_size(used) => Block(member, used).holds(address) != own.holds(address)
+      and fits_length(slip, prefix)
+      and (used <= 30 or (used == 31 and prefix == 30))
     :off_by_one(:first) => cut_distance(address, own.first, prefix) <= 1
     :off_by_one(:last) => cut_distance(address, own.last(), prefix) <= 1
     :unclear => true
