@@ -36,6 +36,7 @@ The proofs are about the functions in site/src/rules/, up to the methods of `Dri
 
 **A miss is examined in binary.**
 - Proved: an answer is called a miss exactly when it's wrong. A slip that's named fits the answer, so a wrong size is one that would have given it. A boundary that is one address out is called an off-by-one, and so is a wrong yes or no about an address at a block's edge. A wrong mask or boundary that would be right for another length from /8 to /30 is traced to such a length.
+- Proved: a wrong No is never put down to a /32, nor to a /31 unless the question is about a /30. That such a miss has no familiar pattern is tested.
 - Proved: an answer is called miscopied only when exactly one octet is wrong, that's an octet to be copied from the device, and the answer isn't the question's own mask. A miscopy is still a miss, and makes its length weak.
 - Tested: that the other slips are noticed at all, including every slip among routes, and which is named when several fit. So are the drawing of the bits, and that "Your arithmetic is right" is said of a miscopy alone. A diagnosis is the likeliest explanation, and can't be certain.
 

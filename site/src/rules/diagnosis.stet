@@ -159,9 +159,11 @@ fn examine_placing(member: Address, prefix: Prefix, address: Address) -> Slip {
   length = Length.of(prefix) else return :unclear
   if end_beside(Block(member, length), length, address) is some(end) { return :off_by_one(end) }
 
-  // No length is long enough to part an address from itself.
   shared = member.shared_bits(address)
-  used = Prefix.of(if shared < length { shared } else { shared + 1 }) else return :unclear
+  used = if shared < length { shared } else { shared + 1 }
+
+  // Nobody works with a length past /30, except by being one bit out.
+  if used > 30 and used != length + 1 { return :unclear }
   if misread(length, used) is :wrong_size(_) { :wrong_size(used) } else { :unclear }
 }
 
