@@ -41,6 +41,16 @@ test "boundaries in an earlier octet" {
   expect typed("10.20.37.9/20", :last, "10.20.39.255") == Slip.wrong_size(21)
 }
 
+test "of several lengths that fit, it's one that is one bit out, else /24, else the nearest" {
+  expect typed("10.20.4.77/27", :first, "10.20.4.0") == Slip.wrong_size(24)
+  expect typed("10.20.4.77/26", :first, "10.20.4.0") == Slip.wrong_size(25)
+  expect typed("10.20.4.9/30", :first, "10.20.4.0") == Slip.wrong_size(24)
+  expect typed("10.20.4.200/28", :last, "10.20.4.255") == Slip.wrong_size(24)
+  expect typed("10.20.4.137/30", :first, "10.20.4.128") == Slip.wrong_size(28)
+  expect typed("10.20.38.9/20", :first, "10.20.38.0") == Slip.wrong_octet(24)
+  expect typed("10.20.38.9/22", :first, "10.20.38.0") == Slip.wrong_size(23)
+}
+
 test "two devices" {
   expect said("10.20.4.77/27", "10.20.4.96", true) == Slip.off_by_one(:last)
   expect said("10.20.4.77/27", "10.20.4.64", false) == Slip.off_by_one(:first)
