@@ -135,6 +135,12 @@ fn length_that_gives(given: Address, member: Address, length: Length, end: End) 
     every used in 8..=30 { end_of(Block(member, used), end) != given }
   }
 
+  claim if result is some(named) and end_of(Block(member, length), end) != given {
+    every used in 8..=30 {
+      end_of(Block(member, used), end) != given or is_as_likely(named, used, length)
+    }
+  }
+
   var nearest: Length? = none
   for used in 8..=30 {
     if end_of(Block(member, used), end) != given { continue }
@@ -280,6 +286,14 @@ spec fn fits_length(slip: Slip, length: Prefix) -> Bool {
   used != length and (slip is :wrong_size(_)) == is_near
 }
 
+// A length that is one bit out comes first, then /24, and then the nearest.
+spec fn is_as_likely(named: Int, other: Int, length: Length) -> Bool {
+  (named_gap, other_gap) = ((named - length).abs(), (other - length).abs())
+  if named_gap == 1 or other_gap == 1 { return named_gap == 1 }
+  if named == 24 or other == 24 { return named == 24 }
+  named_gap <= other_gap
+}
+
 spec fn is_end(address: Address, whole: Block, end: End) -> Bool {
   address == if end is :first { whole.first } else { whole.last() }
 }
@@ -334,7 +348,8 @@ pub proof fn another_mask_is_spotted(host: Address, length: Length, used: Prefix
   }
 }
 
-// A wrong boundary that is right for a block of another size is always traced to such a size.
+// A wrong boundary that is right for a block of another size is always traced to such a size, and
+// to the likeliest if there are several.
 pub proof fn another_size_is_spotted(question: Question, used: Length) {
   require question.ask is :first | :last
 
@@ -343,6 +358,7 @@ pub proof fn another_size_is_spotted(question: Question, used: Length) {
     miss.slip is :wrong_size(found) | :wrong_octet(found)
       and 8 <= found <= 30
       and Question { ..question, length: found }.answer() == given
+      and is_as_likely(found, used, question.length)
   }
 
   // Naming the end spares a long search through the bits of both answers.
