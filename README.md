@@ -35,10 +35,10 @@ The proofs are about the functions in site/src/rules/, up to the methods of `Dri
 - Tested: that answers, "Walk me through it" and Next all go through that check, with the round that was on show, even when the tab has missed another tab's save. "Start over" is outside these proofs, since it replaces the whole drill, and is tested to ask first.
 
 **A miss is examined in binary.**
-- Proved: an answer is called a miss exactly when it's wrong. A slip that's named fits the answer, so a wrong size is one that would have given it. A boundary that is one address out is called an off-by-one, and so is a wrong yes or no about an address at a block's edge. A wrong mask or boundary that would be right for another length from /8 to /30 is traced to such a length.
+- Proved: an answer is called a miss exactly when it's wrong. A slip that's named fits the answer, so a wrong size is one that would have given it. A boundary that is one address out is called an off-by-one, and so is a wrong yes or no about an address at a block's edge. A wrong mask or boundary that would be right for another length from /8 to /30 is traced to such a length. Where several would give a boundary, it's one that is one bit out, else /24, else the nearest.
 - Proved: a wrong No is never put down to a /32, nor to a /31 unless the question is about a /30. That such a miss has no familiar pattern is tested.
 - Proved: an answer is called miscopied only when exactly one octet is wrong, that's an octet to be copied from the device, and the answer isn't the question's own mask. A miscopy is still a miss, and makes its length weak.
-- Tested: that the other slips are noticed at all, including every slip among routes, and which is named when several fit. So are the drawing of the bits, and that "Your arithmetic is right" is said of a miscopy alone. A diagnosis is the likeliest explanation, and can't be certain.
+- Tested: that the other slips are noticed at all, including every slip among routes, and which kind of slip is named when several fit. So are the drawing of the bits, and that "Your arithmetic is right" is said of a miscopy alone. A diagnosis is the likeliest explanation, and can't be certain.
 
 **Only the troublesome step is broken up.** It's asked in two pieces, then as one prompt, and then left for you to do unaided.
 - Proved: which step each slip is blamed on. A miss breaks out that step at the length where it slipped, and changes no other. A new question has just the small questions that its broken-out steps have reached. Each clean round that uses a step moves it on one stage, as far as the unaided one.

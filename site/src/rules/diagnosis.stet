@@ -154,7 +154,8 @@ fn length_that_gives(given: Address, member: Address, length: Length, end: End) 
 // How far-fetched it is to use one length for another. Falling back on the familiar /24 is second
 // only to being one bit out.
 fn stretch(length: Length, used: Length) -> Int {
-  if used == 24 and length < 23 { 3 } else { 2 * (used - length).abs() }
+  gap = (used - length).abs()
+  if used == 24 and gap > 1 { 3 } else { 2 * gap }
 }
 
 // Examines an address that was put on the wrong side of `member`'s block. A yes or a no is only one

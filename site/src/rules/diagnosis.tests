@@ -24,7 +24,7 @@ test "boundaries in the last octet" {
     == Slip.off_by_one(:last)
   expect typed("10.20.4.117/27", :first, "10.20.4.112") == Slip.wrong_size(28)
   expect typed("10.20.4.117/27", :first, "10.20.4.64") == Slip.wrong_size(26)
-  expect typed("10.20.4.117/27", :first, "10.20.4.0") == Slip.wrong_size(25)
+  expect typed("10.20.4.117/27", :first, "10.20.4.0") == Slip.wrong_size(24)
   expect typed("10.20.4.117/27", :last, "10.20.4.111") == Slip.wrong_size(28)
   expect typed("10.20.4.117/27", :first, "10.20.4.127") == Slip.other_end(:first)
   expect typed("10.20.4.117/27", :first, "10.20.4.128") == Slip.wrong_block
