@@ -13,13 +13,6 @@ It's written in Stet, whose pages are experimental. It needs Node 22.15 or later
     stet prove
     stet release        # writes the site to site/dist
 
-## Open questions for the owner
-
-- **Should edge checks be harder to guess?** Most are a yes or a no, so someone who tosses a coin for those clears a weak length in about 14 checks. A check also counts after small questions that have worked out the edge. The alternative is to have her type the edge, or to count only unaided checks.
-- **Should a step remember every length at which it slipped?** It keeps only the latest, so after slips at /21 and then /24, a trial at /24 folds it in. The /21 still owes its edges. The alternative is a trial at each.
-- **Should changing the range keep a question that she's looking at?** Until one of its parts has been answered it's replaced, along with any half-typed text or walk-through, and even from a tab that hasn't shown it. Nothing is recorded. The alternative is to change range at the next question.
-- **Should a save that was edited by hand be checked further?** Totals are shown as they're given, and a table of ten or more routes breaks the question that has it. The page never writes such a save.
-
 ## The rules that it keeps
 
 A *clean round* is a question that was answered correctly, along with every small question ahead of it, without a walk-through. That is proved to be just what the code counts as clean.
@@ -40,7 +33,7 @@ The proofs are about the functions in site/src/rules/, up to the methods of `Dri
 - Proved: an answer is called miscopied only when exactly one octet is wrong, that's an octet to be copied from the device, and the answer isn't the question's own mask. A miscopy is still a miss, and makes its length weak.
 - Tested: that the other slips are noticed at all, including every slip among routes, and which kind of slip is named when several fit. So are the drawing of the bits, and that "Your arithmetic is right" is said of a miscopy alone. A diagnosis is the likeliest explanation, and can't be certain.
 
-**Only the troublesome step is broken up.** It's asked in two pieces, then as one prompt, and then left for you to do unaided.
+**Only the troublesome step is broken up.** It's asked in two pieces, then as one prompt, and then left for you to do unaided. A step remembers only the latest length at which it slipped, since the closing check covers an earlier one.
 - Proved: which step each slip is blamed on. A miss breaks out that step at the length where it slipped, and changes no other. A new question has just the small questions that its broken-out steps have reached. Each clean round that uses a step moves it on one stage, as far as the unaided one.
 - Proved: from there it folds back in only on such a round that has no prompts, is at that length, and is a fair trial. For the longest match, that's a table in which several routes match. For any other step, it's a typed answer that no other length from /8 to /30 gives. An edge's trial asks for that very edge, and a trial of the later octets can't be passed by copying the device's. When a step's turn comes at this stage, it gets a fair trial, and a clean round of that with no prompts does fold it in.
 - Proved: a turn that is set aside for steps practices one at that length, unless you've chosen to drill a length that has none. It goes to the step whose last turn was longest ago, passing over any that is held up unless they all are.
@@ -49,6 +42,8 @@ The proofs are about the functions in site/src/rules/, up to the methods of `Dri
 **A weak prefix length is practiced just inside and just outside a block.**
 - Proved: after a miss, the length owes four edges, which are a block's first and last address, the one just before it and the one just after. An edge is settled exactly by a clean round about that very address, at that length. An edge check's answer turns on which side of the edge the address is. While any length is weak and you keep to the same range, at most two questions come between checks of an edge that some length owes, however you answer. Some of those checks are set aside for the weak length whose last one was longest ago, and go to no other. If you choose to drill one length, only that one is asked.
 - Tested: that those come often enough for no weak length to wait more than 92 questions, even if all 23 are weak. So is that the other checks go to the length that owes the fewest edges, and that with right answers all four edges come up within eight questions of a first miss.
+
+**A length stops being weak only by a fair typed boundary, after all four of its edges.** That's its *closing check*: a clean round in which you type a block's first or last address at that length, where no other length from /8 to /30 gives the answer, and copying the device's last octet doesn't. Any such round counts, whatever it was dealt for, and even with small questions. It's dealt on the turns that the length's edge checks would have had. A miss that makes the length weak owes the edges and the closing check afresh. In an older save, a length that owes an edge also owes the closing check, and one that had recovered stays so.
 
 **No length is solid until three clean rounds have followed its last missed question.**
 - Proved: solid takes a run of three, and only a clean round at that length adds to its run, while it isn't weak. Any wrong answer, whole or small, restarts the run at the length for which the question was dealt. Among routes, only the misjudged route's length becomes weak, and the miss is counted once.
@@ -65,6 +60,7 @@ The totals and the typical time on the Progress screen, and the Explore bench, a
 - A well-formed address that can't be a mask, such as 255.255.255.223, is a miss.
 - A block includes its network and broadcast addresses. No device has those, so they're shown as lines from a firewall log.
 - Any miss makes its length weak. One that fits no known slip, or is only miscopied, breaks out no step. Among routes, the weak length is that of the route that was misjudged.
+- Changing the range replaces a question that has had no answer yet, along with any half-typed text or walk-through. Nothing is recorded.
 - If another tab has moved the drill on, an answer here isn't counted, and the page catches up.
 
 ## The code
