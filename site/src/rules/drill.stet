@@ -150,7 +150,7 @@ pub fn Drill.next(edit self, seed: Int) {
   if not @round.is_finished() { return }
   match @purpose {
     :step(step) => @turns.record_practice(step, @number)
-    :edge => @turns.record_check(@round.question.length, @number)
+    :check => @turns.record_check(@round.question.length, @number)
     :fresh => {}
   }
 
@@ -173,7 +173,7 @@ spec fn has_used_its_turn(before: Drill, after: Drill) -> Bool {
   }
 
   moves_its_length = every length: Length {
-    is_checked = before.purpose is :edge and before.round.question.length == length
+    is_checked = before.purpose is :check and before.round.question.length == length
     after.turns.last_check(length)
       == if is_checked { before.number } else { before.turns.last_check(length) }
   }

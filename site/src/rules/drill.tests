@@ -84,7 +84,7 @@ test "the eight rounds after a miss try all four edges of its length" (length: L
 test "someone who keeps missing still gets edge checks" (seed: u32) {
   var drill = Drill(), checks = 0
   for _ in 0..13 {
-    if drill.purpose is :edge { checks += 1 }
+    if drill.purpose is :check { checks += 1 }
     play(edit drill, :off_by_one, seed)
   }
 

@@ -11,8 +11,9 @@ import ./turns { Turns }
 pub type Scope = from(Length) | only(Length)
 pub Scope is Json
 
-pub type Purpose = fresh | step(Step) | edge
-pub Purpose is Json
+// A check is of something that a weak length still owes.
+pub type Purpose = fresh | step(Step) | check
+pub Purpose is Json { check as "edge" }
 
 // Repairs and new questions take turns, so that neither crowds the other out.
 pub type Beat = step | first_edge | fresh | second_edge
@@ -65,7 +66,7 @@ pub fn next_question(
 
   if beat is not :fresh and length_to_check(learner, turns, scope, beat) is some(length) {
     owed = learner.standing(length).owed
-    return (:edge, dealer.deal_at_edge(owed[rng.below(owed.size)], length, edit rng))
+    return (:check, dealer.deal_at_edge(owed[rng.below(owed.size)], length, edit rng))
   }
 
   (:fresh, fresh_question(learner, scope, previous, edit rng))
@@ -146,7 +147,7 @@ pub spec fn is_planned(
   is_edge_due = beat is not :fresh and has_weak_length(learner, scope) and not is_step_due
   match purpose {
     :step(step) => is_step_due and practices(learner, step, asked) and scope.repairs(asked.length)
-    :edge => is_edge_due and probes_owed_edge(learner, asked) and scope.repairs(asked.length)
+    :check => is_edge_due and probes_owed_edge(learner, asked) and scope.repairs(asked.length)
     :fresh => not is_step_due and not is_edge_due and scope.has(asked.length)
   }
 }
@@ -162,7 +163,7 @@ pub spec fn jumps_no_queue(
 ) -> Bool {
   match purpose {
     :step(step) => is_next_step(learner, turns, scope, step)
-    :edge if beat is :first_edge => is_next_length(learner, turns, scope, asked.length)
+    :check if beat is :first_edge => is_next_length(learner, turns, scope, asked.length)
     else => true
   }
 }
