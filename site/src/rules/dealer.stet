@@ -35,6 +35,13 @@ pub fn deal_telling(kind: Kind, length: Length, edit rng: Rng) -> Question {
   }
 }
 
+pub fn deal_closing(length: Length, edit rng: Rng) -> Question {
+  claim never panics
+  claim result.length == length and result.is_fair_boundary()
+
+  deal_telling(if rng.chance(0.5) { :first } else { :last }, length, edit rng)
+}
+
 // A question about the address that is just inside or just outside a block, at this edge.
 pub fn deal_at_edge(edge: Edge, length: Length, edit rng: Rng) -> Question {
   claim never panics

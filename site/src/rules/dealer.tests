@@ -76,3 +76,11 @@ test "every length has plenty of telling questions of each kind that a trial use
       >= 20
   }
 }
+
+test "a closing check may ask for either end" {
+  var rng = random.new(4)
+  for length in 8..=30 {
+    kinds = List.filled_by(30, _ => deal_closing(length, edit rng).kind())
+    expect Set.of(kinds) == Set.of([Kind.first, :last])
+  }
+}

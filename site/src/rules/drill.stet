@@ -34,7 +34,8 @@ pub type Drill {
         and @round.question == old @round.question
         and (@round.reply is not none or @round.numbers.size > old @round.numbers.size))
   }
-  // However the drill is used, only a clean round folds a step in or settles an edge.
+  // However the drill is used, only a clean round folds a step in, settles an edge or ends a
+  // length's weakness.
   claim every pub method {
     learner.has_earned_its_progress(old @learner, @learner, @round)
   }
@@ -138,9 +139,9 @@ pub fn Drill.next(edit self, seed: Int) {
   claim identical(@learner, old @learner) and @scope == old @scope
   claim if old @round.is_finished() { @is_newly_dealt() } else { identical(self, old self) }
 
-  // However she answers, edge checks can't be put off.
+  // However she answers, checks can't be put off.
   claim if old @round.is_finished() and plan.has_weak_length(@learner, @scope) {
-    plan.probes_owed_edge(@learner, @round.question) or @longest_wait() < (old self).longest_wait()
+    plan.is_owed_check(@learner, @round.question) or @longest_wait() < (old self).longest_wait()
   }
 
   claim if old @round.is_finished() {
@@ -199,7 +200,7 @@ pub fn Drill.set_scope(edit self, scope: Scope, seed: Int) {
 fn Drill.deal(edit self, seed: Int) {
   claim @is_newly_dealt()
   claim if @beat is :first_edge | :second_edge and plan.has_weak_length(@learner, @scope) {
-    plan.probes_owed_edge(@learner, @round.question)
+    plan.is_owed_check(@learner, @round.question)
   }
 
   var rng = random.new(seed)
@@ -231,7 +232,7 @@ spec fn Drill.is_newly_dealt(self) -> Bool {
     and plan.jumps_no_queue(@learner, @turns, @scope, @beat, @purpose, asked)
 }
 
-// The most questions that can come between this one and the next edge check.
+// The most questions that can come between this one and the next check.
 spec fn Drill.longest_wait(self) -> Int {
   claim 0 <= result <= 2
 

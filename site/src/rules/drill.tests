@@ -47,10 +47,10 @@ fn play(edit drill: Drill, move: Move, seed: Int) {
 
 fn is_repaired(drill: Drill) -> Bool {
   drill.learner.ladder.broken.is_empty()
-    and question.all_lengths.all(length => drill.learner.standing(length).owed.is_empty())
+    and question.all_lengths.all(length => drill.learner.standing(length).strength() is not :weak)
 }
 
-test "whatever has gone wrong, right answers fold every step in and settle every edge" (
+test "whatever has gone wrong, right answers fold every step in and recover every length" (
   moves: List<Move>,
   seed: u32,
 ) {
@@ -58,9 +58,9 @@ test "whatever has gone wrong, right answers fold every step in and settle every
   for move in moves { play(edit drill, move, seed) }
   expect json.try_decode<Drill>(json.encode(drill)) == drill
 
-  // At worst 23 lengths owe four edges each, and one is asked every other round.
+  // At worst 23 lengths owe five checks each, and one is asked every other round.
   drill.set_scope(:from(24), seed)
-  for _ in 0..=2 * 23 * 4 {
+  for _ in 0..=2 * 23 * 5 {
     if is_repaired(drill) { break }
     play(edit drill, :right, seed)
   }
@@ -68,7 +68,10 @@ test "whatever has gone wrong, right answers fold every step in and settle every
   expect is_repaired(drill)
 }
 
-test "the eight rounds after a miss try all four edges of its length" (length: Length, seed: u32) {
+test "the eight rounds after a miss try all four edges, and the ninth closes" (
+  length: Length,
+  seed: u32,
+) {
   var drill = Drill(about("10.20.4.77/{length}", :last)), edges = Set<Edge>()
   play(edit drill, :off_by_one, seed)
   expect drill.purpose == :step(:end) and drill.round.pieces == [:next_start, :block_end]
@@ -78,7 +81,10 @@ test "the eight rounds after a miss try all four edges of its length" (length: L
     play(edit drill, :right, seed)
   }
 
-  expect edges.size == 4 and is_repaired(drill)
+  expect edges.size == 4 and drill.learner.ladder.broken.is_empty()
+  expect drill.learner.standing(length).owes_only_closing() and drill.purpose == :check
+  play(edit drill, :right, seed)
+  expect is_repaired(drill)
 }
 
 test "someone who keeps missing still gets edge checks" (seed: u32) {
@@ -149,7 +155,7 @@ test "a length that she keeps missing doesn't take another's edge checks" {
   }
 
   expect drill.learner.standing(30).strength() == :weak
-  expect drill.learner.standing(25).owed == []
+  expect drill.learner.standing(25).owed == [] and not drill.learner.standing(25).is_weak()
 }
 
 test "a step that she keeps missing doesn't take another's practice" {
@@ -188,7 +194,13 @@ test "however she answers, each weak length and each broken step gets its turn" 
   for turn in 0..120 {
     asked = drill.round.question
     for length in question.all_lengths {
-      is_checked = asked.length == length and asked.tested_edge() is not none
+      is_checked = asked.length == length
+        and if drill.learner.standing(length).owed.is_empty() {
+          asked.is_fair_boundary()
+        } else {
+          asked.tested_edge() is not none
+        }
+
       is_waiting = drill.learner.standing(length).strength() is :weak and not is_checked
       edit waited = length_waits.get_or_insert(length, 0)
       waited = if is_waiting { waited + 1 } else { 0 }

@@ -1,5 +1,5 @@
 import ./address { Address }
-import ./block { Block }
+import ./block { Block, Edge }
 import ./question { Ask, Question }
 
 pub fn ip(text: Str) -> Address {
@@ -19,4 +19,9 @@ pub fn about(device: Str, ask: Ask) -> Question {
 // A question about the first of these routes.
 pub fn routing(destination: Str, routes: [Str]) -> Question {
   about(routes[0], :route(ip(destination), routes.map(route => cidr(route))))
+}
+
+// A question about the address at one edge of the device's block.
+pub fn at_edge(device: Str, edge: Edge) -> Question {
+  about(device, :neighbor(cidr(device).address_at(edge) else panic("there's no such address")))
 }

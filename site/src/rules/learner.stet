@@ -47,7 +47,7 @@ pub fn Learner.record_round(edit self, round: Round) {
     @mistakes.insert(0, Mistake { question, reply })
     @mistakes.truncate(misses_kept)
   } else if round.is_clean() {
-    @standings.get_or_insert(question.length, Standing()).record_right(question.tested_edge())
+    @standings.get_or_insert(question.length, Standing()).record_right(question)
     for at, step in Step.all {
       invariant every other: Step {
         was = (old @ladder.broken).get(other)
@@ -80,7 +80,7 @@ pub fn weak_length(miss: Miss, question: Question) -> Length {
 }
 
 // Only a clean round with no prompts, in which the slip would have shown, folds a step in. Only one
-// at an edge settles that edge.
+// at an edge settles that edge, and only a fair typed boundary after all four ends a weakness.
 pub spec fn has_earned_its_progress(before: Learner, after: Learner, round: Round) -> Bool {
   has_earned_its_steps = every step, breakout in before.ladder.broken {
     after.ladder.broken.has(step)
@@ -99,7 +99,17 @@ pub spec fn has_earned_its_progress(before: Learner, after: Learner, round: Roun
     }
   }
 
-  has_earned_its_steps and has_earned_its_edges
+  has_earned_its_recoveries = every length: Length {
+    if before.standing(length).strength() is :weak {
+      after.standing(length).strength() is :weak
+        or (before.standing(length).owed.is_empty()
+          and round.is_clean()
+          and round.question.length == length
+          and round.question.is_fair_boundary())
+    }
+  }
+
+  has_earned_its_steps and has_earned_its_edges and has_earned_its_recoveries
 }
 
 // A wrong small answer is a miss in its own step, and a right one changes nothing.
@@ -163,7 +173,8 @@ spec fn is_listed(before: Learner, after: Learner, mistake: Mistake) -> Bool {
   after.mistakes == [mistake] + before.mistakes[..min(before.mistakes.size, 49)]
 }
 
-// What a clean round does. It settles the edge that it asked about, and moves its own steps on.
+// What a clean round does. It settles the edge that it asked about, or passes the closing check if
+// that was all that was left, and it moves its own steps on.
 spec fn is_credited(before: Learner, after: Learner, round: Round) -> Bool {
   question = round.question
   (was, now) = (before.standing(question.length), after.standing(question.length))
@@ -171,9 +182,11 @@ spec fn is_credited(before: Learner, after: Learner, round: Round) -> Bool {
     now.owed.has(edge) == (was.owed.has(edge) and question.tested_edge() != edge)
   }
 
+  recovers_by_closing =
+    now.is_weak() == (was.is_weak() and not (was.owed.is_empty() and question.is_fair_boundary()))
   is_counted = now.right == was.right + 1
     and now.missed == was.missed
-    and now.streak == if was.strength() is :weak { was.streak } else { was.streak + 1 }
+    and now.streak == if was.is_weak() { was.streak } else { was.streak + 1 }
   moves_its_steps = every step: Step {
     after.ladder.broken.get(step)
       == ladder.climbed(before.ladder.broken.get(step), step, question, not round.pieces.is_empty())
@@ -183,5 +196,9 @@ spec fn is_credited(before: Learner, after: Learner, round: Round) -> Bool {
     other == question.length or after.standing(other) == before.standing(other)
   }
 
-  settles_its_edge and is_counted and moves_its_steps and keeps_other_lengths
+  settles_its_edge
+    and recovers_by_closing
+    and is_counted
+    and moves_its_steps
+    and keeps_other_lengths
 }

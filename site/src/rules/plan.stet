@@ -52,9 +52,9 @@ pub fn next_question(
   previous: Kind,
   edit rng: Rng,
 ) -> (Purpose, Question) {
-  // While any length is weak, every other beat asks about an edge that such a length still owes.
+  // While any length is weak, every other beat is a check that such a length still owes.
   claim if beat is :first_edge | :second_edge and has_weak_length(learner, scope) {
-    probes_owed_edge(learner, result.1)
+    is_owed_check(learner, result.1)
   }
 
   claim is_planned(learner, scope, beat, result.0, result.1)
@@ -66,6 +66,7 @@ pub fn next_question(
 
   if beat is not :fresh and length_to_check(learner, turns, scope, beat) is some(length) {
     owed = learner.standing(length).owed
+    if owed.is_empty() { return (:check, dealer.deal_closing(length, edit rng)) }
     return (:check, dealer.deal_at_edge(owed[rng.below(owed.size)], length, edit rng))
   }
 
@@ -102,20 +103,18 @@ fn step_practice(
   (:step(step), asked)
 }
 
-// One edge check goes to the length that has waited longest, so that none is left out. The other
+// One check goes to the length that has waited longest, so that none is left out. The other
 // goes to the one that is nearest to recovery, so that they get finished.
 fn length_to_check(learner: Learner, turns: Turns, scope: Scope, beat: Beat) -> Length? {
   claim (result is not none) == has_weak_length(learner, scope)
-  claim if result is some(length) {
-    scope.repairs(length) and not learner.standing(length).owed.is_empty()
-  }
+  claim if result is some(length) { scope.repairs(length) and learner.standing(length).is_weak() }
 
   claim if beat is :first_edge and result is some(length) {
     is_next_length(learner, turns, scope, length)
   }
 
   weak = question.all_lengths.filter(
-    length => scope.repairs(length) and not learner.standing(length).owed.is_empty()
+    length => scope.repairs(length) and learner.standing(length).is_weak()
   )
   if beat is :first_edge {
     weak.min_by(length => (turns.last_check(length), -length))
@@ -144,11 +143,11 @@ pub spec fn is_planned(
   asked: Question,
 ) -> Bool {
   is_step_due = beat is :step and has_broken_step(learner, scope)
-  is_edge_due = beat is not :fresh and has_weak_length(learner, scope) and not is_step_due
+  is_check_due = beat is not :fresh and has_weak_length(learner, scope) and not is_step_due
   match purpose {
     :step(step) => is_step_due and practices(learner, step, asked) and scope.repairs(asked.length)
-    :check => is_edge_due and probes_owed_edge(learner, asked) and scope.repairs(asked.length)
-    :fresh => not is_step_due and not is_edge_due and scope.has(asked.length)
+    :check => is_check_due and is_owed_check(learner, asked) and scope.repairs(asked.length)
+    :fresh => not is_step_due and not is_check_due and scope.has(asked.length)
   }
 }
 
@@ -179,7 +178,7 @@ spec fn is_next_step(learner: Learner, turns: Turns, scope: Scope, step: Step) -
 
 spec fn is_next_length(learner: Learner, turns: Turns, scope: Scope, length: Length) -> Bool {
   every other in 8..=30 {
-    if scope.repairs(other) and not learner.standing(other).owed.is_empty() {
+    if scope.repairs(other) and learner.standing(other).is_weak() {
       turns.last_check(length) <= turns.last_check(other)
     }
   }
@@ -197,11 +196,12 @@ spec fn practices(learner: Learner, step: Step, asked: Question) -> Bool {
 }
 
 pub spec fn has_weak_length(learner: Learner, scope: Scope) -> Bool {
-  any length in 8..=30 {
-    scope.repairs(length) and not learner.standing(length).owed.is_empty()
-  }
+  any length in 8..=30 { scope.repairs(length) and learner.standing(length).is_weak() }
 }
 
-pub spec fn probes_owed_edge(learner: Learner, asked: Question) -> Bool {
-  asked.tested_edge() is some(edge) and learner.standing(asked.length).owed.has(edge)
+// The question is about an edge that its length owes, or is the closing check if none is left.
+pub spec fn is_owed_check(learner: Learner, asked: Question) -> Bool {
+  standing = learner.standing(asked.length)
+  if standing.owes_only_closing() { return asked.is_fair_boundary() }
+  asked.tested_edge() is some(edge) and standing.owed.has(edge)
 }

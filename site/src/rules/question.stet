@@ -92,6 +92,19 @@ pub fn Question.is_telling(self) -> Bool {
   }
 }
 
+// Whether a clean round of this question passes a length's closing check.
+pub fn Question.is_fair_boundary(self) -> Bool {
+  // She has to type a boundary that no other length gives, and can't copy the device's last octet.
+  spec needs_its_length = every used in 8..=30 {
+    used == @length or Question { ..self, length: used }.answer() != @answer()
+  }
+
+  spec is_worked_out = @answer() is :address(end) and end.octet(3) != @host.octet(3)
+  claim result == (@ask is :first | :last and needs_its_length and is_worked_out)
+
+  @ask is :first | :last and @is_telling()
+}
+
 // The address that has to be placed inside or outside the block, if there is one.
 pub fn Question.probe(self) -> Address? {
   match @ask {

@@ -16,3 +16,12 @@ test "only an address that is exactly at an edge tests it" {
   expect routing("10.20.4.95", ["10.20.4.64/27"]).tested_edge() == Edge.last
   expect about("10.20.4.77/27", :last).tested_edge() is none
 }
+
+test "a boundary is fair unless another length gives it, or its last octet can be copied" {
+  expect about("10.20.4.77/27", :last).is_fair_boundary()
+  expect about("10.20.4.117/27", :first).is_fair_boundary()
+  expect not about("10.20.4.77/27", :first).is_fair_boundary()
+  expect about("10.20.37.9/20", :last).is_fair_boundary()
+  expect not about("10.20.37.255/20", :last).is_fair_boundary()
+  expect not about("10.20.4.77/27", :mask).is_fair_boundary()
+}

@@ -28,8 +28,10 @@ test "a step is pulled aside and folds back in, while its length's edges are che
   expect tab.count(css(".broken")) == 0 and tab.is_visible("“Upper edge” is folded back in.")
 
   for _ in 0..3 { play_right(tab) }
-  expect tab.count(css(".tile.is-weak")) == 0
-  expect tab.is_visible("You’ve found all four edges of /27.")
+  expect tab.texts(css(".tile.is-weak")) == ["27"] and not tab.is_visible("/27 has recovered.")
+
+  play_right(tab)
+  expect tab.count(css(".tile.is-weak")) == 0 and tab.is_visible("/27 has recovered.")
 }
 
 test "one length can be drilled until it's solid, and then let go" {

@@ -2,7 +2,7 @@
 import ../rules/diagnosis
 import ../rules/learner { Learner }
 import ../rules/plan { Scope }
-import ../rules/question { Length }
+import ../rules/question
 import ../rules/round { Round }
 import ./asking
 
@@ -20,10 +20,9 @@ pub fn outlook(round: Round, scope: Scope) -> Text? {
 
 pub fn recoveries(before: Learner, after: Learner) -> List<Text> {
   folded = before.ladder.broken.keys().filter(step => not after.ladder.broken.has(step))
-  mended =
-    question.all_lengths.filter(length => is_weak(before, length) and not is_weak(after, length))
+  mended = question.all_lengths.filter(
+    length => before.standing(length).is_weak() and not after.standing(length).is_weak()
+  )
   folded.map(step => "“{asking.step_name(step)}” is folded back in.")
-    + mended.map(length => "You’ve found all four edges of /{length}.")
+    + mended.map(length => "/{length} has recovered.")
 }
-
-fn is_weak(known: Learner, length: Length) -> Bool { known.standing(length).strength() is :weak }
