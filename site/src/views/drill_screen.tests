@@ -29,8 +29,12 @@ test "a step is pulled aside and folds back in, while its length's edges are che
 
   for _ in 0..3 { play_right(tab) }
   expect tab.texts(css(".tile.is-weak")) == ["27"] and not tab.is_visible("/27 has recovered.")
+  expect tab.is_visible("Closing check: /27") and tab.is_visible("closing check left")
+  expect tab.is_visible("/27: weak, only the closing check is left")
+  expect tab.count(css(".tile .closing")) == 1
 
   play_right(tab)
+  expect tab.count(css(".closing")) == 0
   expect tab.count(css(".tile.is-weak")) == 0 and tab.is_visible("/27 has recovered.")
 }
 

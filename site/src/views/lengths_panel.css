@@ -38,7 +38,17 @@
 .dots b { width: 5px; height: 5px; border: 1px solid; border-radius: 50% }
 .dots .settled { background: currentColor }
 
-.key { display: flex; gap: 1rem; color: var(--muted-foreground); font-size: 0.78rem }
+.closing { width: 0.7rem; height: 0.7rem; fill: currentColor }
+
+.key {
+  display: flex;
+  flex-wrap: wrap;
+  gap: 0.2rem 1rem;
+  color: var(--muted-foreground);
+  font-size: 0.78rem;
+}
+
+.key .closing { display: inline-block; margin-right: 0.35rem; vertical-align: -1px }
 
 .key i {
   display: inline-block;

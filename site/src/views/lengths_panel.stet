@@ -1,4 +1,5 @@
 // How well each prefix length is known, with a row for each octet, and which ones to be asked.
+import icons { Icon }
 import ../rules/block { Edge }
 import ../rules/learner { Learner }
 import ../rules/plan { Scope }
@@ -31,6 +32,9 @@ pub view LengthsPanel(learner: Learner, scope: Scope) {
       for strength in [Strength.weak, :learning, :solid] {
         <span><i class="is-{strength.name}"></i>{strength.name}</span>
       }
+      if question.all_lengths.any(length => learner.standing(length).owes_only_closing()) {
+        <span><Icon name={icons.flag} class="closing"/>"closing check left"</span>
+      }
     </p>
   </section>
 }
@@ -40,6 +44,7 @@ view Tile(length: Length, standing: Standing, scope: Scope) {
   live settled = Edge.all.size - standing.owed.size
   live summary = match standing.strength() {
     :untried => "/{length}: not tried yet"
+    :weak if standing.owes_only_closing() => "/{length}: weak, only the closing check is left"
     :weak => "/{length}: weak, {@settled} of 4 edges checked"
     else =>
       "/{length}: {standing.strength().name}, {standing.right} right and {standing.missed} missed"
@@ -56,7 +61,9 @@ view Tile(length: Length, standing: Standing, scope: Scope) {
     on.click={session.set_scope(if @is_chosen { :from(length / 8 * 8) } else { :only(length) })}
   >
     "{length}"
-    if standing.strength() is :weak {
+    if standing.owes_only_closing() {
+      <Icon name={icons.flag} class="closing"/>
+    } else if standing.is_weak() {
       <span class="dots">
         for dot in 0..4 { <b class.settled={dot < @settled}></b> }
       </span>

@@ -17,7 +17,7 @@ pub view QuestionCard(drill: Drill) {
       match drill.purpose {
         :fresh => {}
         :step(step) => <span class="badge warning">"Practicing: {asking.step_name(step)}"</span>
-        :check => <span class="badge warning">"Edge check: /{@round.question.length}"</span>
+        :check => <span class="badge warning">{asking.check_name(@round.question)}</span>
       }
     </header>
     <h2 id="question">{asking.title(@round.question)}</h2>

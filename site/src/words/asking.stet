@@ -30,6 +30,10 @@ pub table kind_name(kind: Kind) -> Str {
   :route    => "Best route"
 }
 
+pub fn check_name(asked: Question) -> Text {
+  "{if asked.tested_edge() is none { "Closing" } else { "Edge" }} check: /{asked.length}"
+}
+
 pub fn title(asked: Question) -> Text {
   match asked.ask {
     :mask => "What is the mask for /{asked.length}?"
