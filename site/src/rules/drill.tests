@@ -290,3 +290,27 @@ test "no length is solid until three clean rounds have followed its last missed 
     drill.next(seed + drill.number)
   }
 }
+
+test "no length is recovered by choices alone" (length: Length, seed: u32) {
+  var drill = after_missing([(:block_size, length)]), closing_checks = 0
+  drill.set_scope(each(Scope.only(length), Scope.from(8)), seed)
+  for _ in 0..40 {
+    is_typed = drill.round.question.answer() is :address(_)
+    if is_typed and drill.purpose is :check { closing_checks += 1 }
+    play(edit drill, if is_typed { :guided } else { :right }, seed)
+    expect drill.learner.standing(length).strength() == :weak
+  }
+
+  expect closing_checks >= 10
+}
+
+test "a closing check that she never passes doesn't take another length's checks" {
+  var drill = after_missing([(:block_size, 25), (:block_size, 30)])
+  for _ in 0..40 {
+    is_put_off = drill.round.question.length == 30 and drill.round.question.ask is :first | :last
+    play(edit drill, if is_put_off { :guided } else { :right }, 1)
+  }
+
+  expect drill.learner.standing(30).owes_only_closing()
+  expect not drill.learner.standing(25).is_weak()
+}

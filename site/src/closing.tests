@@ -1,0 +1,142 @@
+// The closing check, from the page.
+import json
+import test_tabs { BrowserTab, css, open_blank_tab }
+import ./helpers { answer, answer_pieces, play_right, play_right_until, saved }
+import ./rules/block { Edge }
+import ./rules/examples { about, at_edge, ip }
+import ./rules/learner { Learner }
+import ./rules/plan { Purpose }
+import ./rules/question { Question, Reply }
+import ./rules/round { Round }
+import ./rules/steps { Piece }
+
+with test_tabs
+
+const device = "10.20.4.77/27"
+
+fn record(edit known: Learner, asked: Question, reply: Reply) {
+  var played = Round(asked, [])
+  _ = played.accept(:whole(reply))
+  known.record_round(played)
+}
+
+// Someone whose only weak length is /27, with no step broken out, and these edges settled.
+fn after_settling(edges: [Edge]) -> Learner {
+  var known = Learner()
+  record(edit known, about(device, :last), :address(ip("1.2.3.4")))
+  for edge in edges {
+    record(edit known, at_edge(device, edge), at_edge(device, edge).answer())
+  }
+
+  known
+}
+
+fn open_save(text: Str) -> BrowserTab {
+  tab = open_blank_tab()
+  tab.store(:local, "subnets", text)
+  tab.visit("/")
+  tab
+}
+
+fn open_with(known: Learner, asked: Question, purpose: Purpose) -> BrowserTab {
+  played = Round(asked, known.ladder.prompts_for(asked))
+  open_save(json.fill(`{"learner": ?, "round": ?, "purpose": ?}`, known, played, purpose))
+}
+
+fn owes_only_closing(tab: BrowserTab, length: Int) -> Bool {
+  tab.is_visible("/{length}: weak, only the closing check is left")
+    and not tab.screen().contains("recovered")
+}
+
+test "after the fourth edge, the next check asks for a typed boundary" {
+  tab = open_with(after_settling([:before, :first, :last]), at_edge(device, :after), :check)
+  tab.click("No")
+  expect owes_only_closing(tab, 27) and tab.is_visible("Edge check: /27")
+  tab.click("Next")
+  tab.reload()
+  expect owes_only_closing(tab, 27) and tab.is_visible("Closing check: /27")
+  expect tab.count(css("#answer")) == 1 and tab.count(css(".choice")) == 0
+}
+
+test "a malformed closing answer is sent back, and a right one recovers the length" {
+  tab = open_with(after_settling(Edge.all), about(device, :last), :check)
+  before = saved(tab)
+  answer(tab, "10.20.4")
+  expect tab.is_visible(css("#retype")) and saved(tab) == before
+  answer(tab, "10.20.4.95")
+  expect tab.is_visible("/27 has recovered.") and tab.texts(css(".tile.is-learning")) == ["27"]
+}
+
+test "a missed closing check owes the four edges, and then itself again" {
+  tab = open_with(after_settling(Edge.all), about(device, :last), :check)
+  answer(tab, "10.20.4.127")
+  expect tab.texts(css(".broken .name")) == ["Block size"]
+  expect tab.is_visible("/27: weak, 0 of 4 edges checked")
+  tab.click("Next")
+  play_right_until(tab, 8, drill => drill.learner.standing(27).owed.is_empty())
+  expect owes_only_closing(tab, 27)
+}
+
+test "a closing check that is walked through is still owed" {
+  tab = open_with(after_settling(Edge.all), about(device, :last), :check)
+  tab.click("Walk me through it")
+  answer_pieces(tab)
+  answer(tab, "10.20.4.95")
+  expect tab.is_visible("Right") and owes_only_closing(tab, 27)
+}
+
+test "a boundary that other lengths share doesn't close" {
+  tab = open_with(after_settling(Edge.all), about(device, :first), :fresh)
+  answer(tab, "10.20.4.64")
+  expect tab.is_visible("Right") and owes_only_closing(tab, 27)
+}
+
+test "a fair boundary that comes before the fourth edge doesn't close" {
+  tab = open_with(after_settling([:before, :first, :last]), about(device, :last), :fresh)
+  answer(tab, "10.20.4.95")
+  expect tab.is_visible("/27: weak, 3 of 4 edges checked")
+  tab.click("Next")
+  play_right(tab)
+  expect owes_only_closing(tab, 27)
+}
+
+test "a fair boundary closes whatever it was dealt for, and with small questions too" {
+  var known = after_settling(Edge.all)
+  known.record_piece(about("10.20.4.77/21", :last), Piece.block_end, 200)
+  tab = open_with(known, about(device, :last), each(Purpose.fresh, :step(:end), :check))
+  for typed in ["96", "95", "10.20.4.95"] { answer(tab, typed) }
+  expect tab.is_visible("/27 has recovered.") and tab.texts(css(".tile.is-weak")) == ["21"]
+}
+
+// The page wrote this before it had closing checks. /25 owes one edge, which is being asked, and
+// /26 has settled all four since its miss.
+const older_save = [
+  `{"learner":{"ladder":{"broken":[]},"standings":[[25,{"owed":["after"],"right":3,"missed":1,`,
+  `"streak":0}],[26,{"owed":[],"right":4,"missed":1,"streak":0}]],`,
+  `"mistakes":[{"question":{"host":{"bits":169083981},"length":26,"ask":"last"},`,
+  `"reply":{"address":{"bits":16909060}}},{"question":{"host":{"bits":169083981},"length":25,`,
+  `"ask":"last"},"reply":{"address":{"bits":16909060}}}]},`,
+  `"round":{"question":{"host":{"bits":177404082},"length":25,`,
+  `"ask":{"neighbor":{"bits":177404160}}},"pieces":[],"numbers":[],"is_guided":false},`,
+  `"purpose":"edge","scope":{"from":24},"number":10,"pace":{"milliseconds":[]},`,
+  `"beat":"first_edge","turns":{"steps":[],"lengths":[]}}`,
+]
+
+test "in an older save, only a length that owes an edge owes the closing check" {
+  tab = open_save(older_save.join(""))
+  expect tab.is_visible("/26: learning, 4 right and 1 missed")
+  expect tab.is_visible("/25: weak, 3 of 4 edges checked") and tab.is_visible("Edge check: /25")
+  tab.click("No")
+  expect owes_only_closing(tab, 25)
+
+  // A new question comes before the next check, and may happen to be a fair one itself.
+  tab.click("Next")
+  play_right_until(
+    tab,
+    1,
+    drill => drill.round.question.length == 25 and drill.round.question.is_fair_boundary(),
+  )
+  expect owes_only_closing(tab, 25)
+  play_right(tab)
+  expect tab.is_visible("/25 has recovered.") and tab.count(css(".tile.is-weak")) == 0
+}
