@@ -23,7 +23,7 @@ The proofs are about the functions in site/src/rules/, up to the methods of `Dri
 - Proved: the answer to each of the five kinds of question. That's every bit of a mask, and of a block's first and last address. Two devices share a subnet exactly when they have that many leading bits in common. The best route holds the address, and no listed route that holds it is longer. The small questions' answers agree with the bits, and together they make up the whole address or mask.
 - Tested: that the question on the screen is the one that's marked, by a player who reads only the screen and does her own arithmetic. Blocks are also compared with Stet's own address library.
 
-**An answer is recorded as it was given, for the round that was on show.**
+**An answer is recorded as it was given, for the round that was on show.** Changing the range replaces a question that has had no answer yet, along with any half-typed text or walk-through, and records nothing.
 - Proved: an answer that the round is waiting for is added to it as it was typed or chosen, and is passed on to the learner's record. No answer is taken back or given twice, and within a drill nothing but an answer changes that record. The check that the page makes first changes nothing if the saved round isn't the one that it's given.
 - Tested: that answers, "Walk me through it" and Next all go through that check, with the round that was on show, even when the tab has missed another tab's save. "Start over" is outside these proofs, since it replaces the whole drill, and is tested to ask first.
 
@@ -40,13 +40,16 @@ The proofs are about the functions in site/src/rules/, up to the methods of `Dri
 - Tested: which steps each kind of question uses, the order of the small questions, and that a step is held up just while other steps' prompts would spoil its unaided try. So is that, while you keep to a range, any other step waits at most 28 questions however you answer. So are seven common wrong methods, none of which folds its step in, and that right answers always fold everything in eventually.
 
 **A weak prefix length is practiced just inside and just outside a block.**
-- Proved: after a miss, the length owes four edges, which are a block's first and last address, the one just before it and the one just after. An edge is settled exactly by a clean round about that very address, at that length. An edge check's answer turns on which side of the edge the address is. While any length is weak and you keep to the same range, at most two questions come between checks of an edge that some length owes, however you answer. Some of those checks are set aside for the weak length whose last one was longest ago, and go to no other. If you choose to drill one length, only that one is asked.
-- Tested: that those come often enough for no weak length to wait more than 92 questions, even if all 23 are weak. So is that the other checks go to the length that owes the fewest edges, and that with right answers all four edges come up within eight questions of a first miss.
+- Proved: after a miss, the length owes four edges, which are a block's first and last address, the one just before it and the one just after. An edge is settled exactly by a clean round about that very address, at that length. An edge check's answer turns on which side of the edge the address is. While any length is weak and you keep to the same range, at most two questions come between checks that some length owes, however you answer. A closing check counts as one of those, here and below. Some of those checks are set aside for the weak length whose last one was longest ago, and go to no other. If you choose to drill one length, only that one is asked.
+- Tested: that those come often enough for no weak length to wait more than 92 questions, even if all 23 are weak. So is that the other checks go to the length that owes the fewest edges, and that with right answers all four edges come up within eight questions of a first miss, and the closing check is the ninth.
 
-**A length stops being weak only by a fair typed boundary, after all four of its edges.** That's its *closing check*: a clean round in which you type a block's first or last address at that length, where no other length from /8 to /30 gives the answer, and copying the device's last octet doesn't. Any such round counts, whatever it was dealt for, and even with small questions. It's dealt on the turns that the length's edge checks would have had. A miss that makes the length weak owes the edges and the closing check afresh. In an older save, a length that owes an edge also owes the closing check, and one that had recovered stays so.
+**A length stops being weak only by a fair typed boundary, after all four of its edges.** That's its *closing check*.
+- Proved: a weak length recovers exactly on a clean round at that length, after its fourth edge was settled, that asks for a block's first or last address. No other length from /8 to /30 may give that answer, and nor may copying the device's last octet. Any such round counts, whatever it was dealt for, and even with small questions. The run of three starts after it. A miss that makes the length weak owes the four edges and the closing check afresh.
+- Proved: once a weak length owes no edge, each check that it's dealt is such a question.
+- Tested: that the badge and the tile show when it's all that's left, and that you're told of a recovery only after it. So is that, in an older save, a length that owes an edge also owes the closing check, and one that had recovered stays so.
 
 **No length is solid until three clean rounds have followed its last missed question.**
-- Proved: solid takes a run of three, and only a clean round at that length adds to its run, while it isn't weak. Any wrong answer, whole or small, restarts the run at the length for which the question was dealt. Among routes, only the misjudged route's length becomes weak, and the miss is counted once.
+- Proved: solid takes a run of three, and only a clean round at that length adds to its run, while it isn't weak. Any wrong answer, whole or small, restarts the run at the length for which the question was dealt. Among routes, only the misjudged route's length becomes weak, and the miss is counted once. A run in an older save is taken as it stands.
 
 **A malformed address is sent back, and never recorded.**
 - Proved: apart from spaces round it, text is accepted as an address exactly when it's written as four plain numbers with dots, and as a small answer exactly when it's a number from 0 to 256. Text that is sent back leaves the drill exactly as it was.
@@ -60,7 +63,6 @@ The totals and the typical time on the Progress screen, and the Explore bench, a
 - A well-formed address that can't be a mask, such as 255.255.255.223, is a miss.
 - A block includes its network and broadcast addresses. No device has those, so they're shown as lines from a firewall log.
 - Any miss makes its length weak. One that fits no known slip, or is only miscopied, breaks out no step. Among routes, the weak length is that of the route that was misjudged.
-- Changing the range replaces a question that has had no answer yet, along with any half-typed text or walk-through. Nothing is recorded.
 - If another tab has moved the drill on, an answer here isn't counted, and the page catches up.
 
 ## The code

@@ -26,7 +26,7 @@ pub fn Standing.is_weak(self) -> Bool { not @owed.is_empty() or @is_closing }
 pub fn Standing.owes_only_closing(self) -> Bool { @is_weak() and @owed.is_empty() }
 
 pub fn Standing.strength(self) -> Strength {
-  claim (result is :weak) == @is_weak()
+  claim (result is :weak) == (not @owed.is_empty() or @is_closing)
   claim if result is :solid { @streak >= 3 }
 
   if @is_weak() { return :weak }
