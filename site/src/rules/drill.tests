@@ -68,7 +68,7 @@ test "whatever has gone wrong, right answers fold every step in and recover ever
   expect is_repaired(drill)
 }
 
-test "the eight rounds after a miss try all four edges, and the ninth closes" (
+test "the eight rounds after a miss try all four edges, and it closes by the ninth" (
   length: Length,
   seed: u32,
 ) {
@@ -82,6 +82,9 @@ test "the eight rounds after a miss try all four edges, and the ninth closes" (
   }
 
   expect edges.size == 4 and drill.learner.ladder.broken.is_empty()
+
+  // It's sooner if a new question happens to fold the step in, which frees that step's turn.
+  if is_repaired(drill) { return }
   expect drill.learner.standing(length).owes_only_closing() and drill.purpose == :check
   play(edit drill, :right, seed)
   expect is_repaired(drill)
