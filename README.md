@@ -30,14 +30,14 @@ The proofs are about the functions in site/src/rules/, up to the methods of `Dri
 **A miss is examined in binary.**
 - Proved: an answer is called a miss exactly when it's wrong. A slip that's named fits the answer, so a wrong size is one that would have given it. A boundary that is one address out is called an off-by-one, and so is a wrong yes or no about an address at a block's edge. A wrong mask or boundary that would be right for another length from /8 to /30 is traced to such a length. Where several would give a boundary, it's one that is one bit out, else /24, else the nearest.
 - Proved: a wrong No is never put down to a /32, nor to a /31 unless the question is about a /30. That such a miss has no familiar pattern is tested.
-- Proved: an answer is called miscopied only when exactly one octet is wrong, that's an octet to be copied from the device, and the answer isn't the question's own mask. A miscopy is still a miss, and makes its length weak.
+- Proved: an answer is called miscopied only when exactly one octet is wrong, that's an octet to be copied from the device, and the answer isn't 0.0.0.0, 255.255.255.255, or the question's own mask or wildcard. A miscopy is still a miss, and makes its length weak.
 - Tested: that the other slips are noticed at all, including every slip among routes, and which kind of slip is named when several fit. So are the drawing of the bits, and that "Your arithmetic is right" is said of a miscopy alone. A diagnosis is the likeliest explanation, and can't be certain.
 
 **Only the troublesome step is broken up.** It's asked in two pieces, then as one prompt, and then left for you to do unaided. A step remembers only the latest length at which it slipped, since the closing check covers an earlier one.
 - Proved: which step each slip is blamed on. A miss breaks out that step at the length where it slipped, and changes no other. A new question has just the small questions that its broken-out steps have reached. Each clean round that uses a step moves it on one stage, as far as the unaided one.
 - Proved: from there it folds back in only on such a round that has no prompts, is at that length, and is a fair trial. For the longest match, that's a table in which several routes match. For any other step, it's a typed answer that no other length from /8 to /30 gives. An edge's trial asks for that very edge, and a trial of the later octets can't be passed by copying the device's. When a step's turn comes at this stage, it gets a fair trial, and a clean round of that with no prompts does fold it in.
 - Proved: a turn that is set aside for steps practices one at that length, unless you've chosen to drill a length that has none. It goes to the step whose last turn was longest ago, passing over any that is held up unless they all are.
-- Tested: which steps each kind of question uses, the order of the small questions, and that a step is held up just while other steps' prompts would spoil its unaided try. So is that, while you keep to a range, any other step waits at most 28 questions however you answer. So are seven common wrong methods, none of which folds its step in, and that right answers always fold everything in eventually.
+- Tested: which steps each kind of question uses, the order of the small questions, and that a step is held up just while other steps' prompts would spoil its unaided try. So is that, while you keep to a range, any other step waits at most 36 questions however you answer. So are seven common wrong methods, none of which folds its step in, and that right answers always fold everything in eventually.
 
 **A weak prefix length is practiced just inside and just outside a block.**
 - Proved: after a miss, the length owes four edges, which are a block's first and last address, the one just before it and the one just after. An edge is settled exactly by a clean round about that very address, at that length. An edge check's answer turns on which side of the edge the address is. While any length is weak and you keep to the same range, at most two questions come between checks that some length owes, however you answer. A closing check counts as one of those, here and below. Some of those checks are set aside for the weak length whose last one was longest ago, and go to no other. If you choose to drill one length, only that one is asked.
@@ -51,7 +51,19 @@ The proofs are about the functions in site/src/rules/, up to the methods of `Dri
 **No length is solid until three clean rounds have followed its last missed question.**
 - Proved: solid takes a run of three, and only a clean round at that length adds to its run, while it isn't weak. Any wrong answer, whole or small, restarts the run at the length for which the question was dealt. Among routes, only the misjudged route's length becomes weak, and the miss is counted once. A run in an older save is taken as it stands.
 
-**A malformed address is sent back, and never recorded.**
+**A question comes in length form or in mask form.** A saved switch chooses Lengths, Masks or Both, which is the default and deals about half in each. In mask form, devices show dotted masks, and until you answer, nothing on the card but a small question gives the length. The mask question is then reversed, and asks for the length. The forms share each length's run, edges and closing check.
+
+**Your answer is marked by exactly the masks that are on show.**
+
+**"Read the mask" is the first step in mask form,** and the reversed question's only step. A wrong length breaks it out, and makes the true length weak. Its trial is the reversed question.
+
+**A step folds back in only in the form in which it last slipped.** Its own turns use that form, whatever the switch says.
+
+**Whether a device sees another as local comes exactly from their addresses and its own mask, never the other's.** About one new question in seven shows two devices with different masks, and asks which sees the other as local. It's dealt and credited for the first device's length, and settles no edge.
+
+**A miss between two masks is put down to the device whose view you got wrong,** or to the first if you got both wrong. Where just one sees the other, it breaks out "Each side", whose trial is such a pair. Otherwise it's examined as a wrong Yes or No from that device.
+
+**A malformed address is sent back, and never recorded.** So is a length that isn't a whole number from 0 to 32.
 - Proved: apart from spaces round it, text is accepted as an address exactly when it's written as four plain numbers with dots, and as a small answer exactly when it's a number from 0 to 256. Text that is sent back leaves the drill exactly as it was.
 - Tested: the messages, that the text stays in the field, and that the saved progress doesn't change.
 
@@ -63,6 +75,9 @@ The totals and the typical time on the Progress screen, and the Explore bench, a
 - A well-formed address that can't be a mask, such as 255.255.255.223, is a miss.
 - A block includes its network and broadcast addresses. No device has those, so they're shown as lines from a firewall log.
 - Any miss makes its length weak. One that fits no known slip, or is only miscopied, breaks out no step. Among routes, the weak length is that of the route that was misjudged.
+- A question about routes shows no device, so it's in length form whatever the switch says, and so is a slip in it.
+- A new drill opens with the same question as ever, in length form. Switching replaces it, as changing the range does.
+- You're told that you counted the zeros when your length is the number of zeros in the whole mask.
 - If another tab has moved the drill on, an answer here isn't counted, and the page catches up.
 
 ## The code
