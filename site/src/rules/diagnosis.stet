@@ -122,10 +122,12 @@ fn examine_end(host: Address, length: Length, end: End, given: Address) -> Slip 
   if is_nearby and given == end_of(Block(given, length), end) { :wrong_block } else { :unclear }
 }
 
-// The mask can be just one octet away from a boundary, but to give it is a wrong method.
+// A mask can be just one octet away from a boundary, but to give one of these is a wrong method.
 fn is_miscopy(given: Address, right: Address, length: Length) -> Bool {
   wrong = [0, 1, 2, 3].filter(index => given.octet(index) != right.octet(index))
-  wrong is [only] and only < steps.cut_octet(length) and given != block.mask(length)
+  is_a_mask = given == block.mask(length) or given.bits == ~block.mask(length).bits
+  is_all_alike = given == block.mask(0) or given == block.mask(32)
+  wrong is [only] and only < steps.cut_octet(length) and not is_a_mask and not is_all_alike
 }
 
 // The likeliest prefix length for which `given` would be the right answer.
@@ -257,7 +259,7 @@ spec fn fits_end(slip: Slip, host: Address, length: Length, end: End, given: Add
     :other_end(asked) => asked == end and given == opposite
     :wrong_block => is_end(given, Block(given, length), end) and not own.holds(given)
     :unfilled => cut_distance(given, right, length) == 0
-    :miscopied => given != block.mask(length) and any wrong in 0..length / 8 {
+    :miscopied => not is_never_a_miscopy(given, length) and any wrong in 0..length / 8 {
       every index in 0..4 {
         (given.octet(index) != right.octet(index)) == (index == wrong)
       }
@@ -265,6 +267,15 @@ spec fn fits_end(slip: Slip, host: Address, length: Length, end: End, given: Add
     :unclear => true
     else => false
   }
+}
+
+// 0.0.0.0, 255.255.255.255, and the question's mask and wildcard.
+spec fn is_never_a_miscopy(given: Address, length: Length) -> Bool {
+  wildcard = (1 << (32 - length)) - 1
+  given.bits == 0
+    or given.bits == 0xffffffff
+    or given == block.mask(length)
+    or given.bits == wildcard
 }
 
 spec fn fits_placing(slip: Slip, member: Address, prefix: Prefix, address: Address) -> Bool {

@@ -51,6 +51,13 @@ test "of several lengths that fit, it's one that is one bit out, else /24, else 
   expect typed("10.20.38.9/22", :first, "10.20.38.0") == Slip.wrong_size(23)
 }
 
+test "all zeros, all ones and the wildcard are never miscopies" {
+  expect typed("10.20.4.77/8", :first, "0.0.0.0") == Slip.unclear
+  expect typed("10.20.4.77/8", :last, each("0.255.255.255", "255.255.255.255")) == Slip.unclear
+  expect typed("10.0.0.9/24", :last, "0.0.0.255") == Slip.unclear
+  expect typed("10.20.4.77/8", :first, "11.0.0.0") == Slip.miscopied
+}
+
 test "two devices" {
   expect said("10.20.4.77/27", "10.20.4.96", true) == Slip.off_by_one(:last)
   expect said("10.20.4.77/27", "10.20.4.64", false) == Slip.off_by_one(:first)

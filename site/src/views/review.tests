@@ -148,6 +148,8 @@ test "only one wrong octet among the copied ones is called a miscopy" {
     (24, "255.255.255.0", "no familiar pattern"),
     (24, "0.0.0.0", "no familiar pattern"),
     (8, "255.0.0.0", "no familiar pattern"),
+    (8, "0.0.0.0", "no familiar pattern"),
+    (8, "11.0.0.0", "miscopied octet"),
     (27, "10.2.4.64", "miscopied octet"),
     (27, "10.4.20.64", "no familiar pattern"),
   )

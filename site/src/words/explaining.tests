@@ -31,8 +31,9 @@ test "her arithmetic is praised just when one copied octet is all that's wrong" 
     miss = diagnosis.examine(asked, reply) else continue
     wrong = [0, 1, 2, 3].filter(at => octets[at] != right.octet(at))
     is_copying_alone = wrong.all(at => at < length / 8)
-    is_miscopy =
-      is_copying_alone and wrong.size == 1 and reply != Question { ..asked, ask: :mask }.answer()
+    wildcard = 2.pow(32 - length) - 1
+    is_ruled_out = [0, 0xffffffff, wildcard, 0xffffffff - wildcard].any(bits => given.bits == bits)
+    is_miscopy = is_copying_alone and wrong.size == 1 and not is_ruled_out
 
     // An answer that is right for another length is put down to that instead.
     is_traced =
