@@ -1,9 +1,9 @@
 // The closing check, from the page.
 import json
-import test_tabs { BrowserTab, css, open_blank_tab }
-import ./helpers { answer, answer_pieces, play_right, play_right_until, saved }
+import test_tabs { BrowserTab, css }
+import ./helpers { answer, answer_pieces, open_save, play_right, play_right_until, saved }
 import ./rules/block { Edge }
-import ./rules/examples { about, at_edge, ip }
+import ./rules/examples { about, at_edge, ip, with_masks }
 import ./rules/learner { Learner }
 import ./rules/plan { Purpose }
 import ./rules/question { Question, Reply }
@@ -29,13 +29,6 @@ fn after_settling(edges: [Edge]) -> Learner {
   }
 
   known
-}
-
-fn open_save(text: Str) -> BrowserTab {
-  tab = open_blank_tab()
-  tab.store(:local, "subnets", text)
-  tab.visit("/")
-  tab
 }
 
 fn open_with(known: Learner, asked: Question, purpose: Purpose) -> BrowserTab {
@@ -106,6 +99,38 @@ test "a fair boundary closes whatever it was dealt for, and with small questions
   tab = open_with(known, about(device, :last), each(Purpose.fresh, :step(:end), :check))
   for typed in ["96", "95", "10.20.4.95"] { answer(tab, typed) }
   expect tab.is_visible("/27 has recovered.") and tab.texts(css(".tile.is-weak")) == ["21"]
+}
+
+test "a closing check in mask form doesn't give the length, and recovers it all the same" {
+  tab = open_with(after_settling(Edge.all), with_masks(about(device, :last)), :check)
+  expect tab.texts(css(".plate strong, .plate .mask")) == ["10.20.4.77", "Mask 255.255.255.224"]
+  expect tab.is_visible("Closing check") and not tab.has_text(css(".question"), "27")
+  answer(tab, "10.20.4.95")
+  expect tab.is_visible("/27 has recovered.") and tab.is_visible("255.255.255.224 is /27.")
+}
+
+test "a closing check that is missed in mask form is diagnosed as ever, and practiced in that form" {
+  tab = open_with(after_settling(Edge.all), with_masks(about(device, :last)), :check)
+  answer(tab, "10.20.4.127")
+  expect tab.is_visible("Not quite: wrong block size")
+  expect tab.texts(css(".broken .name")) == ["Block size"]
+  expect tab.texts(css(".broken small")) == ["Asked in two pieces · 255.255.255.224"]
+  tab.click("Next")
+  play_right_until(tab, 3, drill => drill.purpose == :step(:size))
+  expect tab.is_visible("Practicing: Block size") and tab.is_visible("Mask 255.255.255.224")
+}
+
+test "a step that slipped in mask form isn't folded in by a length" {
+  (plain, dotted) = (about(device, :last), with_masks(about(device, :last)))
+  var known = Learner()
+  record(edit known, dotted, :address(ip("10.20.4.127")))
+  for _ in 0..2 { record(edit known, dotted, dotted.answer()) }
+  asked = each(plain, dotted)
+  tab = open_with(known, asked, :fresh)
+  expect tab.is_visible("Now try it unaided · 255.255.255.224")
+  answer(tab, "10.20.4.95")
+  expect tab.is_visible("Right")
+  expect tab.is_visible("“Block size” is folded back in.") == (asked == dotted)
 }
 
 // The page wrote this before it had closing checks. /25 owes one edge, which is being asked, and

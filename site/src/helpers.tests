@@ -4,9 +4,11 @@ import ./rules/drill { Drill }
 import ./rules/question { Question }
 
 // Opens the page with this as its first question.
-pub fn open_at(asked: Question) -> BrowserTab {
+pub fn open_at(asked: Question) -> BrowserTab { open_save(json.encode(Drill(asked))) }
+
+pub fn open_save(text: Str) -> BrowserTab {
   tab = open_blank_tab()
-  tab.store(:local, "subnets", json.encode(Drill(asked)))
+  tab.store(:local, "subnets", text)
   tab.visit("/")
   tab
 }

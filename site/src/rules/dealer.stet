@@ -2,14 +2,14 @@
 import random { Rng }
 import ./address { Address }
 import ./block { Block, Edge }
-import ./question { Ask, Kind, Length, Question }
+import ./question { Ask, Form, Kind, Length, Question }
 import ./routes
 
 const rival_routes = 3
 
-pub fn deal(kind: Kind, length: Length, edit rng: Rng) -> Question {
+pub fn deal(kind: Kind, length: Length, edit rng: Rng, form: Form = :lengths) -> Question {
   claim never panics
-  claim result.kind() == kind and result.length == length
+  claim result.kind() == kind and result.length == length and result.form == form
 
   host = any_host(length, edit rng)
   ask: Ask = match kind {
@@ -20,17 +20,18 @@ pub fn deal(kind: Kind, length: Length, edit rng: Rng) -> Question {
     :route => routing(Block(host, length), nearby_host(host, length, edit rng), edit rng)
   }
 
-  Question { host, length, ask }
+  Question { host, length, ask, form }
 }
 
 // A question in which a step can be tried unaided. At worst, about one in four will do.
-pub fn deal_telling(kind: Kind, length: Length, edit rng: Rng) -> Question {
+pub fn deal_telling(kind: Kind, length: Length, edit rng: Rng, form: Form = :lengths) -> Question {
   proved require kind is not :neighbor
   claim never panics
-  claim result.kind() == kind and result.length == length and result.is_telling()
+  claim result.kind() == kind and result.length == length and result.form == form
+  claim result.is_telling()
 
   loop {
-    asked = deal(kind, length, edit rng)
+    asked = deal(kind, length, edit rng, form: form)
     if asked.is_telling() { return asked }
   }
 }

@@ -16,6 +16,8 @@ pub fn about(device: Str, ask: Ask) -> Question {
   Question { host: ip(device.cut('/').0), length: cidr(device).prefix, ask }
 }
 
+pub fn with_masks(asked: Question) -> Question { Question { ..asked, form: :masks } }
+
 // A question about the first of these routes.
 pub fn routing(destination: Str, routes: [Str]) -> Question {
   about(routes[0], :route(ip(destination), routes.map(route => cidr(route))))

@@ -1,14 +1,14 @@
 // The steps that have been broken out, and how each one earns its way back in.
 import json { Json }
-import ./question { Kind, Length, Question }
+import ./question { Form, Kind, Length, Question }
 import ./steps { Piece, Step }
 
 // A step that is broken out is first asked in two pieces, then as one prompt, and then it's left to
 // be done in the head, on trial.
 pub type Rung = pieces | prompt | trial
 
-// `length` and `kind` say where the slip was made, so that the step is practiced there.
-pub data Breakout { rung: Rung, length: Length, kind: Kind }
+// `length`, `kind` and `form` say where the slip was made, so that the step is practiced there.
+pub data Breakout { rung: Rung, length: Length, kind: Kind, form: Form = :lengths }
 
 // The kind of question in which to practice a step. That's the kind in which it went wrong, unless
 // such a question couldn't move it up a rung.
@@ -34,13 +34,13 @@ pub Ladder is Json
 
 pub fn Ladder.new() -> Ladder { Ladder {} }
 
-pub fn Ladder.break_out(edit self, step: Step, length: Length, kind: Kind) {
-  claim @broken.get(step) == Breakout { rung: :pieces, length, kind }
+pub fn Ladder.break_out(edit self, step: Step, length: Length, kind: Kind, form: Form) {
+  claim @broken.get(step) == Breakout { rung: :pieces, length, kind, form }
   claim every other: Step {
     other == step or @broken.get(other) == (old @broken).get(other)
   }
 
-  @broken[step] = Breakout { rung: :pieces, length, kind }
+  @broken[step] = Breakout { rung: :pieces, length, kind, form }
 }
 
 // Call this for a round in which every answer was right.
@@ -51,13 +51,14 @@ pub fn Ladder.climb(edit self, step: Step, question: Question, had_prompts: Bool
 
   claim if @broken.has(step) { (old @broken).has(step) }
 
-  // A step folds back in only when it has been done unaided, at the prefix length where it went
-  // wrong, in a telling question of the kind in which it's practiced.
+  // A step folds back in only when it has been done unaided, at the prefix length and in the form
+  // where it went wrong, in a telling question of the kind in which it's practiced.
   claim if (old @broken).get(step) is some(before) {
     spec is_earned = before.rung is :trial
       and step.is_part_of(question)
       and not had_prompts
       and question.length == before.length
+      and question.form == before.form
       and question.kind() == before.kind_to_practice(step)
       and question.is_telling()
     @broken.has(step) == not is_earned
@@ -72,6 +73,7 @@ pub fn Ladder.climb(edit self, step: Step, question: Question, had_prompts: Bool
     :prompt => @broken[step] = Breakout { ..breakout, rung: :trial }
     :trial => {
       is_fair_trial = question.length == breakout.length
+        and question.form == breakout.form
         and question.kind() == breakout.kind_to_practice(step)
         and question.is_telling()
       if is_fair_trial and not had_prompts { _ = @broken.swap_remove(step) }
@@ -114,6 +116,7 @@ pub spec fn climbed(
   before = try was
   is_fair = not had_prompts
     and question.length == before.length
+    and question.form == before.form
     and question.kind() == before.kind_to_practice(step)
     and question.is_telling()
   match before.rung {

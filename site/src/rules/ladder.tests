@@ -1,4 +1,4 @@
-import ./examples { about, ip }
+import ./examples { about, ip, with_masks }
 
 fn on_trial() -> Ladder {
   Ladder {
@@ -10,7 +10,7 @@ test "a step is asked in pieces, then as one prompt, then not at all, and then f
   question = about("10.20.4.77/27", :last)
   var ladder = Ladder()
   expect ladder.prompts_for(question) == []
-  ladder.break_out(:size, 27, :last)
+  ladder.break_out(:size, 27, :last, :lengths)
   expect ladder.prompts_for(question) == [:host_bits, :block_size]
   ladder.climb(:size, question, true)
   expect ladder.prompts_for(question) == [:block_size]
@@ -22,7 +22,7 @@ test "a step is asked in pieces, then as one prompt, then not at all, and then f
 
 test "prompts come in working order, and only for steps that the question needs" {
   var ladder = Ladder()
-  for step in [Step.end, :mask, :octet] { ladder.break_out(step, 27, :last) }
+  for step in [Step.end, :mask, :octet] { ladder.break_out(step, 27, :last, :lengths) }
   expect ladder.prompts_for(about("10.20.4.77/27", :last))
     == [:full_octets, :cut_octet, :next_start, :block_end]
 }
@@ -45,4 +45,16 @@ test "a trial isn't passed in another kind of question, or where another size gi
   }
 
   expect ladder == on_trial()
+}
+
+test "either form moves a step on, but only the one in which it last slipped folds it in" {
+  plain = about("10.20.4.77/27", :last)
+  (slipped, other) = each((plain, with_masks(plain)), (with_masks(plain), plain))
+  var ladder = Ladder()
+  for asked in [other, slipped] { ladder.break_out(:size, 27, :last, asked.form) }
+  for _ in 0..2 { ladder.climb(:size, other, true) }
+  ladder.climb(:size, other, false)
+  expect ladder.broken.get(:size)?.rung == Rung.trial
+  ladder.climb(:size, slipped, false)
+  expect ladder.broken.is_empty()
 }

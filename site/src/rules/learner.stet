@@ -70,7 +70,9 @@ fn Learner.blame(edit self, step: Step?, length: Length, question: Question) {
 
   @standings.get_or_insert(length, Standing()).record_miss()
   @standings.get_or_insert(question.length, Standing()).restart_run()
-  if step is some(troublesome) { @ladder.break_out(troublesome, length, question.kind()) }
+  if step is some(troublesome) {
+    @ladder.break_out(troublesome, length, question.kind(), question.form)
+  }
 }
 
 pub fn weak_length(miss: Miss, question: Question) -> Length {
@@ -79,14 +81,16 @@ pub fn weak_length(miss: Miss, question: Question) -> Length {
   Length.of(miss.block.prefix) else question.length
 }
 
-// Only a clean round with no prompts, in which the slip would have shown, folds a step in. Only one
-// at an edge settles that edge, and only a fair typed boundary after all four ends a weakness.
+// Only a clean round with no prompts, in the slip's own form and in which it would have shown,
+// folds a step in. Only one at an edge settles that edge, and only a fair typed boundary after all
+// four ends a weakness.
 pub spec fn has_earned_its_progress(before: Learner, after: Learner, round: Round) -> Bool {
   has_earned_its_steps = every step, breakout in before.ladder.broken {
     after.ladder.broken.has(step)
       or (round.is_clean()
         and round.pieces.is_empty()
         and round.question.length == breakout.length
+        and round.question.form == breakout.form
         and ladder.would_show_slip(step, breakout, round.question))
   }
 
@@ -140,7 +144,7 @@ pub spec fn has_recorded_round(before: Learner, after: Learner, round: Round) ->
 }
 
 // What a miss does. Its prefix length owes all four edges, its step is broken into pieces at that
-// length, and the run restarts at the question's own length. All else stays as it was.
+// length and in that form, and the run restarts at the question's own length. All else stays.
 spec fn is_blamed(
   before: Learner,
   after: Learner,
@@ -153,7 +157,8 @@ spec fn is_blamed(
   is_counted = now.missed == was.missed + 1 and now.right == was.right and now.streak == 0
   breaks_only_its_step = every other: Step {
     if step == other {
-      after.ladder.broken.get(other) == Breakout { rung: :pieces, length, kind: question.kind() }
+      after.ladder.broken.get(other)
+        == Breakout { rung: :pieces, length, kind: question.kind(), form: question.form }
     } else {
       after.ladder.broken.get(other) == before.ladder.broken.get(other)
     }

@@ -95,9 +95,9 @@ fn step_practice(
   )
   kind = breakout.kind_to_practice(step)
   asked = if breakout.rung is :trial {
-    dealer.deal_telling(kind, breakout.length, edit rng)
+    dealer.deal_telling(kind, breakout.length, edit rng, form: breakout.form)
   } else {
-    dealer.deal(kind, breakout.length, edit rng)
+    dealer.deal(kind, breakout.length, edit rng, form: breakout.form)
   }
 
   (:step(step), asked)
@@ -191,6 +191,7 @@ pub spec fn has_broken_step(learner: Learner, scope: Scope) -> Bool {
 spec fn practices(learner: Learner, step: Step, asked: Question) -> Bool {
   learner.ladder.broken.get(step) is some(breakout)
     and asked.length == breakout.length
+    and asked.form == breakout.form
     and asked.kind() == breakout.kind_to_practice(step)
     and (breakout.rung is not :trial or asked.is_telling())
 }

@@ -19,11 +19,18 @@ pub type Ask =
   | neighbor(other: Address)
   | route(destination: Address, routes: List<Block>)
 
+// Whether a device shows /27 or 255.255.255.224.
+pub type Form = lengths | masks
+
 // Every question is about one block, which is the one that `host` is in.
-pub data Question is Json { host: Address, length: Length, ask: Ask }
+pub data Question is Json { host: Address, length: Length, ask: Ask, form: Form = :lengths }
 
 pub type Reply = address(Address) | inside(Bool) | route(Block)
 pub Reply is Json
+
+pub fn Form.write(self, length: Length) -> Text {
+  if self is :masks { block.mask(length).dotted() } else { "/{length}" }
+}
 
 pub fn Question.block(self) -> Block { Block(@host, @length) }
 

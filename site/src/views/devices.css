@@ -14,6 +14,8 @@
 .plate small { display: block; color: var(--muted-foreground) }
 .plate strong { font-size: 1.25rem; letter-spacing: -0.02em; white-space: nowrap }
 .length { color: var(--primary-text) }
+.mask { color: var(--muted-foreground); font-size: 0.85rem; white-space: nowrap }
+.mask .length { font-size: 1.05rem; font-weight: 700; letter-spacing: -0.02em }
 
 .picture {
   display: grid;

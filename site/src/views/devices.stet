@@ -1,7 +1,7 @@
 // The hospital devices that a question is about.
 import icons { Icon }
 import ../rules/address { Address }
-import ../rules/question { Length, Question }
+import ../rules/question { Form, Length, Question }
 import ../words/asking
 
 table Device | label: Str          | icon: icons.Drawing {
@@ -28,12 +28,24 @@ pub view Scene(asked: Question) {
     if asked.ask is :route(destination, _) {
       <Plate icon={icons.router} label="A packet is bound for" address={destination}/>
     } else {
-      <Plate icon={@first.icon} label={@first.label} address={asked.host} length={asked.length}/>
+      <Plate
+        icon={@first.icon}
+        label={@first.label}
+        address={asked.host}
+        length={asked.length}
+        form={asked.form}
+      />
     }
     if asked.ask is :neighbor(other) {
       <span class="cable"></span>
       if asking.could_be_device(other, asked.length) {
-        <Plate icon={@second.icon} label={@second.label} address={other} length={asked.length}/>
+        <Plate
+          icon={@second.icon}
+          label={@second.label}
+          address={other}
+          length={asked.length}
+          form={asked.form}
+        />
       } else {
         <Plate icon={icons.scroll_text} label="In the firewall log" address={other}/>
       }
@@ -41,15 +53,26 @@ pub view Scene(asked: Question) {
   </div>
 }
 
-view Plate(icon: icons.Drawing, label: Str, address: Address, length: Length? = none) {
+view Plate(
+  icon: icons.Drawing,
+  label: Str,
+  address: Address,
+  length: Length? = none,
+  form: Form = :lengths,
+) {
   <div class="plate">
     <span class="picture"><Icon name={icon}/></span>
     <div>
       <small>{label}</small>
       <strong class="mono">
         "{address}"
-        if length is some(bits) { <span class="length">"/{bits}"</span> }
+        if length is some(bits) and form is :lengths {
+          <span class="length">{form.write(bits)}</span>
+        }
       </strong>
+      if length is some(bits) and form is :masks {
+        <p class="mask">"Mask " <span class="length mono">{form.write(bits)}</span></p>
+      }
     </div>
   </div>
 }

@@ -4,6 +4,7 @@ import extra/data_table
 import widgets/dialog
 import ../rules/diagnosis
 import ../rules/learner { Mistake }
+import ../rules/question { Question }
 import ../words/asking
 import ../words/explaining
 import ./devices { Scene }
@@ -18,14 +19,23 @@ fn row_for(position: Int, mistake: Mistake) -> Row {
   Row {
     position,
     asked: asking.kind_name(asked.kind()),
-    about: if asked.ask is :route(destination, _) {
-      "{destination}"
-    } else {
-      "{asked.host}/{asked.length}"
-    },
+    about: subjects(asked).join("\n"),
     yours: explaining.reply_text(mistake.reply),
     answer: explaining.reply_text(asked.answer()),
     slip: explaining.slip_name(slip),
+  }
+}
+
+// The packet or the devices that a question was about, as it showed them.
+fn subjects(asked: Question) -> List<Text> {
+  device = asking.device_text(asked.host, asked.length, asked.form)
+  match asked.ask {
+    :route(destination, _) => ["{destination}"]
+    :neighbor(other) if asking.could_be_device(other, asked.length) => [
+      device,
+      asking.device_text(other, asked.length, asked.form),
+    ]
+    else => [device]
   }
 }
 
@@ -88,6 +98,10 @@ view MistakeTable(rows: List<Row>, on.open: Int) {
     view cell(row, field) {
       if field == "slip" {
         <button class="link" on.click={on.open(row.position)}>{row.slip}</button>
+      } else if field == "about" {
+        <div class="subjects">
+          for index, subject in row.about.lines() key index { <p>{subject}</p> }
+        </div>
       } else {
         "{@table.cell_text(row, field)}"
       }

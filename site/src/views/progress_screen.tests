@@ -1,6 +1,6 @@
 import test_tabs { BrowserTab, css, open_tab, wait }
 import ../helpers { answer, answer_pieces, open_at, play_right, play_right_until, saved }
-import ../rules/examples { about }
+import ../rules/examples { about, ip, with_masks }
 
 with test_tabs
 
@@ -65,6 +65,18 @@ test "a miss opens with its own bits, however the table is sorted" {
   expect tab.texts(css("dialog .tone-wrong .decimal")) == ["255", "255", "255", "240"]
   tab.click("Close")
   expect tab.count(css("dialog")) == 0
+}
+
+test "a miss is listed and reopened in its own form, with both of its devices" {
+  plain = about("10.20.4.77/27", :neighbor(ip("10.20.4.98")))
+  (asked, suffix, mask) =
+    each((plain, "/27", "/27"), (with_masks(plain), " with 255.255.255.224", "255.255.255.224"))
+  tab = open_at(asked)
+  tab.click("Yes")
+  tab.click("Progress")
+  expect tab.texts(css(".subjects p")) == ["10.20.4.77{suffix}", "10.20.4.98{suffix}"]
+  tab.click(css("tbody button"))
+  expect tab.texts(css("dialog .plate .length")) == [mask, mask]
 }
 
 test "starting over asks first" {

@@ -22,6 +22,7 @@
 .verdict h3 { color: var(--tone); font-size: 1.1rem }
 .verdict p { margin-top: 0.15rem; font-size: 0.95rem }
 
+.reading { margin-bottom: -0.7rem; color: var(--muted-foreground) }
 .reason { font-weight: 600 }
 .rows { display: grid; gap: 0.35rem }
 

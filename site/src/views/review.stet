@@ -26,6 +26,7 @@ pub view Review(asked: Question, reply: Reply, children: view()) {
       </div>
       children()
     </header>
+    if explaining.mask_reading(asked) is some(line) { <p class="reading">{line}</p> }
     <p class="reason">{explaining.reason(asked)}</p>
     <div class="rows">
       match asked.ask {

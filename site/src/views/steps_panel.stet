@@ -21,7 +21,7 @@ pub view StepsPanel(ladder: Ladder) {
             <span class="rungs" role="img" aria-label="Stage {Int(breakout.rung) + 1} of 3">
               for rung in Rung.all { <i class.reached={Int(rung) <= Int(breakout.rung)}></i> }
             </span>
-            <small>"{rung_name(breakout.rung)} · /{breakout.length}"</small>
+            <small>"{rung_name(breakout.rung)} · {breakout.form.write(breakout.length)}"</small>
           }
         </li>
       }

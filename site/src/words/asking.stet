@@ -1,7 +1,7 @@
 // The words of the questions, and of a request to retype.
 import ../rules/address { Address, Flaw, OctetIndex }
 import ../rules/block { Block }
-import ../rules/question { Kind, Length, Question }
+import ../rules/question { Form, Kind, Length, Question }
 import ../rules/round { Retype }
 import ../rules/steps { Piece, Step }
 
@@ -30,8 +30,10 @@ pub table kind_name(kind: Kind) -> Str {
   :route    => "Best route"
 }
 
+// In mask form, the length is hers to work out.
 pub fn check_name(asked: Question) -> Text {
-  "{if asked.tested_edge() is none { "Closing" } else { "Edge" }} check: /{asked.length}"
+  name = if asked.tested_edge() is none { "Closing check" } else { "Edge check" }
+  if asked.form is :masks { name } else { "{name}: /{asked.length}" }
 }
 
 pub fn title(asked: Question) -> Text {
@@ -43,6 +45,10 @@ pub fn title(asked: Question) -> Text {
     :neighbor(_) => "Is the logged address in this device’s block?"
     :route(_, _) => "Which route matches most specifically?"
   }
+}
+
+pub fn device_text(address: Address, length: Length, form: Form) -> Text {
+  "{address}{if form is :masks { " with " } else { "" }}{form.write(length)}"
 }
 
 // No device has a block's network or broadcast address, so those are shown as lines from a log.

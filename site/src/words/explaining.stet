@@ -56,6 +56,12 @@ fn addresses(prefix: Int) -> Text { Int(1 << (32 - prefix)).with_noun("address",
 
 fn octet_of(prefix: Int) -> Text { "{ordinal(min(prefix / 8, 3))} octet" }
 
+// The rest of a verdict speaks of lengths, which a question in mask form didn't show.
+pub fn mask_reading(asked: Question) -> Text? {
+  if asked.form is :lengths { return none }
+  "{asked.form.write(asked.length)} is /{asked.length}."
+}
+
 // Why the right answer is right.
 pub fn reason(asked: Question) -> Text {
   (own, length) = (asked.block(), asked.length)
