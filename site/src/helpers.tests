@@ -35,6 +35,7 @@ pub fn play_right(tab: BrowserTab) {
   answer_pieces(tab)
   match asked.answer() {
     :address(address) => answer(tab, "{address}")
+    :length(length) => answer(tab, "{length}")
     :inside(is_inside) => tab.click(if is_inside { "Yes" } else { "No" })
     :route(route) => tab.click("{route}")
   }

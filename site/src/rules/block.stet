@@ -11,6 +11,14 @@ pub fn mask(prefix: Prefix) -> Address {
   Address { bits: u32.wrap(u64(0xffffffff_00000000) >> prefix) }
 }
 
+// Reads a prefix length, with or without its slash.
+pub fn parse_prefix(text: Str) -> Prefix? {
+  spec digits = if text.starts_with("/") { text[1..] } else { text }
+  claim every prefix: Prefix { (result == prefix) == (digits.parse_digits(10) == prefix) }
+
+  Prefix.of(try (text.strip_prefix("/") else text).parse_digits(10))
+}
+
 pub type Block { pub readonly first: Address, pub readonly prefix: Prefix }
   claim @first.bits & mask(@prefix).bits == @first.bits
 

@@ -14,6 +14,7 @@ pub fn deal(kind: Kind, length: Length, edit rng: Rng, form: Form = :lengths) ->
   host = any_host(length, edit rng)
   ask: Ask = match kind {
     :mask => :mask
+    :length => :length
     :first => :first
     :last => :last
     :neighbor => :neighbor(nearby_host(host, length, edit rng))

@@ -70,7 +70,7 @@ test "every edge of every length can be dealt" {
 // This is why the search for one ends, and soon.
 test "every length has plenty of telling questions of each kind that a trial uses" {
   var rng = random.new(3)
-  kind = each(Kind.mask, :first, :last, :route)
+  kind = each(Kind.mask, :length, :first, :last, :route)
   for length in 8..=30 {
     expect List.filled_by(200, _ => deal(kind, length, edit rng)).count(asked => asked.is_telling())
       >= 20

@@ -8,6 +8,8 @@ import ./steps { Step }
 pub type End = first | last
 
 pub type Slip =
+  | miscounted(used: Prefix)
+  | counted_zeros
   | wrong_size(used: Prefix)
   | wrong_octet(used: Prefix)
   | off_by_one(End)
@@ -28,6 +30,7 @@ pub fn Slip.step(self) -> Step? {
   claim every step: Step { (result == step) == is_slip_in(step, self) }
 
   match self {
+    :miscounted(_) | :counted_zeros => :read
     :wrong_octet(_) => :octet
     :wrong_size(_) => :size
     :wildcard | :not_a_mask => :mask
@@ -42,6 +45,7 @@ pub fn Slip.step(self) -> Step? {
 // What can go wrong in each step.
 spec fn is_slip_in(step: Step, slip: Slip) -> Bool {
   match step {
+    :read => slip is :miscounted(_) | :counted_zeros
     :octet => slip is :wrong_octet(_)
     :size => slip is :wrong_size(_)
     :mask => slip is :wildcard | :not_a_mask
@@ -82,6 +86,11 @@ pub fn examine(question: Question, reply: Reply) -> Miss? {
   (host, length) = (question.host, question.length)
   slip: Slip = match (question.ask, reply) {
     (:mask, :address(given)) => examine_mask(length, given)
+    (:length, :length(given)) => if given == 32 - length {
+      :counted_zeros
+    } else {
+      :miscounted(given)
+    }
     (:first, :address(given)) => examine_end(host, length, :first, given)
     (:last, :address(given)) => examine_end(host, length, :last, given)
     (:neighbor(other), :inside(_)) => examine_placing(host, length, other)
@@ -227,6 +236,7 @@ spec fn fits(miss: Miss, question: Question, reply: Reply) -> Bool {
   (slip, host, length) = (miss.slip, question.host, question.length)
   match (question.ask, reply) {
     (:mask, :address(given)) => fits_mask(slip, length, given)
+    (:length, :length(given)) => fits_reading(slip, block.mask(length), given)
     (:first, :address(given)) => fits_end(slip, host, length, :first, given)
     (:last, :address(given)) => fits_end(slip, host, length, :last, given)
     (:neighbor(other), :inside(_)) => fits_placing(slip, host, length, other)
@@ -244,6 +254,15 @@ spec fn fits_mask(slip: Slip, length: Length, given: Address) -> Bool {
       given == block.mask(used) and fits_length(slip, length)
     :wildcard => every position in 0..32 { given.bit(position) == (position >= length) }
     :not_a_mask => every prefix in 0..=32 { given != block.mask(prefix) }
+    else => false
+  }
+}
+
+spec fn fits_reading(slip: Slip, shown: Address, given: Prefix) -> Bool {
+  zeros = (~shown.bits).count_ones()
+  match slip {
+    :counted_zeros => given == zeros
+    :miscounted(used) => used == given and given != zeros
     else => false
   }
 }

@@ -1,4 +1,4 @@
-import ./examples { about, cidr, ip, routing }
+import ./examples { about, cidr, ip, routing, with_masks }
 import ./question { Ask }
 
 fn typed(device: Str, ask: Ask, given: Str) -> Slip? {
@@ -16,6 +16,16 @@ test "masks" {
   expect typed("10.20.4.77/27", :mask, "255.255.224.0") == Slip.wrong_octet(19)
   expect typed("10.20.4.77/27", :mask, "0.0.0.31") == Slip.wildcard
   expect typed("10.20.4.77/27", :mask, "255.255.255.223") == Slip.not_a_mask
+}
+
+test "lengths" {
+  asked = with_masks(about("10.20.37.9/21", :length))
+  expect examine(asked, :length(21)) is none
+  expect examine(asked, :length(20)) == Miss { slip: :miscounted(20), block: cidr("10.20.32.0/21") }
+  expect examine(asked, :length(11))?.slip == Slip.counted_zeros
+
+  // A /16 has as many zeros as ones.
+  expect examine(Question { ..asked, length: 16 }, :length(16)) is none
 }
 
 test "boundaries in the last octet" {
@@ -102,8 +112,13 @@ test "any reply to any question can be examined" (
   is_inside: Bool,
 ) {
   table = listed.map(route => Block(route.0, route.1))
-  asks: List<Ask> = [:mask, :first, :last, :neighbor(other), :route(other, table)]
-  replies: List<Reply> = [:address(given), :inside(is_inside), :route(Block(given, prefix))]
+  asks: List<Ask> = [:mask, :length, :first, :last, :neighbor(other), :route(other, table)]
+  replies: List<Reply> = [
+    :address(given),
+    :length(prefix),
+    :inside(is_inside),
+    :route(Block(given, prefix)),
+  ]
   for ask in asks {
     question = Question { host, length, ask }
     for reply in replies + table.map(route => Reply.route(route)) {

@@ -2,6 +2,7 @@
 import json { Json }
 import random
 import ./address { Address }
+import ./block
 import ./learner { Learner }
 import ./pace { Pace }
 import ./plan { Beat, Purpose, Scope }
@@ -51,13 +52,19 @@ pub fn Drill.submit(edit self, typed: Str, took: Duration? = none) fails Retype 
   // What is sent back leaves no trace.
   claim if fails { identical(self, old self) }
 
-  // Where an address is wanted, text is sent back exactly when it isn't one.
-  claim if (old @round).open_piece() is none { fails == (address.parse(typed.trim()) fails) }
+  // Where an address or a length is wanted, text is sent back exactly when it isn't one.
+  spec wants_length = (old @round).open_piece() is none and old @round.question.ask is :length
+  spec wants_address = (old @round).open_piece() is none and not wants_length
+  claim if wants_address { fails == (address.parse(typed.trim()) fails) }
+  claim if wants_length { fails == (block.parse_prefix(typed.trim()) is none) }
 
   // Anything else is recorded as just what was typed.
   claim if succeeds {
-    if (old @round).open_piece() is none {
+    if wants_address {
       has_taken(old self, self, :whole(:address(address.parse(typed.trim()))))
+    } else if wants_length {
+      block.parse_prefix(typed.trim()) is some(length)
+        and has_taken(old self, self, :whole(:length(length)))
     } else {
       typed.trim().parse_digits(10) is some(number)
         and 0 <= number <= 256

@@ -26,6 +26,7 @@ fn reply_for(asked: Question, move: Move) -> Reply {
     (:route(_, table), _, :wrong_length(n) | :flipped_bit(n)) => :route(table[n % table.size])
     (_, :inside(is_inside), _) => :inside(not is_inside)
     (_, _, :wrong_length(length)) => Question { ..asked, length }.answer()
+    (_, :length(right), _) => :length(right + 1)
     (_, :address(right), :flipped_bit(n)) =>
       :address(Address { bits: right.bits ^ (1 << (31 - n)) })
     (_, :address(right), _) => :address(Address { bits: right.bits ^ 1 })
@@ -179,7 +180,8 @@ fn can_be_practiced(drill: Drill, step: Step) -> Bool {
   broken = drill.learner.ladder.broken
   own = broken.get(step) else return false
   own.rung is not :trial or broken.all((other, breakout) => {
-    breakout.rung is :trial or not other.is_needed_for(own.kind_to_practice(step), own.length)
+    breakout.rung is :trial
+      or not other.is_needed_for(own.kind_to_practice(step), own.length, own.form)
   })
 }
 
@@ -214,7 +216,7 @@ test "however she answers, each weak length and each broken step gets its turn" 
       is_waiting = can_be_practiced(drill, step) and drill.purpose != :step(step)
       edit waited = step_waits.get_or_insert(step, 0)
       waited = if is_waiting { waited + 1 } else { 0 }
-      expect waited <= 4 * 7
+      expect waited <= 4 * 8
     }
 
     play(edit drill, moves[turn % moves.size], seed)

@@ -14,14 +14,18 @@ pub data Breakout { rung: Rung, length: Length, kind: Kind, form: Form = :length
 // such a question couldn't move it up a rung.
 pub fn Breakout.kind_to_practice(self, step: Step) -> Kind {
   // Practice is never of a kind that would leave her stuck. From /24 on, there's nothing to fill.
-  claim step.is_needed_for(result, @length) or (step is :fill and @length >= 24)
+  claim step.is_needed_for(result, @length, @form) or (step is :fill and @length >= 24)
   claim if @rung is :trial { result is not :neighbor }
 
   // These are tried in the kind of typed answer where they slipped. Each other step has just one
   // kind of question that asks for its result.
   suits_a_trial = step is :octet | :size | :fill and @kind is :mask | :first | :last
-  if step.is_needed_for(@kind, @length) and (@rung is not :trial or suits_a_trial) { return @kind }
+  if step.is_needed_for(@kind, @length, @form) and (@rung is not :trial or suits_a_trial) {
+    return @kind
+  }
+
   match step {
+    :read => :length
     :mask => :mask
     :octet | :start => :first
     :size | :end | :fill => :last
@@ -88,8 +92,9 @@ pub spec fn would_show_slip(step: Step, breakout: Breakout, asked: Question) -> 
   }
 
   // A slip in a typed answer may belong to that kind of answer alone.
-  repeats_the_kind = breakout.kind is :neighbor | :route or asked.kind() == breakout.kind
+  repeats_the_kind = breakout.kind is not :mask | :first | :last or asked.kind() == breakout.kind
   match step {
+    :read => asked.ask is :length and needs_its_length
     :octet | :size => asked.ask is :mask | :first | :last and needs_its_length and repeats_the_kind
     :mask => asked.ask is :mask and needs_its_length
     :start => asked.ask is :first and needs_its_length
@@ -149,7 +154,7 @@ pub fn Ladder.prompts_for(self, question: Question) -> List<Piece> {
 pub fn Ladder.is_held_up(self, step: Step) -> Bool {
   own = @broken.get(step) else return false
   own.rung is :trial and Piece.all.any(piece => {
-    piece.step().is_needed_for(own.kind_to_practice(step), own.length) and @asks(piece)
+    piece.step().is_needed_for(own.kind_to_practice(step), own.length, own.form) and @asks(piece)
   })
 }
 

@@ -58,3 +58,15 @@ test "either form moves a step on, but only the one in which it last slipped fol
   ladder.climb(:size, slipped, false)
   expect ladder.broken.is_empty()
 }
+
+test "reading the mask is tried in the reversed question, wherever it slipped" {
+  boundary = with_masks(about("10.20.4.77/27", :last))
+  var ladder = Ladder()
+  ladder.break_out(:read, 27, :last, :masks)
+  expect ladder.prompts_for(about("10.20.4.77/27", :last)) == []
+  expect ladder.prompts_for(boundary) == [:leading_ones, :next_ones]
+  for had_prompts in [true, true, false] { ladder.climb(:read, boundary, had_prompts) }
+  expect ladder.broken.get(:read)?.kind_to_practice(:read) == Kind.length
+  ladder.climb(:read, with_masks(about("10.20.4.77/27", :length)), false)
+  expect ladder.broken.is_empty()
+}

@@ -1,7 +1,7 @@
 // A question holds no answer. That is worked out from its bits whenever it's needed.
 import json { Json }
 import ./address { Address }
-import ./block { Block, Edge }
+import ./block { Block, Edge, Prefix }
 import ./routes
 
 // The prefix lengths that the drill asks about.
@@ -10,10 +10,12 @@ pub type Length = Int where 8 <= it <= 30
 pub const all_lengths: List<Length> =
   List.filled_by(33, prefix => prefix).filter_map(prefix => Length.of(prefix))
 
-pub type Kind = mask | first | last | neighbor | route
+pub type Kind = mask | length | first | last | neighbor | route
 
+// In mask form, the mask question is reversed, and asks for the length.
 pub type Ask =
   | mask
+  | length
   | first
   | last
   | neighbor(other: Address)
@@ -25,7 +27,7 @@ pub type Form = lengths | masks
 // Every question is about one block, which is the one that `host` is in.
 pub data Question is Json { host: Address, length: Length, ask: Ask, form: Form = :lengths }
 
-pub type Reply = address(Address) | inside(Bool) | route(Block)
+pub type Reply = address(Address) | length(Prefix) | inside(Bool) | route(Block)
 pub Reply is Json
 
 pub fn Form.write(self, length: Length) -> Text {
@@ -39,6 +41,7 @@ pub fn Question.kind(self) -> Kind {
 
   match @ask {
     :mask => :mask
+    :length => :length
     :first => :first
     :last => :last
     :neighbor(_) => :neighbor
@@ -51,6 +54,12 @@ pub fn Question.answer(self) -> Reply {
   claim if @ask is :mask {
     result is :address(mask)
       and every position in 0..32 { mask.bit(position) == (position < @length) }
+  }
+
+  // A length counts the ones of the mask that is shown.
+  claim if @ask is :length {
+    result is :length(ones)
+      and every position in 0..32 { block.mask(@length).bit(position) == (position < ones) }
   }
 
   // Both ends keep the device's network bits. The host bits are zeros at first, and ones at last.
@@ -75,6 +84,7 @@ pub fn Question.answer(self) -> Reply {
 
   match @ask {
     :mask => :address(block.mask(@length))
+    :length => :length(@length)
     :first => :address(@block().first)
     :last => :address(@block().last())
     :neighbor(other) => :inside(@block().holds(other))
@@ -86,7 +96,7 @@ pub fn Question.answer(self) -> Reply {
 // size, and where few routes match, the first or the broadest of them is often the best.
 pub fn Question.is_telling(self) -> Bool {
   match @ask {
-    :mask => true
+    :mask | :length => true
     :first | :last => @answer() is :address(end)
       and end.octet(3) != @host.octet(3)
       and all_lengths.all(

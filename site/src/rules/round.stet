@@ -1,6 +1,7 @@
 // One whole question, and the small ones that lead up to it.
 import json { Json }
 import ./address { Malformed }
+import ./block
 import ./question { Question, Reply }
 import ./steps { Piece }
 
@@ -10,7 +11,7 @@ pub type Small = Int where 0 <= it <= 256
 pub type Entry = number(Small) | whole(Reply)
 
 // Why typed text is sent back.
-pub type Retype = not_an_address(Malformed) | not_a_small_number
+pub type Retype = not_an_address(Malformed) | not_a_length | not_a_small_number
 
 pub type Round {
   pub readonly question: Question,
@@ -63,7 +64,12 @@ pub fn Round.read(self, typed: Str) -> Entry fails Retype {
   claim never panics
 
   // Text is read as just what it says, and is sent back only if that isn't what was asked for.
-  claim if @numbers.size == @pieces.size {
+  claim if @numbers.size == @pieces.size and @question.ask is :length {
+    fails == (block.parse_prefix(typed.trim()) is none)
+      and if succeeds {
+        result is :whole(:length(given)) and block.parse_prefix(typed.trim()) == given
+      }
+  } else if @numbers.size == @pieces.size {
     fails == (address.parse(typed.trim()) fails)
       and if succeeds {
         result is :whole(:address(given)) and typed.trim() == given.dotted()
@@ -79,6 +85,10 @@ pub fn Round.read(self, typed: Str) -> Entry fails Retype {
   if @open_piece() is not none {
     number = text.parse_digits(10) else fail Retype.not_a_small_number
     return :number(Small.of(number) else fail Retype.not_a_small_number)
+  }
+
+  if @question.ask is :length {
+    return :whole(:length(block.parse_prefix(text) else fail Retype.not_a_length))
   }
 
   given = address.parse(text) catch problem { fail Retype.not_an_address(problem) }

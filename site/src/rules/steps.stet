@@ -3,13 +3,15 @@
 import json { Json }
 import ./address { OctetIndex }
 import ./block
-import ./question { Kind, Length, Question }
+import ./question { Form, Kind, Length, Question }
 
-pub type Step = octet | size | mask | start | end | fill | specificity
+pub type Step = read | octet | size | mask | start | end | fill | specificity
 pub Step is Json
 
 // A small question, whose answer is one number.
 pub type Piece =
+  | leading_ones
+  | next_ones
   | full_octets
   | cut_octet
   | host_bits
@@ -32,6 +34,7 @@ pub fn Step.pieces(self) -> (Piece, Piece) {
   claim result.0.step() == self and result.1.step() == self
 
   match self {
+    :read => (:leading_ones, :next_ones)
     :octet => (:full_octets, :cut_octet)
     :size => (:host_bits, :block_size)
     :mask => (:network_bits, :mask_octet)
@@ -44,6 +47,7 @@ pub fn Step.pieces(self) -> (Piece, Piece) {
 
 pub fn Piece.step(self) -> Step {
   match self {
+    :leading_ones | :next_ones => :read
     :full_octets | :cut_octet => :octet
     :host_bits | :block_size => :size
     :network_bits | :mask_octet => :mask
@@ -55,12 +59,13 @@ pub fn Piece.step(self) -> Step {
 }
 
 pub fn Step.is_part_of(self, question: Question) -> Bool {
-  @is_needed_for(question.kind(), question.length)
+  @is_needed_for(question.kind(), question.length, question.form)
 }
 
-pub fn Step.is_needed_for(self, kind: Kind, length: Length) -> Bool {
+pub fn Step.is_needed_for(self, kind: Kind, length: Length, form: Form) -> Bool {
   match self {
-    :octet | :size => true
+    :read => kind is :length or (form is :masks and kind is not :mask | :route)
+    :octet | :size => kind is not :length
     :mask => kind is :mask
     :start => kind is :first | :last | :neighbor
     :end => kind is :last | :neighbor | :route
@@ -85,11 +90,12 @@ pub fn Piece.answer(self, question: Question) -> Int {
   asked_end = if question.ask is :last { last } else { first }
 
   match self {
+    :leading_ones => 8 * cut
     :full_octets => cut
     :cut_octet => cut + 1
     :host_bits => 8 - length % 8
     :block_size => block_size(length)
-    :network_bits => length % 8
+    :next_ones | :network_bits => length % 8
     :mask_octet => block.mask(length).octet(cut)
     :whole_blocks => Int(question.host.octet(cut)) / block_size(length)
     :block_start => first.octet(cut)
@@ -116,6 +122,17 @@ pub proof fn the_method_works(question: Question) {
   claim start == Piece.whole_blocks.answer(question) * size
   claim Piece.next_start.answer(question) == start + size
   claim Piece.block_end.answer(question) == start + size - 1
+}
+
+// The 255s and the next octet of the mask that is shown have these ones, which add up to its
+// length.
+pub proof fn the_mask_is_read(question: Question) {
+  spec shown = block.mask(question.length)
+  spec leading = Piece.leading_ones.answer(question)
+  spec next = Piece.next_ones.answer(question)
+  claim leading + next == question.length and leading % 8 == 0
+  claim every index in 0..leading / 8 { shown.octet(index) == 255 }
+  claim shown.octet(leading / 8) != 255 and shown.octet(leading / 8).count_ones() == next
 }
 
 // The octet to work in is the one that has the first host bit.

@@ -1,4 +1,5 @@
-import ./examples { about, ip, routing }
+import ./examples { about, ip, routing, with_masks }
+import ./question { Ask }
 
 fn worked(question: Question) -> List<(Int, Int)> {
   Step.all.filter(step => step.is_part_of(question)).map(step => {
@@ -17,6 +18,13 @@ expect worked(about("10.20.37.9/21", :last)) == [(2, 3), (3, 8), (4, 32), (40, 3
 
 // A prefix that ends on a dot leaves the whole of the next octet as one block.
 expect worked(about("10.20.4.77/24", :last)) == [(3, 4), (8, 256), (0, 0), (256, 255)]
+
+test "in mask form the mask is read first, and the reversed question has no other step" {
+  expect worked(with_masks(about("10.20.37.9/21", :length))) == [(16, 5)]
+  expect worked(with_masks(about("10.20.37.9/24", :length))) == [(24, 0)]
+  plain = about("10.20.37.9/21", each(Ask.first, :last, :neighbor(ip("10.20.4.1"))))
+  expect worked(with_masks(plain)) == [(16, 5)] + worked(plain)
+}
 
 test "the default route is counted among those that match" {
   question = routing("10.20.4.96", ["10.20.4.64/27", "10.20.0.0/16", "0.0.0.0/0"])

@@ -15,7 +15,10 @@ pub view WholeAnswer(round: Round) {
   commands = keys.commands(round)
 
   if commands.is_empty() {
-    <Field label={asking.kind_name(round.question.kind())} is_address={true}/>
+    <Field
+      label={asking.kind_name(round.question.kind())}
+      is_address={round.question.ask is not :length}
+    />
   } else {
     <Choices commands={commands} first_ward={round.question.length}/>
   }

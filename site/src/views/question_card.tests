@@ -34,7 +34,22 @@ fn Subnet.size(self) -> Int { 2.pow(32 - @length) }
 fn Subnet.start(self) -> Int { @member / @size() * @size() }
 fn Subnet.has(self, address: Int) -> Bool { @start() <= address < @start() + @size() }
 
-fn plates(tab: BrowserTab) -> List<Text> { tab.texts(css(".plate strong")) }
+fn mask_of(length: Int) -> Text { dotted(2.pow(32) - 2.pow(32 - length)) }
+
+fn length_of(mask: Str) -> Int {
+  for length in 0..=32 {
+    if mask_of(length) == mask { return length }
+  }
+
+  panic("not a mask")
+}
+
+// What each plate says, with a dotted mask turned into a length.
+fn plates(tab: BrowserTab) -> List<Text> {
+  var shown = tab.texts(css(".plate strong"))
+  for index, mask in tab.texts(css(".mask .length")) { shown[index] += "/{length_of(mask)}" }
+  shown
+}
 
 // Every small question that could be asked about this device, with its answer.
 fn small_answers(device: Subnet, is_last: Bool) -> List<(Text, Int)> {
@@ -44,6 +59,8 @@ fn small_answers(device: Subnet, is_last: Bool) -> List<(Text, Int)> {
   start = value - value % size
   (end, bit) = if is_last { ("last", 1) } else { ("first", 0) }
   [
+    ("How many bits do the leading 255s of {mask_of(length)} make?", 8 * full),
+    ("In {mask_of(length)}, how many ones does the octet after the 255s have?", extra),
     ("How many whole octets do {length} network bits fill?", full),
     ("In which octet, from 1 to 4, do the host bits of a /{length} begin?", full + 1),
     ("How many host bits does a /{length} leave in the {ordinal} octet?", 8 - extra),
@@ -102,6 +119,8 @@ fn work_whole_question(tab: BrowserTab) {
     tab.type("Broadcast address", dotted(device.start() + device.size() - 1))
   } else if title == "What is the mask for /{device.length}?" {
     tab.type("Subnet mask", dotted(2.pow(32) - device.size()))
+  } else if title == "What is the length of {mask_of(device.length)}?" {
+    tab.type("Prefix length", "{device.length}")
   } else {
     expect title
       == if shown[1].ends_with("/{device.length}") {
@@ -125,7 +144,7 @@ fn expect_right_from_the_screen(asked: Question) {
   work_small_questions(tab)
   work_whole_question(tab)
   expect tab.is_visible("Right") and tab.count(css(".missed")) == 0
-  expect saved(tab).round.numbers.size >= 6
+  expect saved(tab).round.numbers.size >= if asked.ask is :length { 2 } else { 6 }
   tab.close()
 }
 
@@ -133,8 +152,17 @@ test "each kind of question is marked as it reads" {
   set_time_limit(120s)
   length = each(8, 13, 23, 24, 30)
   var rng = random.new(length)
-  for kind in Kind.all {
+  for kind in Kind.all.filter(kind => kind is not :length) {
     expect_right_from_the_screen(dealer.deal(kind, length, edit rng))
+  }
+}
+
+test "each kind of question in mask form is marked as it reads" {
+  set_time_limit(120s)
+  length = each(8, 21, 30)
+  var rng = random.new(length)
+  for kind in Kind.all.filter(kind => kind is not :mask | :route) {
+    expect_right_from_the_screen(dealer.deal(kind, length, edit rng, form: :masks))
   }
 }
 

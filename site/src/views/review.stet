@@ -3,7 +3,7 @@ import icons { Icon }
 import ../rules/address { Address }
 import ../rules/block { Block }
 import ../rules/diagnosis { Miss }
-import ../rules/question { Question, Reply }
+import ../rules/question { Length, Question, Reply }
 import ../rules/routes
 import ../words/explaining
 import ./bits { BitRow, Legend, Tone }
@@ -30,6 +30,7 @@ pub view Review(asked: Question, reply: Reply, children: view()) {
     <p class="reason">{explaining.reason(asked)}</p>
     <div class="rows">
       match asked.ask {
+        :length => <MaskBits length={asked.length} reply={reply}/>
         :neighbor(other) => <PairBits asked={asked} other={other}/>
         :route(destination, table) => <RouteBits
           destination={destination}
@@ -55,6 +56,28 @@ view AddressBits(asked: Question, reply: Reply) {
     <Legend/>
   } else {
     <BitRow label="Yours" address={given} prefix={asked.length} marked={differing} tone={:wrong}/>
+    <Legend marked={differing.count_ones().with_noun("wrong bit", "wrong bits")}/>
+  }
+}
+
+// The mask that was shown, and under it the mask of the length that she gave.
+view MaskBits(length: Length, reply: Reply) {
+  :length(given) = reply else return
+  (shown, yours) = (block.mask(length), block.mask(given))
+  differing = shown.bits ^ yours.bits
+
+  <BitRow label="Answer" note="/{length}" address={shown} prefix={length} tone={:right}/>
+  if differing == 0 {
+    <Legend/>
+  } else {
+    <BitRow
+      label="Yours"
+      note="/{given}"
+      address={yours}
+      prefix={length}
+      marked={differing}
+      tone={:wrong}
+    />
     <Legend marked={differing.count_ones().with_noun("wrong bit", "wrong bits")}/>
   }
 }

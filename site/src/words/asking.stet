@@ -6,6 +6,7 @@ import ../rules/round { Retype }
 import ../rules/steps { Piece, Step }
 
 pub table step_name(step: Step) -> Str {
+  :read        => "Read the mask"
   :octet       => "Find the octet"
   :size        => "Block size"
   :mask        => "Mask value"
@@ -24,6 +25,7 @@ pub table ordinal(index: OctetIndex) -> Str {
 
 pub table kind_name(kind: Kind) -> Str {
   :mask     => "Subnet mask"
+  :length   => "Prefix length"
   :first    => "Network address"
   :last     => "Broadcast address"
   :neighbor => "Same subnet"
@@ -39,6 +41,7 @@ pub fn check_name(asked: Question) -> Text {
 pub fn title(asked: Question) -> Text {
   match asked.ask {
     :mask => "What is the mask for /{asked.length}?"
+    :length => "What is the length of {block.mask(asked.length)}?"
     :first => "What is the first address of this device’s block?"
     :last => "What is the last address of this device’s block?"
     :neighbor(other) if could_be_device(other, asked.length) => "Do these two share a subnet?"
@@ -63,6 +66,8 @@ pub fn small_question(piece: Piece, asked: Question) -> Text {
   (size, start) = (steps.block_size(length), Piece.block_start.answer(asked))
   end = if asked.ask is :last { "last" } else { "first" }
   match piece {
+    :leading_ones => "How many bits do the leading 255s of {block.mask(length)} make?"
+    :next_ones => "In {block.mask(length)}, how many ones does the octet after the 255s have?"
     :full_octets => "How many whole octets do {length} network bits fill?"
     :cut_octet => "In which octet, from 1 to 4, do the host bits of a /{length} begin?"
     :host_bits => "How many host bits does a /{length} leave in the {octet}?"
@@ -84,6 +89,7 @@ pub fn small_question(piece: Piece, asked: Question) -> Text {
 pub fn retype(reason: Retype) -> Text {
   match reason {
     :not_a_small_number => "This one takes a whole number from 0 to 256."
+    :not_a_length => "A length is a whole number from 0 to 32, with or without its slash."
     :not_an_address(:empty) => "Type four numbers with dots between them."
     :not_an_address(:has_prefix) => "Give just the address, without the slash."
     :not_an_address(:octet_count(count)) =>

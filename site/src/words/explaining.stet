@@ -1,4 +1,5 @@
 // The words that explain an answer, and what was wrong with a miss.
+import ../rules/block
 import ../rules/diagnosis { Miss, Slip }
 import ../rules/question { Question, Reply }
 import ../rules/steps { Piece }
@@ -6,6 +7,8 @@ import ./asking { ordinal }
 
 pub fn slip_name(slip: Slip) -> Str {
   match slip {
+    :miscounted(_) => "Misread mask"
+    :counted_zeros => "Counted the zeros"
     :wrong_size(_) => "Wrong block size"
     :wrong_octet(_) => "Wrong octet"
     :off_by_one(_) => "Off by one"
@@ -20,9 +23,9 @@ pub fn slip_name(slip: Slip) -> Str {
   }
 }
 
-// A choice says much less about its cause than a typed address does.
+// A choice says much less about its cause than a typed answer does.
 pub fn headline(slip: Slip, reply: Reply) -> Text {
-  is_a_guess = reply is not :address(_) and slip is not :unclear | :too_broad
+  is_a_guess = reply is not :address(_) | :length(_) and slip is not :unclear | :too_broad
   "Not quite: {if is_a_guess { "probably " } else { "" }}{slip_name(slip).lower_ascii()}"
 }
 
@@ -30,6 +33,9 @@ pub fn slip_detail(miss: Miss, reply: Reply) -> Text {
   (prefix, first, last) = (miss.block.prefix, miss.block.first, miss.block.last())
   octet = octet_of(prefix)
   match miss.slip {
+    :miscounted(used) => "A /{used} would have the mask {block.mask(used)}."
+    :counted_zeros =>
+      "You counted the mask’s {32 - prefix} zeros. Its length is the number of ones."
     :wrong_size(used) if reply is :route(_) => "That route would match as a /{used}, with {addresses(used)}. A /{prefix} has {addresses(prefix)}."
     :wrong_size(used) =>
       "That fits a /{used} block, which has {addresses(used)}. A /{prefix} has {addresses(prefix)}."
@@ -58,7 +64,7 @@ fn octet_of(prefix: Int) -> Text { "{ordinal(min(prefix / 8, 3))} octet" }
 
 // The rest of a verdict speaks of lengths, which a question in mask form didn't show.
 pub fn mask_reading(asked: Question) -> Text? {
-  if asked.form is :lengths { return none }
+  if asked.form is :lengths or asked.ask is :length { return none }
   "{asked.form.write(asked.length)} is /{asked.length}."
 }
 
@@ -67,6 +73,8 @@ pub fn reason(asked: Question) -> Text {
   (own, length) = (asked.block(), asked.length)
   match asked.ask {
     :mask => "{length} ones and then {32 - length} zeros make {reply_text(asked.answer())}."
+    :length =>
+      "{block.mask(length)} has {length} ones and then {32 - length} zeros, so it’s /{length}."
     :first | :last => "The block runs from {own.first} to {own.last()}."
     :neighbor(other) => {
       shared = asked.host.shared_bits(other).with_noun("leading bit", "leading bits")
@@ -84,6 +92,7 @@ pub fn reason(asked: Question) -> Text {
 pub fn reply_text(reply: Reply) -> Text {
   match reply {
     :address(address) => "{address}"
+    :length(length) => "/{length}"
     :inside(is_inside) => if is_inside { "Yes" } else { "No" }
     :route(route) => "{route}"
   }
@@ -95,6 +104,11 @@ pub fn working(piece: Piece, asked: Question) -> Text {
   (full, extra) = (Piece.full_octets.answer(asked), Piece.network_bits.answer(asked))
   (size, start) = (Piece.block_size.answer(asked), Piece.block_start.answer(asked))
   match piece {
+    :leading_ones => "Each 255 is 8 ones, and {full} × 8 = {right}."
+    :next_ones => {
+      octet = u8(Piece.mask_octet.answer(asked))
+      "{octet} is {octet.to_radix(2, width: 8)} in binary, which has {right.with_noun("one", "ones")}."
+    }
     :full_octets | :network_bits => "An octet has 8 bits, and {length} = {full} × 8 + {extra}."
     :cut_octet => "{length} = {full} × 8 + {extra}, so the host bits begin in octet {right}."
     :host_bits => "The network takes {extra} of this octet’s 8 bits, which leaves {right}."
