@@ -45,6 +45,7 @@ test "after the fourth edge, the next check asks for a typed boundary" {
   tab = open_with(after_settling([:before, :first, :last]), at_edge(device, :after), :check)
   tab.click("No")
   expect owes_only_closing(tab, 27) and tab.is_visible("Edge check: /27")
+  tab.click("Lengths")
   tab.click("Next")
   tab.reload()
   expect owes_only_closing(tab, 27) and tab.is_visible("Closing check: /27")
@@ -115,6 +116,7 @@ test "a closing check that is missed in mask form is diagnosed as ever, and prac
   expect tab.is_visible("Not quite: wrong block size")
   expect tab.texts(css(".broken .name")) == ["Block size"]
   expect tab.texts(css(".broken small")) == ["Asked in two pieces · 255.255.255.224"]
+  tab.click("Lengths")
   tab.click("Next")
   play_right_until(tab, 3, drill => drill.purpose == :step(:size))
   expect tab.is_visible("Practicing: Block size") and tab.is_visible("Mask 255.255.255.224")

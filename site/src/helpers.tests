@@ -29,17 +29,20 @@ pub fn answer_pieces(tab: BrowserTab) {
   for piece in round.pieces[round.numbers.size..] { answer(tab, "{piece.answer(round.question)}") }
 }
 
-// Answers all that is left of the round correctly, and goes on to the next.
-pub fn play_right(tab: BrowserTab) {
-  asked = saved(tab).round.question
-  answer_pieces(tab)
-  match asked.answer() {
+// Answers the whole question correctly.
+pub fn answer_whole(tab: BrowserTab) {
+  match saved(tab).round.question.answer() {
     :address(address) => answer(tab, "{address}")
     :length(length) => answer(tab, "{length}")
     :inside(is_inside) => tab.click(if is_inside { "Yes" } else { "No" })
     :route(route) => tab.click("{route}")
   }
+}
 
+// Answers all that is left of the round correctly, and goes on to the next.
+pub fn play_right(tab: BrowserTab) {
+  answer_pieces(tab)
+  answer_whole(tab)
   tab.click("Next")
 }
 

@@ -2,7 +2,7 @@
 import storage
 import widgets/toasts
 import ./rules/drill { Drill }
-import ./rules/plan { Scope }
+import ./rules/plan { Forms, Scope }
 import ./rules/question { Reply }
 import ./rules/round { Retype }
 import ./words/news
@@ -35,6 +35,12 @@ pub fn next() {
 pub fn set_scope(scope: Scope) {
   seed = new_seed()
   @store.change(saved => saved.set_scope(scope, seed))
+  @asked_at = none
+}
+
+pub fn set_forms(forms: Forms) {
+  seed = new_seed()
+  @store.change(saved => saved.set_forms(forms, seed))
   @asked_at = none
 }
 

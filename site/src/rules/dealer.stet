@@ -37,17 +37,18 @@ pub fn deal_telling(kind: Kind, length: Length, edit rng: Rng, form: Form = :len
   }
 }
 
-pub fn deal_closing(length: Length, edit rng: Rng) -> Question {
+pub fn deal_closing(length: Length, edit rng: Rng, form: Form = :lengths) -> Question {
   claim never panics
-  claim result.length == length and result.is_fair_boundary()
+  claim result.length == length and result.form == form and result.is_fair_boundary()
 
-  deal_telling(if rng.chance(0.5) { :first } else { :last }, length, edit rng)
+  deal_telling(if rng.chance(0.5) { :first } else { :last }, length, edit rng, form: form)
 }
 
 // A question about the address that is just inside or just outside a block, at this edge.
-pub fn deal_at_edge(edge: Edge, length: Length, edit rng: Rng) -> Question {
+pub fn deal_at_edge(edge: Edge, length: Length, edit rng: Rng, form: Form = :lengths) -> Question {
   claim never panics
   claim result.length == length and result.tested_edge() == edge
+  claim result.form == if result.ask is :route(_, _) { Form.lengths } else { form }
 
   // She can't be right without knowing which side of the edge the address is on.
   spec is_inside = edge is :first | :last
@@ -61,8 +62,11 @@ pub fn deal_at_edge(edge: Edge, length: Length, edit rng: Rng) -> Question {
   own = Block(host, length)
   proof a_block_stays_inland(host, length, 10)
   probe = address_at(own, edge)
-  ask: Ask = if rng.chance(0.3) { routing(own, probe, edit rng) } else { :neighbor(probe) }
-  Question { host, length, ask }
+  if rng.chance(0.3) {
+    return Question { host, length, ask: routing(own, probe, edit rng) }
+  }
+
+  Question { host, length, ask: :neighbor(probe), form }
 }
 
 fn routing(own: Block, destination: Address, edit rng: Rng) -> Ask {

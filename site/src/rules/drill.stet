@@ -5,7 +5,7 @@ import ./address { Address }
 import ./block
 import ./learner { Learner }
 import ./pace { Pace }
-import ./plan { Beat, Purpose, Scope }
+import ./plan { Beat, Forms, Purpose, Scope }
 import ./question { Length, Question }
 import ./round { Entry, Retype, Round }
 import ./steps { Step }
@@ -23,6 +23,7 @@ pub type Drill {
   pub readonly round: Round,
   pub readonly purpose: Purpose = :fresh,
   pub readonly scope: Scope = :from(24),
+  pub readonly forms: Forms = :both,
   pub readonly number: Int = 1,
   pub readonly pace: Pace = Pace(),
   beat: Beat = :step,
@@ -143,7 +144,7 @@ pub fn Drill.walk_through(edit self) {
 }
 
 pub fn Drill.next(edit self, seed: Int) {
-  claim identical(@learner, old @learner) and @scope == old @scope
+  claim identical(@learner, old @learner) and @scope == old @scope and @forms == old @forms
   claim if old @round.is_finished() { @is_newly_dealt() } else { identical(self, old self) }
 
   // However she answers, checks can't be put off.
@@ -192,7 +193,7 @@ spec fn has_used_its_turn(before: Drill, after: Drill) -> Bool {
 // A question that hasn't been started is replaced, and any other is left to be finished.
 pub fn Drill.set_scope(edit self, scope: Scope, seed: Int) {
   claim identical(@learner, old @learner) and @scope == scope and @beat == old @beat
-  claim identical(@turns, old @turns)
+  claim identical(@turns, old @turns) and @forms == old @forms
   claim if scope != old @scope and old @round.numbers.is_empty() and old @round.reply is none {
     @is_newly_dealt()
   } else {
@@ -204,6 +205,20 @@ pub fn Drill.set_scope(edit self, scope: Scope, seed: Int) {
   if @round.is_untouched() { @deal(seed) }
 }
 
+// This treats the question in hand just as a change of scope does.
+pub fn Drill.set_forms(edit self, forms: Forms, seed: Int) {
+  claim identical(self, Drill { ..old self, forms, round: @round, purpose: @purpose })
+  claim if forms != old @forms and old @round.numbers.is_empty() and old @round.reply is none {
+    @is_newly_dealt()
+  } else {
+    @round == old @round
+  }
+
+  if forms == @forms { return }
+  @forms = forms
+  if @round.is_untouched() { @deal(seed) }
+}
+
 fn Drill.deal(edit self, seed: Int) {
   claim @is_newly_dealt()
   claim if @beat is :first_edge | :second_edge and plan.has_weak_length(@learner, @scope) {
@@ -212,7 +227,7 @@ fn Drill.deal(edit self, seed: Int) {
 
   var rng = random.new(seed)
   (purpose, asked) =
-    plan.next_question(@learner, @turns, @scope, @beat, @round.question.kind(), edit rng)
+    plan.next_question(@learner, @turns, @scope, @forms, @beat, @round.question.kind(), edit rng)
   @purpose = purpose
   @round = Round(asked, @learner.ladder.prompts_for(asked))
 }
@@ -237,6 +252,7 @@ spec fn Drill.is_newly_dealt(self) -> Bool {
   @round == Round(asked, @learner.ladder.prompts_for(asked))
     and plan.is_planned(@learner, @scope, @beat, @purpose, asked)
     and plan.jumps_no_queue(@learner, @turns, @scope, @beat, @purpose, asked)
+    and (@purpose is :step(_) or plan.follows_the_switch(@forms, asked))
 }
 
 // The most questions that can come between this one and the next check.

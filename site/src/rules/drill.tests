@@ -1,7 +1,7 @@
 import ./block { Block, Edge }
 import ./examples { about, ip, routing }
 import ./ladder { Rung }
-import ./question { Reply }
+import ./question { Form, Reply }
 import ./routes
 import ./steps { Piece }
 
@@ -13,6 +13,7 @@ type Move =
   | off_by_one
   | guided
   | rescope(Scope)
+  | switch(Forms)
 
 fn answer_pieces(edit drill: Drill, error: Int = 0) {
   while drill.round.open_piece() is some(piece) {
@@ -21,7 +22,7 @@ fn answer_pieces(edit drill: Drill, error: Int = 0) {
 }
 
 fn reply_for(asked: Question, move: Move) -> Reply {
-  if move is :right | :wrong_piece | :guided | :rescope(_) { return asked.answer() }
+  if move is :right | :wrong_piece | :guided | :rescope(_) | :switch(_) { return asked.answer() }
   match (asked.ask, asked.answer(), move) {
     (:route(_, table), _, :wrong_length(n) | :flipped_bit(n)) => :route(table[n % table.size])
     (_, :inside(is_inside), _) => :inside(not is_inside)
@@ -41,6 +42,7 @@ fn finish(edit drill: Drill, move: Move) {
 }
 
 fn play(edit drill: Drill, move: Move, seed: Int) {
+  if move is :switch(forms) { drill.set_forms(forms, seed) }
   if move is :rescope(scope) { drill.set_scope(scope, seed) }
   finish(edit drill, move)
   drill.next(seed + drill.number)
@@ -191,7 +193,7 @@ test "however she answers, each weak length and each broken step gets its turn" 
   habits: List<Move>,
   seed: u32,
 ) {
-  moves = habits.filter(move => move is not :rescope(_)) + [:wrong_piece]
+  moves = habits.filter(move => move is not :rescope(_) | :switch(_)) + [:wrong_piece]
 
   // From /24 on there are no later octets, so those are never asked, and can't be missed.
   var drill = after_missing(misses.filter(miss => miss.0.step() is not :fill or miss.1 < 24))
@@ -318,4 +320,44 @@ test "a closing check that she never passes doesn't take another length's checks
 
   expect drill.learner.standing(30).owes_only_closing()
   expect not drill.learner.standing(25).is_weak()
+}
+
+// The questions of a long drill in which every answer is right.
+fn many_questions(forms: Forms) -> List<Question> {
+  var drill = Drill(), asked = List<Question>()
+  drill.set_forms(forms, 1)
+  for _ in 0..1400 {
+    play(edit drill, :right, 1)
+    asked.push(drill.round.question)
+  }
+
+  asked
+}
+
+test "the switch sets the form of all but routes, and Both deals about half in each" {
+  (forms, least, most) =
+    each((Forms.only(:lengths), 0, 0), (Forms.only(:masks), 100, 100), (Forms.both, 45, 55))
+  asked = many_questions(forms)
+  with_devices = asked.filter(one => one.kind() is not :route)
+  expect least <= 100 * with_devices.count(one => one.form is :masks) / with_devices.size <= most
+  expect asked.all(one => one.form is :lengths or one.kind() is not :mask | :route)
+  expect asked.any(one => one.kind() is :length) == (most > 0)
+}
+
+test "a step's turns keep the form of its slip, and checks follow the switch" (seed: u32) {
+  (slipped, chosen) = each((Form.masks, Form.lengths), (Form.lengths, Form.masks))
+  var drill = Drill(Question { ..about("10.20.4.77/27", :last), form: slipped })
+  drill.submit("10.20.4.127")
+  drill.set_forms(:only(chosen), seed)
+  drill.next(seed)
+  for _ in 0..9 {
+    asked = drill.round.question
+    if asked.kind() is not :route {
+      expect asked.form == if drill.purpose is :step(_) { slipped } else { chosen }
+    }
+
+    play(edit drill, :right, seed)
+  }
+
+  expect drill.learner.ladder.broken.is_empty()
 }

@@ -3,13 +3,17 @@ import json { Json }
 import random { Rng }
 import ./dealer
 import ./learner { Learner }
-import ./question { Kind, Length, Question }
+import ./question { Form, Kind, Length, Question }
 import ./steps { Step }
 import ./turns { Turns }
 
 // New questions come from the scope. Repairs go on at any length, unless the scope is just one.
 pub type Scope = from(Length) | only(Length)
 pub Scope is Json
+
+// The switch, which sets the form of new questions and of checks.
+pub type Forms = only(Form) | both
+pub Forms is Json
 
 // A check is of something that a weak length still owes.
 pub type Purpose = fresh | step(Step) | check
@@ -44,10 +48,18 @@ pub fn Scope.repairs(self, length: Length) -> Bool {
   self is :from(_) or @has(length)
 }
 
+fn Forms.pick(self, edit rng: Rng) -> Form {
+  match self {
+    :only(form) => form
+    :both => if rng.chance(0.5) { :masks } else { :lengths }
+  }
+}
+
 pub fn next_question(
   learner: Learner,
   turns: Turns,
   scope: Scope,
+  forms: Forms,
   beat: Beat,
   previous: Kind,
   edit rng: Rng,
@@ -59,18 +71,23 @@ pub fn next_question(
 
   claim is_planned(learner, scope, beat, result.0, result.1)
   claim jumps_no_queue(learner, turns, scope, beat, result.0, result.1)
+  claim result.0 is :step(_) or follows_the_switch(forms, result.1)
 
   if beat is :step and step_practice(learner, turns, scope, edit rng) is some(practice) {
     return practice
   }
 
+  form = forms.pick(edit rng)
   if beat is not :fresh and length_to_check(learner, turns, scope, beat) is some(length) {
     owed = learner.standing(length).owed
-    if owed.is_empty() { return (:check, dealer.deal_closing(length, edit rng)) }
-    return (:check, dealer.deal_at_edge(owed[rng.below(owed.size)], length, edit rng))
+    if owed.is_empty() {
+      return (:check, dealer.deal_closing(length, edit rng, form: form))
+    }
+
+    return (:check, dealer.deal_at_edge(owed[rng.below(owed.size)], length, edit rng, form: form))
   }
 
-  (:fresh, fresh_question(learner, scope, previous, edit rng))
+  (:fresh, fresh_question(learner, scope, form, previous, edit rng))
 }
 
 // Steps take turns, except that a trial waits for as long as other steps' prompts would spoil it.
@@ -123,15 +140,40 @@ fn length_to_check(learner: Learner, turns: Turns, scope: Scope, beat: Beat) -> 
   }
 }
 
-fn fresh_question(learner: Learner, scope: Scope, previous: Kind, edit rng: Rng) -> Question {
-  claim scope.has(result.length)
+fn fresh_question(
+  learner: Learner,
+  scope: Scope,
+  form: Form,
+  previous: Kind,
+  edit rng: Rng,
+) -> Question {
+  claim scope.has(result.length) and follows_the_switch(:only(form), result)
 
   lengths = question.all_lengths.filter(length => scope.has(length))
   weights =
     lengths.map(length => if learner.standing(length).strength() is :solid { 1.0 } else { 3.0 })
   picked = rng.weighted(weights) else panic("every scope has a length")
-  kind = rng.choice(fresh_kinds.filter(kind => kind != previous)) else panic("there are five kinds")
-  dealer.deal(kind, lengths[picked], edit rng)
+
+  // The mask question is the same kind either way round.
+  repeated: Kind = if previous is :length { :mask } else { previous }
+  kind =
+    rng.choice(fresh_kinds.filter(kind => kind != repeated)) else panic("there are other kinds")
+  match (kind, form) {
+    (:route, _) => dealer.deal(:route, lengths[picked], edit rng)
+    (:mask, :masks) => dealer.deal(:length, lengths[picked], edit rng, form: form)
+    else => dealer.deal(kind, lengths[picked], edit rng, form: form)
+  }
+}
+
+// Routes keep their lengths, and the mask question never asks for what the device shows.
+pub spec fn follows_the_switch(forms: Forms, asked: Question) -> Bool {
+  is_chosen = forms is :both or forms == :only(asked.form)
+  match asked.kind() {
+    :route => asked.form is :lengths
+    :mask => is_chosen and asked.form is :lengths
+    :length => is_chosen and asked.form is :masks
+    else => is_chosen
+  }
 }
 
 // A question is what its purpose says, and a repair that is due is never passed over.

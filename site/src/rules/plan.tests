@@ -2,9 +2,9 @@ import ./examples { about }
 import ./round
 import ./steps { Piece }
 
-fn many_fresh(learner: Learner, scope: Scope) -> List<Question> {
+fn many_fresh(learner: Learner, scope: Scope, form: Form = :lengths) -> List<Question> {
   var rng = random.new(1)
-  List.filled_by(600, _ => fresh_question(learner, scope, :mask, edit rng))
+  List.filled_by(600, _ => fresh_question(learner, scope, form, :mask, edit rng))
 }
 
 fn miss_piece(edit learner: Learner, length: Length, piece: Piece) {
@@ -19,7 +19,7 @@ fn get_right(edit learner: Learner, asked: Question) {
 
 test "new questions reach every length in the range, and every kind but the last one asked" {
   shortest = each(8, 16, 24)
-  asked = many_fresh(Learner(), :from(shortest))
+  asked = many_fresh(Learner(), :from(shortest), form: each(Form.lengths, Form.masks))
   for length in 8..=30 {
     expect asked.any(one => one.length == length) == (length >= shortest)
   }
@@ -40,7 +40,7 @@ test "a step that is still in pieces is practiced before one that is on trial" {
   miss_piece(edit learner, 27, :block_size)
   for _ in 0..2 { get_right(edit learner, about("10.20.4.77/26", :last)) }
   miss_piece(edit learner, 20, :block_end)
-  (purpose, asked) = next_question(learner, Turns(), :from(24), :step, :mask, edit rng)
+  (purpose, asked) = next_question(learner, Turns(), :from(24), :both, :step, :mask, edit rng)
   expect purpose == :step(:end) and asked.length == 20
 }
 
@@ -51,7 +51,7 @@ test "a trial waits out of turn only for a step whose prompts would spoil it" {
   for _ in 0..2 { get_right(edit learner, about("10.20.4.77/26", :last)) }
   miss_piece(edit learner, 20, piece)
   taken.record_practice(piece.step(), 5)
-  expect next_question(learner, taken, :from(24), :step, :mask, edit rng).0 == :step(first)
+  expect next_question(learner, taken, :from(24), :both, :step, :mask, edit rng).0 == :step(first)
 }
 
 test "the weak length that owes the fewest edges is finished first" {

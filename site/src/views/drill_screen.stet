@@ -14,7 +14,7 @@ pub view DrillScreen() {
     </div>
     <aside>
       <StepsPanel ladder={@drill.learner.ladder}/>
-      <LengthsPanel learner={@drill.learner} scope={@drill.scope}/>
+      <LengthsPanel learner={@drill.learner} scope={@drill.scope} forms={@drill.forms}/>
     </aside>
   </div>
 }

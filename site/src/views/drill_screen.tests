@@ -14,6 +14,7 @@ test "a step is pulled aside and folds back in, while its length's edges are che
   expect tab.texts(css(".broken .name")) == ["Upper edge"]
   expect tab.texts(css(".broken small")) == ["Asked in two pieces · /27"]
   expect tab.is_visible("/27: weak, 0 of 4 edges checked") and tab.count(css(".reached")) == 1
+  tab.click("Lengths")
   tab.click("Next")
 
   play_right(tab)

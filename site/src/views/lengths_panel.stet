@@ -2,17 +2,25 @@
 import icons { Icon }
 import ../rules/block { Edge }
 import ../rules/learner { Learner }
-import ../rules/plan { Scope }
+import ../rules/plan { Forms, Scope }
 import ../rules/question { Length }
 import ../rules/standing { Standing, Strength }
 import ../session
 
 const range_starts: List<Length> = [24, 16, 8]
 
-pub view LengthsPanel(learner: Learner, scope: Scope) {
+table forms_name(forms: Forms) -> Str {
+  :only(:lengths) => "Lengths"
+  :only(:masks)   => "Masks"
+  :both           => "Both"
+}
+
+pub view LengthsPanel(learner: Learner, scope: Scope, forms: Forms) {
   <section class="panel side-panel">
     <h2>"Prefix lengths"</h2>
-    <p class="hint">"Choose a range, or one length to drill by itself."</p>
+    <p class="hint">
+      "Choose a range, or one length to drill by itself, and what the devices show."
+    </p>
     <div class="segmented" role="group" aria-label="Range">
       for shortest in range_starts {
         <button
@@ -20,6 +28,13 @@ pub view LengthsPanel(learner: Learner, scope: Scope) {
           on.click={session.set_scope(:from(shortest))}
         >
           "/{shortest}–30"
+        </button>
+      }
+    </div>
+    <div class="segmented forms" role="group" aria-label="What devices show">
+      for index, choice in [Forms.only(:lengths), :only(:masks), :both] key index {
+        <button aria-pressed={forms == choice} on.click={session.set_forms(choice)}>
+          {forms_name(choice)}
         </button>
       }
     </div>
