@@ -35,6 +35,7 @@ pub fn answer_whole(tab: BrowserTab) {
     :address(address) => answer(tab, "{address}")
     :length(length) => answer(tab, "{length}")
     :inside(is_inside) => tab.click(if is_inside { "Yes" } else { "No" })
+    :sides(sides) => tab.press("{Int(sides) + 1}")
     :route(route) => tab.click("{route}")
   }
 }

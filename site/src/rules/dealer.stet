@@ -2,14 +2,18 @@
 import random { Rng }
 import ./address { Address }
 import ./block { Block, Edge }
-import ./question { Ask, Form, Kind, Length, Question }
+import ./question { Ask, Form, Kind, Length, Question, Sides }
 import ./routes
 
 const rival_routes = 3
 
+// How many bits apart two devices' masks can be.
+const widest_gap = 8
+
 pub fn deal(kind: Kind, length: Length, edit rng: Rng, form: Form = :lengths) -> Question {
   claim never panics
   claim result.kind() == kind and result.length == length and result.form == form
+  claim if kind is :two_masks { is_fair_pair(result) }
 
   host = any_host(length, edit rng)
   ask: Ask = match kind {
@@ -18,6 +22,7 @@ pub fn deal(kind: Kind, length: Length, edit rng: Rng, form: Form = :lengths) ->
     :first => :first
     :last => :last
     :neighbor => :neighbor(nearby_host(host, length, edit rng))
+    :two_masks => return deal_two_masks(length, form, edit rng)
     :route => routing(Block(host, length), nearby_host(host, length, edit rng), edit rng)
   }
 
@@ -30,6 +35,7 @@ pub fn deal_telling(kind: Kind, length: Length, edit rng: Rng, form: Form = :len
   claim never panics
   claim result.kind() == kind and result.length == length and result.form == form
   claim result.is_telling()
+  claim if kind is :two_masks { is_fair_pair(result) }
 
   loop {
     asked = deal(kind, length, edit rng, form: form)
@@ -67,6 +73,53 @@ pub fn deal_at_edge(edge: Edge, length: Length, edit rng: Rng, form: Form = :len
   }
 
   Question { host, length, ask: :neighbor(probe), form }
+}
+
+// The answer is picked first, so that each is as likely, and then pairs are tried until one has it.
+fn deal_two_masks(length: Length, form: Form, edit rng: Rng) -> Question {
+  claim result.length == length and result.form == form and is_fair_pair(result)
+
+  wanted: Sides = if rng.chance(0.5) {
+    if rng.chance(0.5) { :both } else { :neither }
+  } else {
+    if rng.below(12) < first_in_twelve(length) { :only_first } else { :only_second }
+  }
+
+  loop {
+    gap = 1 + rng.below(widest_gap)
+    other_length =
+      Length.of(if rng.chance(0.5) { length + gap } else { length - gap }) else continue
+    host = any_host(min(length, other_length), edit rng)
+    other = nearby_host(host, if rng.chance(0.5) { length } else { other_length }, edit rng)
+    blocks = [Block(host, length), Block(other, other_length)]
+    if other == host or blocks.any(own => is_end(host, own) or is_end(other, own)) { continue }
+    asked = Question { host, length, ask: :two_masks(other, other_length), form }
+    if asked.answer() == :sides(wanted) { return asked }
+  }
+}
+
+// How often it's the first device, where just one sees the other. That one has the shorter mask, so
+// a /8 always is and a /30 never is. The six lengths beside each make up for that over a range.
+table first_in_twelve(length: Length) -> Int {
+  8       => 12
+  9..=14  => 5
+  24..=29 => 7
+  30      => 0
+  else    => 6
+}
+
+fn is_end(address: Address, own: Block) -> Bool { address == own.first or address == own.last() }
+
+// Two devices whose masks are one to eight bits apart, and neither of which is at an end of either
+// block.
+spec fn is_fair_pair(asked: Question) -> Bool {
+  :two_masks(other, other_length) = asked.ask else return false
+  (first, second) = (Block(asked.host, asked.length), Block(other, other_length))
+  ends = [first.first, first.last(), second.first, second.last()]
+  1 <= (other_length - asked.length).abs() <= 8
+    and other != asked.host
+    and not ends.has(asked.host)
+    and not ends.has(other)
 }
 
 fn routing(own: Block, destination: Address, edit rng: Rng) -> Ask {

@@ -70,7 +70,7 @@ test "every edge of every length can be dealt" {
 // This is why the search for one ends, and soon.
 test "every length has plenty of telling questions of each kind that a trial uses" {
   var rng = random.new(3)
-  kind = each(Kind.mask, :length, :first, :last, :route)
+  kind = each(Kind.mask, :length, :first, :last, :two_masks, :route)
   for length in 8..=30 {
     expect List.filled_by(200, _ => deal(kind, length, edit rng)).count(asked => asked.is_telling())
       >= 20
@@ -83,4 +83,31 @@ test "a closing check may ask for either end" {
     kinds = List.filled_by(30, _ => deal_closing(length, edit rng).kind())
     expect Set.of(kinds) == Set.of([Kind.first, :last])
   }
+}
+
+// This is also why the search for a pair with the wanted answer ends.
+test "two masks have every answer that their first length allows" {
+  var rng = random.new(5)
+  for length in 8..=30 {
+    answers = List.filled_by(60, _ => deal(:two_masks, length, edit rng).answer())
+    expect Set.of(answers).size == if length is 8 | 30 { 3 } else { 4 }
+  }
+}
+
+test "over a range, each of the four answers is right about as often" {
+  var rng = random.new(6)
+  shortest = each(8, 16, 24)
+  asked =
+    List.filled_by(2000, index => deal(:two_masks, shortest + index % (31 - shortest), edit rng))
+  for sides in Sides.all {
+    expect 440 < asked.count(one => one.answer() == :sides(sides)) < 560
+  }
+}
+
+test "the second mask may be up to eight bits longer or shorter" {
+  var rng = random.new(7)
+  gaps = List
+    .filled_by(300, _ => deal(:two_masks, 20, edit rng))
+    .filter_map(asked => if asked.ask is :two_masks(_, other) { other - 20 } else { none })
+  for gap in -9..=9 { expect gaps.has(gap) == (1 <= gap.abs() <= 8) }
 }

@@ -53,6 +53,7 @@ spec fn is_slip_in(step: Step, slip: Slip) -> Bool {
     :end => slip is :off_by_one(:last) | :other_end(:last)
     :fill => slip is :unfilled
     :specificity => slip is :too_broad
+    :sides => false
   }
 }
 

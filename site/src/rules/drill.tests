@@ -218,7 +218,7 @@ test "however she answers, each weak length and each broken step gets its turn" 
       is_waiting = can_be_practiced(drill, step) and drill.purpose != :step(step)
       edit waited = step_waits.get_or_insert(step, 0)
       waited = if is_waiting { waited + 1 } else { 0 }
-      expect waited <= 4 * 8
+      expect waited <= 4 * 9
     }
 
     play(edit drill, moves[turn % moves.size], seed)

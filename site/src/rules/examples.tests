@@ -16,6 +16,10 @@ pub fn about(device: Str, ask: Ask) -> Question {
   Question { host: ip(device.cut('/').0), length: cidr(device).prefix, ask }
 }
 
+pub fn two_masks(first: Str, second: Str) -> Question {
+  about(first, :two_masks(ip(second.cut('/').0), cidr(second).prefix))
+}
+
 pub fn with_masks(asked: Question) -> Question { Question { ..asked, form: :masks } }
 
 // A question about the first of these routes.

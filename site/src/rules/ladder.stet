@@ -30,6 +30,7 @@ pub fn Breakout.kind_to_practice(self, step: Step) -> Kind {
     :octet | :start => :first
     :size | :end | :fill => :last
     :specificity => :route
+    :sides => :two_masks
   }
 }
 
@@ -106,6 +107,10 @@ pub spec fn would_show_slip(step: Step, breakout: Breakout, asked: Question) -> 
       and right.octet(3) != asked.host.octet(3)
     :specificity => asked.ask is :route(destination, table)
       and table.count(route => route.first.shared_bits(destination) >= route.prefix) >= 2
+    :sides => asked.ask is :two_masks(other, other_length)
+      and min(asked.length, other_length)
+        <= asked.host.shared_bits(other)
+        < max(asked.length, other_length)
   }
 }
 

@@ -10,7 +10,7 @@ pub type Length = Int where 8 <= it <= 30
 pub const all_lengths: List<Length> =
   List.filled_by(33, prefix => prefix).filter_map(prefix => Length.of(prefix))
 
-pub type Kind = mask | length | first | last | neighbor | route
+pub type Kind = mask | length | first | last | neighbor | two_masks | route
 
 // In mask form, the mask question is reversed, and asks for the length.
 pub type Ask =
@@ -19,15 +19,33 @@ pub type Ask =
   | first
   | last
   | neighbor(other: Address)
+  | two_masks(other: Address, other_length: Length)
   | route(destination: Address, routes: List<Block>)
 
 // Whether a device shows /27 or 255.255.255.224.
 pub type Form = lengths | masks
 
-// Every question is about one block, which is the one that `host` is in.
+// Every question is dealt for one block, which is the one that `host` is in.
 pub data Question is Json { host: Address, length: Length, ask: Ask, form: Form = :lengths }
 
-pub type Reply = address(Address) | length(Prefix) | inside(Bool) | route(Block)
+// Which of two devices see the other as local.
+pub table Sides | first_sees: Bool | second_sees: Bool {
+  both          | true             | true
+  only_first    | true             | false
+  only_second   | false            | true
+  neither       | false            | false
+}
+
+pub table sides_of(first_sees: Bool, second_sees: Bool) -> Sides {
+  true  | true  => :both
+  true  | false => :only_first
+  false | true  => :only_second
+  false | false => :neither
+}
+
+pub fn Sides.is_one_sided(self) -> Bool { @first_sees != @second_sees }
+
+pub type Reply = address(Address) | length(Prefix) | inside(Bool) | sides(Sides) | route(Block)
 pub Reply is Json
 
 pub fn Form.write(self, length: Length) -> Text {
@@ -45,6 +63,7 @@ pub fn Question.kind(self) -> Kind {
     :first => :first
     :last => :last
     :neighbor(_) => :neighbor
+    :two_masks(_, _) => :two_masks
     :route(_, _) => :route
   }
 }
@@ -72,6 +91,13 @@ pub fn Question.answer(self) -> Reply {
   // Two devices share a subnet exactly when they have that many leading bits in common.
   claim if @ask is :neighbor(other) { result == :inside(@host.shared_bits(other) >= @length) }
 
+  // Each device sees the other as local exactly when they have as many in common as its own mask.
+  claim if @ask is :two_masks(other, other_length) {
+    result is :sides(seen)
+      and (seen is :both | :only_first) == (@host.shared_bits(other) >= @length)
+      and (seen is :both | :only_second) == (@host.shared_bits(other) >= other_length)
+  }
+
   // The best route matches in all of its network bits, and no listed route that does so is longer.
   claim if @ask is :route(destination, table) {
     result is :route(best)
@@ -88,6 +114,8 @@ pub fn Question.answer(self) -> Reply {
     :first => :address(@block().first)
     :last => :address(@block().last())
     :neighbor(other) => :inside(@block().holds(other))
+    :two_masks(other, other_length) =>
+      :sides(sides_of(@block().holds(other), Block(other, other_length).holds(@host)))
     :route(destination, table) => :route(routes.most_specific(table, destination))
   }
 }
@@ -103,6 +131,7 @@ pub fn Question.is_telling(self) -> Bool {
         used => used == @length or Question { ..self, length: used }.answer() != @answer()
       )
     :neighbor(_) => false
+    :two_masks(_, _) => @answer() is :sides(seen) and seen.is_one_sided()
     // No route but the default is broader than a /8.
     :route(destination, table) => table.count(route => route.holds(destination))
       >= if @length == 8 { 2 } else { 3 }
@@ -142,4 +171,14 @@ pub spec fn Question.asks_about(self, edge: Edge) -> Bool {
   size = 1 << (32 - @length)
   start = @host.bits - @host.bits % size
   @ask is :neighbor(asked) | :route(asked, _) and asked.bits == block.edge_number(start, size, edge)
+}
+
+// Whatever the other device's mask is changed to, a device goes on seeing what it saw.
+pub proof fn a_view_ignores_the_other_mask(asked: Question, changed: Length) {
+  claim if asked.ask is :two_masks(other, _) and asked.answer() is :sides(seen) {
+    Question { ..asked, ask: :two_masks(other, changed) }.answer() is :sides(second_changed)
+      and second_changed.first_sees == seen.first_sees
+      and Question { ..asked, length: changed }.answer() is :sides(first_changed)
+      and first_changed.second_sees == seen.second_sees
+  }
 }

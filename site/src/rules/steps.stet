@@ -5,7 +5,7 @@ import ./address { OctetIndex }
 import ./block
 import ./question { Form, Kind, Length, Question }
 
-pub type Step = read | octet | size | mask | start | end | fill | specificity
+pub type Step = read | octet | size | mask | start | end | fill | specificity | sides
 pub Step is Json
 
 // A small question, whose answer is one number.
@@ -26,6 +26,8 @@ pub type Piece =
   | fill_octet
   | matching_routes
   | longest_match
+  | shared_bits
+  | local_views
 
 pub Piece is Json
 
@@ -42,6 +44,7 @@ pub fn Step.pieces(self) -> (Piece, Piece) {
     :end => (:next_start, :block_end)
     :fill => (:fill_bit, :fill_octet)
     :specificity => (:matching_routes, :longest_match)
+    :sides => (:shared_bits, :local_views)
   }
 }
 
@@ -55,6 +58,7 @@ pub fn Piece.step(self) -> Step {
     :next_start | :block_end => :end
     :fill_bit | :fill_octet => :fill
     :matching_routes | :longest_match => :specificity
+    :shared_bits | :local_views => :sides
   }
 }
 
@@ -67,10 +71,11 @@ pub fn Step.is_needed_for(self, kind: Kind, length: Length, form: Form) -> Bool 
     :read => kind is :length or (form is :masks and kind is not :mask | :route)
     :octet | :size => kind is not :length
     :mask => kind is :mask
-    :start => kind is :first | :last | :neighbor
-    :end => kind is :last | :neighbor | :route
+    :start => kind is :first | :last | :neighbor | :two_masks
+    :end => kind is :last | :neighbor | :two_masks | :route
     :fill => kind is :first | :last and length < 24
     :specificity => kind is :route
+    :sides => kind is :two_masks
   }
 }
 
@@ -105,12 +110,26 @@ pub fn Piece.answer(self, question: Question) -> Int {
     :fill_octet => asked_end.octet(3)
     :matching_routes => matching_routes(question)
     :longest_match => if question.answer() is :route(best) { best.prefix } else { 0 }
+    :shared_bits => if question.ask is :two_masks(other, _) {
+      question.host.shared_bits(other)
+    } else {
+      0
+    }
+    :local_views => local_views(question)
   }
 }
 
 fn matching_routes(question: Question) -> Int {
   :route(destination, table) = question.ask else return 0
   table.count(route => route.holds(destination))
+}
+
+fn local_views(question: Question) -> Int {
+  match question.answer() {
+    :sides(:both) => 2
+    :sides(:only_first | :only_second) => 1
+    else => 0
+  }
 }
 
 // The arithmetic that the small questions teach gives the same answers as the bits do.
@@ -169,5 +188,16 @@ pub proof fn the_routes_are_counted(question: Question) {
         == table.count(route => route.first.shared_bits(destination) >= route.prefix)
       and question.answer() is :route(best)
       and Piece.longest_match.answer(question) == best.prefix
+  }
+}
+
+// The small questions about two masks count the shared bits, and then the masks that are no longer.
+pub proof fn each_side_is_counted(question: Question) {
+  claim if question.ask is :two_masks(other, other_length) {
+    spec shared = question.host.shared_bits(other)
+    spec first = if question.length <= shared { 1 } else { 0 }
+    spec second = if other_length <= shared { 1 } else { 0 }
+    Piece.shared_bits.answer(question) == shared
+      and Piece.local_views.answer(question) == first + second
   }
 }

@@ -1,4 +1,4 @@
-import ./examples { about, ip, routing, with_masks }
+import ./examples { about, ip, routing, two_masks, with_masks }
 import ./question { Ask }
 
 fn worked(question: Question) -> List<(Int, Int)> {
@@ -24,6 +24,13 @@ test "in mask form the mask is read first, and the reversed question has no othe
   expect worked(with_masks(about("10.20.37.9/24", :length))) == [(24, 0)]
   plain = about("10.20.37.9/21", each(Ask.first, :last, :neighbor(ip("10.20.4.1"))))
   expect worked(with_masks(plain)) == [(16, 5)] + worked(plain)
+}
+
+test "two masks take the first device's steps for the same subnet, and then each side" {
+  expect worked(two_masks("10.20.4.77/24", "10.20.4.98/27"))
+    == worked(about("10.20.4.77/24", :neighbor(ip("10.20.4.98")))) + [(26, 1)]
+  expect worked(two_masks("10.20.4.77/26", "10.20.4.90/27")).last() == (27, 2)
+  expect worked(two_masks("10.20.37.9/21", "10.20.50.20/20")).last() == (19, 0)
 }
 
 test "the default route is counted among those that match" {

@@ -70,7 +70,7 @@ pub view Field(label: Str, is_address: Bool) {
 view Choices(commands: [Command<Reply>], first_ward: Int) {
   <div
     class="choices"
-    class.pair={commands.size == 2}
+    class.pair={commands[0].id is not :route(_)}
     role="group"
     aria-labelledby="question"
     tabindex="-1"
@@ -90,6 +90,8 @@ view Choices(commands: [Command<Reply>], first_ward: Int) {
           <small>
             if route == routes.default_route { "Default route" } else { "To {ward}" }
           </small>
+        } else if command.id is :sides(_) {
+          {command.label}
         } else if command.id == :inside(true) {
           "Yes, the same block"
         } else {

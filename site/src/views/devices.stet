@@ -30,7 +30,9 @@ pub view Scene(asked: Question) {
     } else {
       <Plate
         icon={@first.icon}
-        label={@first.label}
+        label={
+          if asked.ask is :two_masks(_, _) { "First: {@first.label}" } else { "{@first.label}" }
+        }
         address={asked.host}
         length={asked.length}
         form={asked.form}
@@ -49,6 +51,16 @@ pub view Scene(asked: Question) {
       } else {
         <Plate icon={icons.scroll_text} label="In the firewall log" address={other}/>
       }
+    }
+    if asked.ask is :two_masks(other, length) {
+      <span class="cable"></span>
+      <Plate
+        icon={@second.icon}
+        label="Second: {@second.label}"
+        address={other}
+        length={length}
+        form={asked.form}
+      />
     }
   </div>
 }

@@ -35,6 +35,7 @@ fn subjects(asked: Question) -> List<Text> {
       device,
       asking.device_text(other, asked.length, asked.form),
     ]
+    :two_masks(other, length) => [device, asking.device_text(other, length, asked.form)]
     else => [device]
   }
 }

@@ -13,6 +13,7 @@
 }
 
 h2 { margin-top: -0.7rem; font-size: clamp(1.25rem, 3.6cqw, 1.7rem); letter-spacing: -0.02em }
+.local { margin-top: -0.9rem }
 .guide { justify-self: start; margin: -0.2rem 0 -0.5rem -0.6rem; color: var(--muted-foreground) }
 .next { height: 2.75rem; padding-inline: 1.3rem; font-size: 1rem }
 

@@ -21,6 +21,9 @@ pub view QuestionCard(drill: Drill) {
       }
     </header>
     <h2 id="question">{asking.title(@round.question)}</h2>
+    if @round.question.ask is :two_masks(_, _) {
+      <p class="hint local">"Local means inside its own block."</p>
+    }
     <Scene asked={@round.question}/>
     if not @round.pieces.is_empty() { <Pieces round={@round}/> }
     if @round.reply is some(reply) {

@@ -5,7 +5,7 @@ import test_tabs { BrowserTab, css }
 import ../helpers { answer, open_at, saved }
 import ../rules/block { Edge }
 import ../rules/dealer
-import ../rules/examples { about, ip, routing }
+import ../rules/examples { about, ip, routing, two_masks }
 import ../rules/question { Ask, Kind, Question }
 
 with test_tabs
@@ -87,12 +87,30 @@ fn small_route_answers(tab: BrowserTab) -> List<(Text, Int)> {
   ]
 }
 
+// Whether the first device sees the second as local, and the other way round.
+fn views(tab: BrowserTab) -> List<Bool> {
+  (first, second) = (Subnet(plates(tab)[0]), Subnet(plates(tab)[1]))
+  [first.has(second.member), second.has(first.member)]
+}
+
+fn small_pair_answers(tab: BrowserTab) -> List<(Text, Int)> {
+  (first, second) = (Subnet(plates(tab)[0]), Subnet(plates(tab)[1]))
+  var shared = 32
+  while not Subnet { ..first, length: shared }.has(second.member) { shared -= 1 }
+  small_answers(first, false).map(entry => ("For the first device: {entry.0}", entry.1)) + [
+    ("How many leading bits do the two addresses share?", shared),
+    ("How many of the two see the other as local?", views(tab).count(sees => sees)),
+  ]
+}
+
 fn work_small_questions(tab: BrowserTab) {
   title = tab.texts(css("#question"))[0]
   for _ in 0..14 {
     label = tab.texts(css(".open label")).first() else return
     known = if title.starts_with("Which route") {
       small_route_answers(tab)
+    } else if title.ends_with("as local?") {
+      small_pair_answers(tab)
     } else {
       small_answers(Subnet(plates(tab)[0]), title.contains("last address"))
     }
@@ -109,6 +127,17 @@ fn work_whole_question(tab: BrowserTab) {
     matching = listed.filter(route => Subnet(route).has(number_of(shown[0])))
     best = matching.max_by(route => Subnet(route).length) else panic("no route matches")
     tab.click(css(".choice .mono", text: best))
+    return
+  }
+
+  if title == "Which of these sees the other as local?" {
+    tab.click(css(".choice", showing: match views(tab) {
+      [true, true] => "Both"
+      [true, false] => "Only the first"
+      [false, true] => "Only the second"
+      else => "Neither"
+    }))
+
     return
   }
 
@@ -188,6 +217,7 @@ test "a key gives the answer that it's drawn beside" {
   (asked, keys) = each(
     (routing("10.20.4.70", ["10.20.4.64/27", "10.20.4.0/24", "0.0.0.0/0"]), "1 2 3"),
     (about("10.20.4.77/27", :neighbor(ip("10.20.4.70"))), "Y N"),
+    (two_masks("10.20.4.77/26", "10.20.4.90/27"), "1 2 3 4"),
   )
   tab = open_at(asked)
   expect tab.texts(css(".choice .wide-only")).join(" ") == keys

@@ -14,6 +14,7 @@ pub table step_name(step: Step) -> Str {
   :end         => "Upper edge"
   :fill        => "Later octets"
   :specificity => "Longest match"
+  :sides       => "Each side"
 }
 
 pub table ordinal(index: OctetIndex) -> Str {
@@ -24,12 +25,13 @@ pub table ordinal(index: OctetIndex) -> Str {
 }
 
 pub table kind_name(kind: Kind) -> Str {
-  :mask     => "Subnet mask"
-  :length   => "Prefix length"
-  :first    => "Network address"
-  :last     => "Broadcast address"
-  :neighbor => "Same subnet"
-  :route    => "Best route"
+  :mask      => "Subnet mask"
+  :length    => "Prefix length"
+  :first     => "Network address"
+  :last      => "Broadcast address"
+  :neighbor  => "Same subnet"
+  :two_masks => "Two masks"
+  :route     => "Best route"
 }
 
 // In mask form, the length is hers to work out.
@@ -46,6 +48,7 @@ pub fn title(asked: Question) -> Text {
     :last => "What is the last address of this device’s block?"
     :neighbor(other) if could_be_device(other, asked.length) => "Do these two share a subnet?"
     :neighbor(_) => "Is the logged address in this device’s block?"
+    :two_masks(_, _) => "Which of these sees the other as local?"
     :route(_, _) => "Which route matches most specifically?"
   }
 }
@@ -59,8 +62,13 @@ pub fn could_be_device(address: Address, length: Length) -> Bool {
   Block(address, length).edge_of(address) is none
 }
 
-// Each small question gives away the results of the other steps, so that it tests only its own.
 pub fn small_question(piece: Piece, asked: Question) -> Text {
+  is_for_the_first = asked.ask is :two_masks(_, _) and piece.step() is not :sides
+  "{if is_for_the_first { "For the first device: " } else { "" }}{piece_words(piece, asked)}"
+}
+
+// Each small question gives away the results of the other steps, so that it tests only its own.
+fn piece_words(piece: Piece, asked: Question) -> Text {
   (length, cut) = (asked.length, steps.cut_octet(asked.length))
   (octet, value) = ("{ordinal(cut)} octet", asked.host.octet(cut))
   (size, start) = (steps.block_size(length), Piece.block_start.answer(asked))
@@ -83,6 +91,8 @@ pub fn small_question(piece: Piece, asked: Question) -> Text {
       "In a /{length} block’s {end} address, what is each octet after the {ordinal(cut)}?"
     :matching_routes => "How many of these routes hold the address?"
     :longest_match => "Of the routes that hold the address, what is the longest prefix length?"
+    :shared_bits => "How many leading bits do the two addresses share?"
+    :local_views => "How many of the two see the other as local?"
   }
 }
 

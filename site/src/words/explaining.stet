@@ -1,7 +1,7 @@
 // The words that explain an answer, and what was wrong with a miss.
 import ../rules/block
 import ../rules/diagnosis { Miss, Slip }
-import ../rules/question { Question, Reply }
+import ../rules/question { Length, Question, Reply }
 import ../rules/steps { Piece }
 import ./asking { ordinal }
 
@@ -65,7 +65,13 @@ fn octet_of(prefix: Int) -> Text { "{ordinal(min(prefix / 8, 3))} octet" }
 // The rest of a verdict speaks of lengths, which a question in mask form didn't show.
 pub fn mask_reading(asked: Question) -> Text? {
   if asked.form is :lengths or asked.ask is :length { return none }
-  "{asked.form.write(asked.length)} is /{asked.length}."
+  lengths: List<Length> = if asked.ask is :two_masks(_, other) {
+    [asked.length, other]
+  } else {
+    [asked.length]
+  }
+
+  lengths.map(length => "{block.mask(length)} is /{length}").join(", and ") + "."
 }
 
 // Why the right answer is right.
@@ -84,6 +90,10 @@ pub fn reason(asked: Question) -> Text {
         "They share {shared}, but would need {length} to be in one /{length}."
       }
     }
+    :two_masks(other, other_length) => {
+      shared = asked.host.shared_bits(other).with_noun("leading bit", "leading bits")
+      "They share {shared}. To see the other as local, the first needs {length} and the second {other_length}."
+    }
     :route(_, _) =>
       "Of the routes that hold the address, {reply_text(asked.answer())} has the longest prefix."
   }
@@ -94,6 +104,10 @@ pub fn reply_text(reply: Reply) -> Text {
     :address(address) => "{address}"
     :length(length) => "/{length}"
     :inside(is_inside) => if is_inside { "Yes" } else { "No" }
+    :sides(:both) => "Both"
+    :sides(:only_first) => "Only the first"
+    :sides(:only_second) => "Only the second"
+    :sides(:neither) => "Neither"
     :route(route) => "{route}"
   }
 }
@@ -122,5 +136,7 @@ pub fn working(piece: Piece, asked: Question) -> Text {
     :fill_octet => "Those octets are all host bits. Eight zeros make 0, and eight ones make 255."
     :matching_routes => "Count each route whose block holds the address, and the default route too."
     :longest_match => "Rule out the routes that don’t hold the address, and then take the longest."
+    :shared_bits => "Count 8 for each octet that matches, and go on to the first bit that differs: {right / 8} × 8 + {right % 8} = {right}."
+    :local_views => "A device sees the other as local if its own length is at most the {Piece.shared_bits.answer(asked)} bits that they share."
   }
 }
