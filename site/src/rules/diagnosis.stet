@@ -1,7 +1,7 @@
 // Works out what went wrong, by looking for a slip that gives exactly the bits of the wrong answer.
 import ./address { Address }
 import ./block { Block, Edge, Prefix }
-import ./question { Length, Question, Reply }
+import ./question { Length, Question, Reply, Sides }
 import ./routes
 import ./steps { Step }
 
@@ -19,10 +19,12 @@ pub type Slip =
   | wildcard
   | not_a_mask
   | too_broad
+  | others_mask
   | miscopied
   | unclear
 
-// `block` is the one that was misjudged, which among routes needn't be the question's own.
+// `block` is the one that was misjudged, which among routes or two masks needn't be the
+// question's own.
 pub data Miss { slip: Slip, block: Block }
 
 // The step to break out. A slip that says nothing about the method has none.
@@ -38,6 +40,7 @@ pub fn Slip.step(self) -> Step? {
     :off_by_one(:last) | :other_end(:last) => :end
     :unfilled => :fill
     :too_broad => :specificity
+    :others_mask => :sides
     :miscopied | :unclear => none
   }
 }
@@ -53,7 +56,7 @@ spec fn is_slip_in(step: Step, slip: Slip) -> Bool {
     :end => slip is :off_by_one(:last) | :other_end(:last)
     :fill => slip is :unfilled
     :specificity => slip is :too_broad
-    :sides => false
+    :sides => slip is :others_mask
   }
 }
 
@@ -62,12 +65,20 @@ pub fn examine(question: Question, reply: Reply) -> Miss? {
   claim (result is none) == (reply == question.answer())
 
   // She misjudged a route that she took though it doesn't match, or else the one she passed over.
+  // Of two devices, she misjudged the first unless she got its view right.
   claim if result is some(miss) {
     if question.ask is :route(destination, _) and reply is :route(chosen) {
       if chosen.holds(destination) {
         question.answer() == :route(miss.block)
       } else {
         miss.block == chosen
+      }
+    } else if question.ask is :two_masks(other, other_length) and reply is :sides(given) {
+      spec first_sees = question.host.shared_bits(other) >= question.length
+      if (given is :both | :only_first) == first_sees {
+        miss.block == Block(other, other_length)
+      } else {
+        miss.block == Block(question.host, question.length)
       }
     } else {
       miss.block == Block(question.host, question.length)
@@ -95,6 +106,8 @@ pub fn examine(question: Question, reply: Reply) -> Miss? {
     (:first, :address(given)) => examine_end(host, length, :first, given)
     (:last, :address(given)) => examine_end(host, length, :last, given)
     (:neighbor(other), :inside(_)) => examine_placing(host, length, other)
+    (:two_masks(other, other_length), :sides(given)) =>
+      return examine_sides(host, length, other, other_length, given)
     (:route(destination, table), :route(chosen)) => return examine_route(table, destination, chosen)
     else => :unclear
   }
@@ -199,6 +212,26 @@ fn end_beside(misjudged: Block, length: Length, address: Address) -> End? {
   if offset == size - 1 or offset == size { :last } else { none }
 }
 
+fn examine_sides(
+  host: Address,
+  length: Length,
+  other: Address,
+  other_length: Length,
+  given: Sides,
+) -> Miss {
+  (first, second) = (Block(host, length), Block(other, other_length))
+  is_first = given.first_sees != first.holds(other)
+  slip: Slip = if first.holds(other) != second.holds(host) {
+    :others_mask
+  } else if is_first {
+    examine_placing(host, length, other)
+  } else {
+    examine_placing(other, other_length, host)
+  }
+
+  Miss { slip, block: if is_first { first } else { second } }
+}
+
 fn examine_route(table: [Block], destination: Address, chosen: Block) -> Miss {
   if not chosen.holds(destination) {
     return Miss { slip: examine_placing(chosen.first, chosen.prefix, destination), block: chosen }
@@ -241,6 +274,13 @@ spec fn fits(miss: Miss, question: Question, reply: Reply) -> Bool {
     (:first, :address(given)) => fits_end(slip, host, length, :first, given)
     (:last, :address(given)) => fits_end(slip, host, length, :last, given)
     (:neighbor(other), :inside(_)) => fits_placing(slip, host, length, other)
+    (:two_masks(_, _), :sides(_)) if question.answer() is :sides(:only_first | :only_second) =>
+      slip is :others_mask
+    (:two_masks(other, other_length), :sides(_)) => if miss.block == Block(host, length) {
+      fits_placing(slip, host, length, other)
+    } else {
+      fits_placing(slip, other, other_length, host)
+    }
     (:route(destination, table), :route(chosen)) if slip is :too_broad =>
       chosen.holds(destination) and (chosen.prefix < miss.block.prefix or not table.has(chosen))
     (:route(destination, _), :route(_)) =>
@@ -362,6 +402,22 @@ pub proof fn a_misplaced_edge_is_spotted(question: Question, edge: Edge, is_insi
   // Going by way of the edge keeps the search away from the bits.
   prove question.tested_edge() == edge
   prove question.answer() == :inside(not is_inside)
+}
+
+// Where both devices see the same, a miss is examined as the misjudged one's wrong yes or no.
+pub proof fn a_misjudged_view_is_a_wrong_yes_or_no(question: Question, given: Sides) {
+  claim if question.ask is :two_masks(other, other_length)
+      and question.answer() is :sides(seen)
+      and seen is :both | :neither
+      and given != seen {
+    spec alone = if given.first_sees != seen.first_sees {
+      Question { ..question, ask: :neighbor(other) }
+    } else {
+      Question { host: other, length: other_length, ask: :neighbor(question.host) }
+    }
+
+    examine(question, :sides(given)) == examine(alone, :inside(seen is :neither))
+  }
 }
 
 // A reply that is no length's mask, such as a wildcard, is blamed on the mask's value.

@@ -106,17 +106,28 @@ test "any reply to any question can be examined" (
   host: Address,
   length: Length,
   other: Address,
+  other_length: Length,
   listed: List<(Address, Prefix)>,
   given: Address,
   prefix: Prefix,
   is_inside: Bool,
+  sides: Sides,
 ) {
   table = listed.map(route => Block(route.0, route.1))
-  asks: List<Ask> = [:mask, :length, :first, :last, :neighbor(other), :route(other, table)]
+  asks: List<Ask> = [
+    :mask,
+    :length,
+    :first,
+    :last,
+    :neighbor(other),
+    :two_masks(other, other_length),
+    :route(other, table),
+  ]
   replies: List<Reply> = [
     :address(given),
     :length(prefix),
     :inside(is_inside),
+    :sides(sides),
     :route(Block(given, prefix)),
   ]
   for ask in asks {

@@ -1,7 +1,7 @@
 import ./block { Block, Edge }
 import ./examples { about, ip, routing }
 import ./ladder { Rung }
-import ./question { Form, Reply }
+import ./question { Form, Reply, Sides }
 import ./routes
 import ./steps { Piece }
 
@@ -26,6 +26,8 @@ fn reply_for(asked: Question, move: Move) -> Reply {
   match (asked.ask, asked.answer(), move) {
     (:route(_, table), _, :wrong_length(n) | :flipped_bit(n)) => :route(table[n % table.size])
     (_, :inside(is_inside), _) => :inside(not is_inside)
+    (_, :sides(_), :wrong_length(n) | :flipped_bit(n)) => :sides(Sides.all[n % 4])
+    (_, :sides(seen), _) => :sides(question.sides_of(seen.first_sees, not seen.second_sees))
     (_, _, :wrong_length(length)) => Question { ..asked, length }.answer()
     (_, :length(right), _) => :length(right + 1)
     (_, :address(right), :flipped_bit(n)) =>

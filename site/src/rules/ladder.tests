@@ -1,4 +1,4 @@
-import ./examples { about, ip, with_masks }
+import ./examples { about, ip, two_masks, with_masks }
 
 fn on_trial() -> Ladder {
   Ladder {
@@ -68,5 +68,17 @@ test "reading the mask is tried in the reversed question, wherever it slipped" {
   for had_prompts in [true, true, false] { ladder.climb(:read, boundary, had_prompts) }
   expect ladder.broken.get(:read)?.kind_to_practice(:read) == Kind.length
   ladder.climb(:read, with_masks(about("10.20.4.77/27", :length)), false)
+  expect ladder.broken.is_empty()
+}
+
+test "each side is tried only in a pair where just one sees the other" {
+  var ladder = Ladder()
+  ladder.break_out(:sides, 27, :two_masks, :lengths)
+  for other in ["10.20.4.90/26", "10.20.9.1/24", "10.20.4.90/26", "10.20.9.1/24"] {
+    ladder.climb(:sides, two_masks("10.20.4.77/27", other), false)
+  }
+
+  expect ladder.broken.get(:sides)?.rung == Rung.trial
+  ladder.climb(:sides, two_masks("10.20.4.77/27", each("10.20.4.98/24", "10.20.4.90/28")), false)
   expect ladder.broken.is_empty()
 }

@@ -64,7 +64,8 @@ pub fn Learner.record_round(edit self, round: Round) {
   }
 }
 
-// `length` is the one that was misjudged, which among routes needn't be the question's own.
+// `length` is the one that was misjudged, which among routes or two masks needn't be the
+// question's own.
 fn Learner.blame(edit self, step: Step?, length: Length, question: Question) {
   claim is_blamed(old self, self, step, length, question)
 

@@ -1,5 +1,5 @@
-import ./examples { about, cidr, ip, routing }
-import ./question { Ask }
+import ./examples { about, cidr, ip, routing, two_masks }
+import ./question { Ask, Sides }
 
 fn finished(question: Question, reply: Reply) -> Round {
   var played = Round(question, [])
@@ -79,4 +79,27 @@ test "a missed route restarts the run at the length for which it was dealt" {
   }
 
   expect learner.standing(27).strength() == :solid
+}
+
+test "between two masks, the misjudged length is weak, and the first's run restarts" {
+  (given, weak, first_run, second_run) =
+    each((Sides.both, 27, 0, 0), (Sides.neither, 24, 0, 1), (Sides.only_second, 24, 0, 1))
+  var learner = Learner()
+  for length in [24, 27] {
+    asked = about("10.20.4.77/{length}", :mask)
+    learner.record_round(finished(asked, asked.answer()))
+  }
+
+  learner.record_round(finished(two_masks("10.20.4.77/24", "10.20.4.98/27"), :sides(given)))
+  expect question.all_lengths.filter(length => learner.standing(length).is_weak()) == [weak]
+  expect (learner.standing(24).streak, learner.standing(27).streak) == (first_run, second_run)
+  expect learner.ladder.broken.get(:sides)?.length == weak
+}
+
+test "a right answer about two masks settles no edge, and credits only the first length" {
+  var learner = Learner()
+  learner.record_round(finished(about("10.20.4.77/27", :last), :address(ip("1.2.3.4"))))
+  learner.record_round(finished(two_masks("10.20.4.77/27", "10.20.4.96/24"), :sides(:only_second)))
+  expect learner.standing(27).right == 1 and learner.standing(27).owed == Edge.all
+  expect learner.standing(24) == Standing()
 }

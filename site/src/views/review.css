@@ -26,6 +26,16 @@
 .reason { font-weight: 600 }
 .rows { display: grid; gap: 0.35rem }
 
+.device-view {
+  display: grid;
+  grid-template-columns: minmax(0, 1fr);
+  gap: 0.35rem;
+  padding-block: 0.8rem 0.5rem;
+  border-top: 1px solid var(--border);
+}
+
+.device-view h4 { margin: 0; font-size: 1rem }
+
 @container (width < 30rem) {
   .verdict.missed { flex-direction: column; align-items: stretch }
   .verdict.missed > :global(svg) { display: none }

@@ -19,6 +19,7 @@ pub view Review(asked: Question, reply: Reply, children: view()) {
       <div id="verdict">
         if @miss is some(miss) {
           <h3>{explaining.headline(miss.slip, reply)}</h3>
+          if explaining.misjudged_device(miss, asked) is some(line) { <p>{line}</p> }
           <p>{explaining.slip_detail(miss, reply)}</p>
         } else {
           <h3>"Right"</h3>
@@ -32,6 +33,7 @@ pub view Review(asked: Question, reply: Reply, children: view()) {
       match asked.ask {
         :length => <MaskBits length={asked.length} reply={reply}/>
         :neighbor(other) => <PairBits asked={asked} other={other}/>
+        :two_masks(_, _) => <BothViews asked={asked} miss={@miss}/>
         :route(destination, table) => <RouteBits
           destination={destination}
           table={table}
@@ -88,6 +90,29 @@ view PairBits(asked: Question, other: Address) {
   <BitRow label="Device" address={asked.host} prefix={asked.length}/>
   <BitRow label="Other" address={other} prefix={asked.length} marked={clashes}/>
   <Legend marked={if clashes != 0 { "Network bits that differ" } else { none }}/>
+}
+
+// Each of two devices in its own block, and what it would do with a packet for the other.
+pub view BothViews(asked: Question, miss: Miss? = none) {
+  :two_masks(other, other_length) = asked.ask else return
+  (first, second) = (Pin { label: "First", address: asked.host }, Pin { label: "Second", address: other })
+
+  <DeviceView device={first} length={asked.length} other={second} miss={miss}/>
+  <DeviceView device={second} length={other_length} other={first} miss={miss}/>
+}
+
+view DeviceView(device: Pin, length: Length, other: Pin, miss: Miss?) {
+  own = Block(device.address, length)
+  clashes = own.clashes(other.address)
+  fitted = if miss?.block == own { imagined(miss, device.address) } else { none }
+
+  <section class="device-view">
+    <h4>{explaining.sending(device.label, own, other.address)}</h4>
+    <BitRow label={device.label} address={device.address} prefix={length}/>
+    <BitRow label={other.label} address={other.address} prefix={length} marked={clashes}/>
+    <Legend marked={if clashes != 0 { "Network bits that differ" } else { none }}/>
+    <Ruler middle={own} above={device} below={other} imagined={fitted}/>
+  </section>
 }
 
 view RouteBits(destination: Address, table: [Block], reply: Reply) {

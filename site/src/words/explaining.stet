@@ -1,5 +1,6 @@
 // The words that explain an answer, and what was wrong with a miss.
-import ../rules/block
+import ../rules/address { Address }
+import ../rules/block { Block }
 import ../rules/diagnosis { Miss, Slip }
 import ../rules/question { Length, Question, Reply }
 import ../rules/steps { Piece }
@@ -18,6 +19,7 @@ pub fn slip_name(slip: Slip) -> Str {
     :wildcard => "Inverted mask"
     :not_a_mask => "Gap in the mask"
     :too_broad => "Route too broad"
+    :others_mask => "The other’s mask"
     :miscopied => "Miscopied octet"
     :unclear => "No familiar pattern"
   }
@@ -52,10 +54,16 @@ pub fn slip_detail(miss: Miss, reply: Reply) -> Text {
       "A mask is an unbroken run of ones and then zeros, but yours has a one after a zero."
     :too_broad =>
       "That route does hold the address, but {miss.block} holds it with a longer prefix."
+    :others_mask => "It goes by its own /{prefix} alone, and knows nothing of the other’s mask."
     :miscopied =>
       "Your arithmetic is right. Everything before the {octet} should be copied as it is."
     :unclear => "This doesn’t look like a slip in any one step, so none is broken out. A walk-through on the next question may find it."
   }
+}
+
+pub fn misjudged_device(miss: Miss, asked: Question) -> Text? {
+  if asked.ask is not :two_masks(_, _) { return none }
+  "Look again at the {if miss.block == asked.block() { "first" } else { "second" }} device."
 }
 
 fn addresses(prefix: Int) -> Text { Int(1 << (32 - prefix)).with_noun("address", "addresses") }
@@ -97,6 +105,12 @@ pub fn reason(asked: Question) -> Text {
     :route(_, _) =>
       "Of the routes that hold the address, {reply_text(asked.answer())} has the longest prefix."
   }
+}
+
+// What a device, whose block is `own`, would do with a packet for the other.
+pub fn sending(device: Str, own: Block, other: Address) -> Text {
+  (way, side) = if own.holds(other) { ("directly", "inside") } else { ("to its gateway", "outside") }
+  "The {device.lower_ascii()} would send {way}: {other} is {side} {own}."
 }
 
 pub fn reply_text(reply: Reply) -> Text {

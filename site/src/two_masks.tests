@@ -1,0 +1,63 @@
+// Two devices with different masks, from the page.
+import test_tabs { BrowserTab, css }
+import ./helpers { open_at }
+import ./rules/examples { two_masks, with_masks }
+
+with test_tabs
+
+fn open_one_sided() -> BrowserTab {
+  open_at(with_masks(two_masks("10.20.4.77/24", "10.20.4.98/27")))
+}
+
+test "the verdict draws both blocks, and says where each device would send" {
+  tab = open_one_sided()
+  expect tab.texts(css(".plate .mask")) == ["Mask 255.255.255.0", "Mask 255.255.255.224"]
+  tab.press("2")
+  expect tab.is_visible("Right")
+    and tab.is_visible("255.255.255.0 is /24, and 255.255.255.224 is /27.")
+  expect tab.texts(css(".device-view h4")) == [
+    "The first would send directly: 10.20.4.98 is inside 10.20.4.0/24.",
+    "The second would send to its gateway: 10.20.4.77 is outside 10.20.4.96/27.",
+  ]
+  expect tab.texts(css(".block.own span")) == [".4.0", ".4.255", ".96", ".127"]
+  expect tab.count(css(".device-view:first-child .bit.marked")) == 0
+  expect tab.count(css(".device-view:last-child .bit.marked")) == 1
+}
+
+test "where just one sees the other, any miss is probably the other's mask" {
+  (key, given, device, weak) = each(
+    ("1", "Both", "second", "27"),
+    ("3", "Only the second", "first", "24"),
+    ("4", "Neither", "first", "24"),
+  )
+  tab = open_one_sided()
+  tab.press(key)
+  expect tab.is_visible("Not quite: probably the other’s mask")
+  expect tab.is_visible("Look again at the {device} device.")
+  expect tab.texts(css(".tile.is-weak")) == [weak]
+    and tab.texts(css(".broken .name")) == ["Each side"]
+  tab.click("Progress")
+  expect tab.texts(css(".figure"))[..2] == ["0", "1"]
+  expect tab.texts(css(".subjects p"))
+    == ["10.20.4.77 with 255.255.255.0", "10.20.4.98 with 255.255.255.224"]
+  expect tab.texts(css("tbody td"))[2..] == [given, "Only the first", "The other’s mask"]
+  tab.click(css("tbody button"))
+  expect tab.texts(css("dialog .plate .length")) == ["255.255.255.0", "255.255.255.224"]
+  expect tab.count(css("dialog .device-view")) == 2
+}
+
+test "otherwise a miss is a wrong Yes or No from the misjudged device" {
+  (first, second, given, fitted, weak, place) = each(
+    ("10.20.4.77/26", "10.20.4.90/27", "Only the first", 28, "27", 2),
+    ("10.20.37.9/21", "10.20.50.20/20", "Both", 19, "21", 1),
+  )
+  tab = open_at(two_masks(first, second))
+  expect tab.texts(css(".plate strong")) == [first, second]
+  tab.click(css(".choice", showing: given))
+  expect tab.is_visible("Not quite: probably wrong block size")
+  expect tab.has_text(css("#verdict"), "That fits a /{fitted} block")
+  expect tab.texts(css(".tile.is-weak")) == [weak]
+    and tab.texts(css(".broken .name")) == ["Block size"]
+  expect tab.count(css(".imagined")) == 1
+  expect tab.count(css(".device-view:nth-child({place}) .imagined")) == 1
+}
