@@ -41,7 +41,7 @@ The proofs are about the functions in site/src/rules/, up to the methods of `Dri
 
 **A weak prefix length is practiced just inside and just outside a block.**
 - Proved: after a miss, the length owes four edges, which are a block's first and last address, the one just before it and the one just after. An edge is settled exactly by a clean round about that very address, at that length. An edge check's answer turns on which side of the edge the address is. While any length is weak and you keep to the same range, at most two questions come between checks that some length owes, however you answer. A closing check counts as one of those, here and below. Some of those checks are set aside for the weak length whose last one was longest ago, and go to no other. If you choose to drill one length, only that one is asked.
-- Tested: that those come often enough for no weak length to wait more than 92 questions, even if all 23 are weak. So is that the other checks go to the length that owes the fewest edges, and that with right answers all four edges come up within eight questions of a first miss, and the closing check within nine.
+- Tested: that those come often enough for no weak length to wait more than 92 questions, even if all 23 are weak. So is that the other checks go to the length that owes the fewest edges, and that with right answers all four edges come up within eight questions of a first miss, and the closing check within nine, or ten if the ninth is a step's trial.
 
 **A length stops being weak only by a fair typed boundary, after all four of its edges.** That's its *closing check*.
 - Proved: a weak length recovers exactly on a clean round at that length, after its fourth edge was settled, that asks for a block's first or last address. No other length from /8 to /30 may give that answer, and nor may copying the device's last octet. Any such round counts, whatever it was dealt for, and even with small questions. The run of three starts after it. A miss that makes the length weak owes the four edges and the closing check afresh.

@@ -1,7 +1,8 @@
 import ./block { Block, Edge }
+import ./dealer
 import ./examples { about, ip, routing }
 import ./ladder { Rung }
-import ./question { Form, Reply, Sides }
+import ./question { Form, Kind, Reply, Sides }
 import ./routes
 import ./steps { Piece }
 
@@ -362,4 +363,32 @@ test "a step's turns keep the form of its slip, and checks follow the switch" (s
   }
 
   expect drill.learner.ladder.broken.is_empty()
+}
+
+test "about one new question in seven has two masks, in either form" {
+  asked = many_questions(each(Forms.only(:lengths), Forms.only(:masks)))
+  expect 170 < asked.count(one => one.kind() is :two_masks) < 240
+}
+
+test "the limits on waiting hold after a first miss of any kind, in either form" (
+  length: Length,
+  seed: u32,
+) {
+  var rng = random.new(seed)
+  (kind, form) = each(
+    (Kind.mask, Form.lengths),
+    (Kind.length, Form.masks),
+    (Kind.last, Form.masks),
+    (Kind.two_masks, Form.lengths),
+    (Kind.two_masks, Form.masks),
+  )
+  var drill = Drill(dealer.deal(kind, length, edit rng, form: form))
+  play(edit drill, :off_by_one, seed)
+  for _ in 0..8 { play(edit drill, :right, seed) }
+  expect question.all_lengths.all(any_length => drill.learner.standing(any_length).owed.is_empty())
+
+  // A step that edge checks don't use takes the ninth question for its trial.
+  if drill.purpose is :step(_) { play(edit drill, :right, seed) }
+  play(edit drill, :right, seed)
+  expect is_repaired(drill)
 }

@@ -31,7 +31,7 @@ pub table following(beat: Beat) -> Beat {
 }
 
 // Whether two devices share a subnet is the point of it all, so that comes up twice as often.
-const fresh_kinds: List<Kind> = [:neighbor, :neighbor, :mask, :first, :last, :route]
+const fresh_kinds: List<Kind> = [:neighbor, :neighbor, :two_masks, :mask, :first, :last, :route]
 
 pub fn Scope.has(self, length: Length) -> Bool {
   claim result == (self == :only(length) or (self is :from(shortest) and shortest <= length))

@@ -25,7 +25,7 @@ test "new questions reach every length in the range, and every kind but the last
   }
 
   for kind in Kind.all {
-    expect asked.any(one => one.kind() == kind) == (kind is not :mask | :length | :two_masks)
+    expect asked.any(one => one.kind() == kind) == (kind is not :mask | :length)
   }
 }
 

@@ -95,7 +95,8 @@ view PairBits(asked: Question, other: Address) {
 // Each of two devices in its own block, and what it would do with a packet for the other.
 pub view BothViews(asked: Question, miss: Miss? = none) {
   :two_masks(other, other_length) = asked.ask else return
-  (first, second) = (Pin { label: "First", address: asked.host }, Pin { label: "Second", address: other })
+  (first, second) =
+    (Pin { label: "First", address: asked.host }, Pin { label: "Second", address: other })
 
   <DeviceView device={first} length={asked.length} other={second} miss={miss}/>
   <DeviceView device={second} length={other_length} other={first} miss={miss}/>

@@ -109,7 +109,12 @@ pub fn reason(asked: Question) -> Text {
 
 // What a device, whose block is `own`, would do with a packet for the other.
 pub fn sending(device: Str, own: Block, other: Address) -> Text {
-  (way, side) = if own.holds(other) { ("directly", "inside") } else { ("to its gateway", "outside") }
+  (way, side) = if own.holds(other) {
+    ("directly", "inside")
+  } else {
+    ("to its gateway", "outside")
+  }
+
   "The {device.lower_ascii()} would send {way}: {other} is {side} {own}."
 }
 
