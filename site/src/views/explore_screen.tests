@@ -58,6 +58,61 @@ test "a malformed address shows no verdict" {
   expect tab.is_visible("The 3rd octet is over 255.") and rows(tab) == []
 }
 
+test "different masks show both views, and a blank second mask follows the first" {
+  tab = explore()
+  tab.type("Device", "10.20.4.77")
+  tab.type("First mask", "255.255.255.0")
+  tab.type("Other address", "10.20.4.98")
+  tab.type("Second mask", each("/27", "27", " 255.255.255.224 "))
+  expect tab.is_visible("Only the first sees the other as local")
+  expect tab.texts(css(".bench h4")) == [
+    "The first would send directly: 10.20.4.98 is inside 10.20.4.0/24.",
+    "The second would send to its gateway: 10.20.4.77 is outside 10.20.4.96/27.",
+  ]
+  for (length, verdict) in [
+    ("28", "Neither sees the other as local"),
+    ("27", "Different subnets"),
+  ] {
+    tab.type("Prefix length", length)
+    expect tab.is_visible(verdict)
+  }
+
+  tab.type("Second mask", "/26")
+  expect tab.is_visible("Only the second sees the other as local")
+  tab.type("First mask", "/24")
+  expect tab.is_visible("Both see the other as local")
+  tab.type("Second mask", "")
+  expect tab.is_visible("Same subnet") and tab.count(css(".bench h4")) == 0
+}
+
+test "the first mask and the slider follow each other" {
+  tab = explore()
+  tab.type("First mask", "255.255.255.192")
+  expect tab.value("Prefix length") == "26" and rows(tab)[2] == "255.255.255.192"
+  tab.type("Prefix length", "19")
+  expect tab.value("First mask") == "255.255.224.0"
+  tab.type("First mask", "/7")
+  expect tab.value("Prefix length") == "19" and tab.is_disabled("Just after")
+  tab.type("Prefix length", "21")
+  expect tab.value("First mask") == "/21" and rows(tab)[2] == "255.255.248.0"
+}
+
+test "any other mask is refused with its reason, and shows no verdict" {
+  tab = explore()
+  field = each("First mask", "Second mask")
+  for (typed, reason) in [
+    ("255.255.255.223", "This has a gap. A mask is an unbroken run of ones and then zeros."),
+    ("255.255.255.254", "This is outside /8 to /30."),
+    ("/7", "This is outside /8 to /30."),
+    ("/33", "Type a dotted mask, or a length from /8 to /30."),
+    ("255.255.0", "A mask has four parts with dots between them, and this has 3."),
+    ("255.256.0.0", "The 2nd octet is over 255."),
+  ] {
+    tab.type(field, typed)
+    expect tab.texts(css(".controls .warning")) == [reason] and rows(tab) == []
+  }
+}
+
 test "the drill's keys do nothing here" {
   tab = explore()
   tab.press("y")
