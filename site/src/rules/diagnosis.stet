@@ -74,11 +74,10 @@ pub fn examine(question: Question, reply: Reply) -> Miss? {
         miss.block == chosen
       }
     } else if question.ask is :two_masks(other, other_length) and reply is :sides(given) {
-      spec first_sees = question.host.shared_bits(other) >= question.length
-      if (given is :both | :only_first) == first_sees {
-        miss.block == Block(other, other_length)
-      } else {
+      if misjudges_the_first(question, other, given) {
         miss.block == Block(question.host, question.length)
+      } else {
+        miss.block == Block(other, other_length)
       }
     } else {
       miss.block == Block(question.host, question.length)
@@ -276,7 +275,9 @@ spec fn fits(miss: Miss, question: Question, reply: Reply) -> Bool {
     (:neighbor(other), :inside(_)) => fits_placing(slip, host, length, other)
     (:two_masks(_, _), :sides(_)) if question.answer() is :sides(:only_first | :only_second) =>
       slip is :others_mask
-    (:two_masks(other, other_length), :sides(_)) => if miss.block == Block(host, length) {
+    (:two_masks(other, other_length), :sides(given)) => if misjudges_the_first(
+      question, other, given,
+    ) {
       fits_placing(slip, host, length, other)
     } else {
       fits_placing(slip, other, other_length, host)
@@ -287,6 +288,10 @@ spec fn fits(miss: Miss, question: Question, reply: Reply) -> Bool {
       fits_placing(slip, miss.block.first, miss.block.prefix, destination)
     else => slip is :unclear
   }
+}
+
+spec fn misjudges_the_first(question: Question, other: Address, given: Sides) -> Bool {
+  (given is :both | :only_first) != (question.host.shared_bits(other) >= question.length)
 }
 
 spec fn fits_mask(slip: Slip, length: Length, given: Address) -> Bool {

@@ -113,7 +113,8 @@ pub fn mask_refusal(reason: Refusal) -> Text {
   match reason {
     :not_a_mask => "Type a dotted mask, or a length from /8 to /30."
     :malformed(:has_prefix) => "Give a dotted mask or a length, and not both."
-    :malformed(:octet_count(count)) => "A mask has four parts with dots between them, and this has {count}."
+    :malformed(:octet_count(count)) =>
+      "A mask has four parts with dots between them, and this has {count}."
     :malformed(problem) => retype(:not_an_address(problem))
     :has_gap => "This has a gap. A mask is an unbroken run of ones and then zeros."
     :out_of_range => "This is outside /8 to /30."
