@@ -10,7 +10,7 @@ fn save_unheard(tab: BrowserTab, drill: Drill) {
   tab.store(:local, "subnets", json.encode(drill), is_heard: false)
 }
 
-type Elsewhere = next_question | other_length | walk_through | start_over
+type Elsewhere = next_question | other_length | other_form | walk_through | start_over
 
 fn moved_on(shown: Drill, elsewhere: Elsewhere) -> Drill {
   var drill = shown
@@ -20,6 +20,7 @@ fn moved_on(shown: Drill, elsewhere: Elsewhere) -> Drill {
       drill.next(1)
     }
     :other_length => drill.set_scope(:only(19), 1)
+    :other_form => drill.set_forms(:only(:masks), 1)
     :walk_through => drill.walk_through()
     :start_over => drill = Drill()
   }
@@ -29,8 +30,10 @@ fn moved_on(shown: Drill, elsewhere: Elsewhere) -> Drill {
 
 test "a typed answer isn't counted for a round that wasn't on show" {
   tab = open_at(about("10.20.4.77/27", :last))
-  newer =
-    moved_on(saved(tab), each(Elsewhere.next_question, :other_length, :walk_through, :start_over))
+  newer = moved_on(
+    saved(tab),
+    each(Elsewhere.next_question, :other_length, :other_form, :walk_through, :start_over),
+  )
   save_unheard(tab, newer)
   answer(tab, each("10.20.4.95", "3"))
   expect saved(tab) == newer
@@ -39,7 +42,8 @@ test "a typed answer isn't counted for a round that wasn't on show" {
 
 test "a choice isn't counted for a round that wasn't on show" {
   tab = open_at(about("10.20.4.77/27", :neighbor(ip("10.20.4.70"))))
-  newer = moved_on(saved(tab), each(Elsewhere.next_question, :other_length, :start_over))
+  newer =
+    moved_on(saved(tab), each(Elsewhere.next_question, :other_length, :other_form, :start_over))
   save_unheard(tab, newer)
   tab.click("Yes")
   expect saved(tab) == newer

@@ -1,6 +1,6 @@
 import ./block { Block, Edge }
 import ./dealer
-import ./examples { about, ip, routing }
+import ./examples { about, ip, routing, two_masks, with_masks }
 import ./ladder { Rung }
 import ./question { Form, Kind, Reply, Sides }
 import ./routes
@@ -148,10 +148,10 @@ test "an answer that was wrong or had prompts isn't timed" {
 }
 
 // A drill in which each of these small questions has been missed, at its length.
-fn after_missing(misses: [(Piece, Length)]) -> Drill {
+fn after_missing(misses: [(Piece, Length)], form: Form = :lengths) -> Drill {
   var known = Learner()
   for (piece, length) in misses {
-    known.record_piece(about("10.20.4.77/{length}", :last), piece, 200)
+    known.record_piece(Question { ..about("10.20.4.77/{length}", :last), form }, piece, 200)
   }
 
   Drill { ..Drill(), learner: known }
@@ -193,13 +193,15 @@ fn can_be_practiced(drill: Drill, step: Step) -> Bool {
 // Steps get one question in four, and so does the length that has waited longest.
 test "however she answers, each weak length and each broken step gets its turn" (
   misses: List<(Piece, Length)>,
+  form: Form,
   habits: List<Move>,
   seed: u32,
 ) {
   moves = habits.filter(move => move is not :rescope(_) | :switch(_)) + [:wrong_piece]
 
   // From /24 on there are no later octets, so those are never asked, and can't be missed.
-  var drill = after_missing(misses.filter(miss => miss.0.step() is not :fill or miss.1 < 24))
+  var drill =
+    after_missing(misses.filter(miss => miss.0.step() is not :fill or miss.1 < 24), form: form)
   var length_waits = Map<Length, Int>(), step_waits = Map<Step, Int>()
   for turn in 0..120 {
     asked = drill.round.question
@@ -228,6 +230,20 @@ test "however she answers, each weak length and each broken step gets its turn" 
   }
 }
 
+test "with all nine steps broken out and missed again, each has a turn in every 36 questions" {
+  var drill = after_missing(Step.all.map(step => (step.pieces().0, 21)), form: :masks)
+  play(edit drill, :wrong_piece, 1)
+  for _ in 0..3 {
+    var practiced = Set<Step>()
+    for _ in 0..36 {
+      if drill.purpose is :step(step) { _ = practiced.add(step) }
+      play(edit drill, :wrong_piece, 1)
+    }
+
+    expect practiced.size == 9
+  }
+}
+
 // A slip that she makes whenever she has no prompts.
 table Habit      | step: Step {
   double_size    | :size
@@ -237,6 +253,8 @@ table Habit      | step: Step {
   zeros_after    | :fill
   broadest_route | :specificity
   first_match    | :specificity
+  counts_zeros   | :read
+  one_mask       | :sides
 }
 
 fn reply_by(habit: Habit, asked: Question) -> Reply {
@@ -252,6 +270,8 @@ fn reply_by(habit: Habit, asked: Question) -> Reply {
     (:broadest_route, :route(_, _)) => :route(routes.default_route)
     (:first_match, :route(destination, table)) =>
       :route(table.first_where(route => route.holds(destination)) else routes.default_route)
+    (:counts_zeros, :length) => :length(32 - asked.length)
+    (:one_mask, :two_masks(other, _)) => :sides(if own.holds(other) { :both } else { :neither })
     else => asked.answer()
   }
 }
@@ -266,6 +286,8 @@ test "a step isn't folded in while she still makes its slip" {
     (Habit.zeros_after, about("10.20.37.9/21", :last)),
     (Habit.broadest_route, routing("10.20.37.9", listed)),
     (Habit.first_match, routing("10.20.37.9", [listed[1], listed[0], listed[2]])),
+    (Habit.counts_zeros, with_masks(about("10.20.37.9/21", :length))),
+    (Habit.one_mask, two_masks("10.20.37.9/21", "10.20.44.9/20")),
   )
   var drill = Drill(missed)
   drill.enter(:whole(reply_by(habit, missed)))

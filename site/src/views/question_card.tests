@@ -6,7 +6,7 @@ import ../helpers { answer, open_at, saved }
 import ../rules/block { Edge }
 import ../rules/dealer
 import ../rules/examples { about, ip, routing, two_masks }
-import ../rules/question { Ask, Kind, Question }
+import ../rules/question { Ask, Form, Kind, Question }
 
 with test_tabs
 
@@ -197,10 +197,10 @@ test "each kind of question in mask form is marked as it reads" {
 
 test "each edge check is marked as it reads" {
   set_time_limit(120s)
-  length = each(8, 20, 30)
+  (length, form) = each((8, Form.lengths), (20, Form.lengths), (30, Form.lengths), (27, Form.masks))
   var rng = random.new(length)
   for edge in Edge.all {
-    expect_right_from_the_screen(dealer.deal_at_edge(edge, length, edit rng))
+    expect_right_from_the_screen(dealer.deal_at_edge(edge, length, edit rng, form: form))
   }
 }
 
