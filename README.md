@@ -3,7 +3,7 @@
 A drill for IPv4 subnetting that runs in the browser. It asks for masks and their lengths, for a block's first and last address, whether two devices share a subnet, which of two with different masks sees the other as local, and which route matches most specifically. When you miss, it lines your answer up against the right bits, names the slip, and breaks just that step into smaller questions until you can fold it back in.
 
 - **Drill.** Type an answer and press Enter, or press Y, N or a choice's number. "Walk me through it" asks every step of a question. Choose a range of prefix lengths, from /8 to /30, or click one to drill it by itself. Choose whether devices show lengths, dotted masks or both.
-- **Explore.** Try any two addresses, and slide the prefix length along their bits. Type a mask for each, dotted or as a length from /8 to /30, to see both views where they differ.
+- **Explore.** Try any two addresses, and slide the prefix length along their bits. Type a mask for each, dotted or as a length from /8 to /30, to see both views where they differ. "Open in Explore", on a question or a reopened miss, fills them in for you.
 - **Progress.** See your totals and typical time, and reopen any of your last 50 missed questions, as it was asked. It's all kept in your browser.
 
 It's written in Stet, whose pages are experimental. It needs Node 22.15 or later to run, and Chromium for a few of its tests.
@@ -67,7 +67,7 @@ The proofs are about the functions in site/src/rules/, up to the methods of `Dri
 - Proved: both of those, and that each slip records the form of its question. A clean round in either form still moves the step on as far as its trial.
 - Tested: that the steps panel shows a mask-form slip by its mask.
 
-**Whether a device sees another as local comes exactly from their addresses and its own mask, never the other's.** About one new question in seven shows two devices with different masks, and asks which sees the other as local. It's dealt and credited for the first device's length, and settles no edge.
+**Whether a device sees another as local comes exactly from their addresses and its own mask, never the other's.** About one new question in seven shows two devices with different masks, and asks which sees the other as local. It's dealt and credited for the first device's length, and settles no edge. Its verdict names the right choice, and on a miss the one that you chose.
 - Proved: a device sees the other as local exactly when they share as many leading bits as its own length, and changing the other's mask never changes that. A right answer settles no edge, and leaves the second length's record alone.
 - Proved: the masks that are dealt are one to eight bits apart, the addresses differ, and neither is the first or last of either block. Each pair is checked for that as it's made up, and drawn again if it fails.
 - Tested: that a pair is always found, how often the question comes, and that over a range each answer is right about equally often. So are the verdict's blocks and words, and that the small questions say that they're for the first device.
@@ -75,6 +75,10 @@ The proofs are about the functions in site/src/rules/, up to the methods of `Dri
 **A miss between two masks is put down to the device whose view you got wrong,** or to the first if you got both wrong. Where just one sees the other, it breaks out "Each side", whose trial is such a pair. Otherwise it's examined as a wrong Yes or No from that device.
 - Proved: all of that, and that the misjudged device's length is the one that becomes weak.
 - Tested: that the verdict names that device.
+
+**"Open in Explore" opens with exactly the question's addresses and masks, apart from an address that you typed.** It replaces all four fields, and writes the masks in the question's form. Other address is the second device's or the logged one, or what you typed for a missed first or last address, or else the device's own. Second mask is blank unless the two differ. A question about routes has no such button.
+
+**Nothing that you change in Explore changes a question or a recorded miss.** Opening a question there is neither an answer nor a miss, and the Drill tab takes you back to it.
 
 **A malformed address is sent back, and never recorded.** So is a length that isn't a whole number from 0 to 32.
 - Proved: apart from spaces round it, text is accepted as an address exactly when it's written as four plain numbers with dots, as a length exactly when it's a number from 0 to 32 with or without a slash, and as a small answer exactly when it's a number from 0 to 256. Text that is sent back leaves the drill exactly as it was.
@@ -94,6 +98,7 @@ The totals and the typical time on the Progress screen, and the Explore bench, a
 - Where the second of two devices is misjudged, its step is practiced with that length as the first device's.
 - A /30 can't be the only one to see the other, and a /8's partner can't either. So if you drill one of those by itself, only three of the four answers come up.
 - In Explore, the slider rewrites the first mask in the form in which it was typed. While a mask is refused, no verdict is shown.
+- A look in Explore before you answer doesn't spoil a clean round, though Explore may show the answer. The time that you spend there counts toward the question's, as it does when you go by the tab.
 - Progress also lists both devices of a same-subnet question. A logged address isn't a device, and shows when the miss is reopened.
 - If another tab has moved the drill on, an answer here isn't counted, and the page catches up.
 
