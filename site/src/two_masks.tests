@@ -1,7 +1,7 @@
 // Two devices with different masks, from the page.
 import test_tabs { BrowserTab, css }
 import ./helpers { open_at }
-import ./rules/examples { two_masks, with_masks }
+import ./rules/examples { about, ip, two_masks, with_masks }
 
 with test_tabs
 
@@ -22,6 +22,34 @@ test "the verdict draws both blocks, and says where each device would send" {
   expect tab.texts(css(".block.own span")) == [".4.0", ".4.255", ".96", ".127"]
   expect tab.count(css(".device-view:first-child .bit.marked")) == 0
   expect tab.count(css(".device-view:last-child .bit.marked")) == 1
+}
+
+test "the verdict names the right choice, and on a miss the one that she chose" {
+  (first, second, right) = each(
+    ("10.20.4.77/24", "10.20.4.98/25", "Both"),
+    ("10.20.4.77/24", "10.20.4.98/27", "Only the first"),
+    ("10.20.4.77/27", "10.20.4.98/24", "Only the second"),
+    ("10.20.4.77/28", "10.20.4.98/27", "Neither"),
+  )
+  chosen = each("Both", "Only the first", "Only the second", "Neither")
+  tab = open_at(two_masks(first, second))
+  tab.click(css(".choice", showing: chosen))
+  if chosen == right {
+    expect tab.texts(css("#verdict > *")) == ["Right", "The answer is “{right}”."]
+    return
+  }
+
+  line = "You chose “{chosen}”, but the answer is “{right}”."
+  expect tab.texts(css("#verdict p"))[0] == line
+  tab.click("Progress")
+  tab.click(css("tbody button"))
+  expect tab.texts(css("dialog #verdict p"))[0] == line
+}
+
+test "no other verdict names a choice" {
+  tab = open_at(about("10.20.4.77/27", :neighbor(ip("10.20.4.98"))))
+  tab.click("No")
+  expect tab.texts(css("#verdict > *")) == ["Right"]
 }
 
 test "where just one sees the other, any miss is probably the other's mask" {

@@ -17,12 +17,13 @@ pub view Review(asked: Question, reply: Reply, children: view()) {
     <header class="verdict" class.missed={@miss is not none}>
       <Icon name={if @miss is none { icons.circle_check } else { icons.stethoscope }}/>
       <div id="verdict">
+        <h3>
+          if @miss is some(miss) { {explaining.headline(miss.slip, reply)} } else { "Right" }
+        </h3>
+        if explaining.named_choices(asked, reply) is some(line) { <p>{line}</p> }
         if @miss is some(miss) {
-          <h3>{explaining.headline(miss.slip, reply)}</h3>
           if explaining.misjudged_device(miss, asked) is some(line) { <p>{line}</p> }
           <p>{explaining.slip_detail(miss, reply)}</p>
-        } else {
-          <h3>"Right"</h3>
         }
       </div>
       children()

@@ -61,6 +61,14 @@ pub fn slip_detail(miss: Miss, reply: Reply) -> Text {
   }
 }
 
+// The four choices about two masks are gone by the time of the verdict, so it names them.
+pub fn named_choices(asked: Question, reply: Reply) -> Text? {
+  if asked.ask is not :two_masks(_, _) { return none }
+  right = reply_text(asked.answer())
+  if reply == asked.answer() { return "The answer is “{right}”." }
+  "You chose “{reply_text(reply)}”, but the answer is “{right}”."
+}
+
 pub fn misjudged_device(miss: Miss, asked: Question) -> Text? {
   if asked.ask is not :two_masks(_, _) { return none }
   "Look again at the {if miss.block == asked.block() { "first" } else { "second" }} device."
