@@ -4,6 +4,7 @@ import widgets/tabs
 import widgets/toasts
 import widgets/tooltips
 import ./keys
+import ./screens { Screen }
 import ./session
 import ./views/drill_screen { DrillScreen }
 import ./views/explore_screen { ExploreScreen }
@@ -11,14 +12,8 @@ import ./views/progress_screen { ProgressScreen }
 
 claim before session.erase() { dialog.confirm returned true }
 
-table Screen | label: Str {
-  drill      | "Drill"
-  explore    | "Explore"
-  progress   | "Progress"
-}
-
 view Page() {
-  var screen = Screen.drill
+  live screen = screens.shown
   var listener = shortcuts.Listener()
 
   fn press(key: KeyEvent) {
@@ -35,7 +30,7 @@ view Page() {
         aria-label="Screens"
         items={Screen.all}
         selected={@screen}
-        on.select={@screen = value}
+        on.select={screens.show(value)}
       >
         view label(item) { {item.label} }
       </tabs.Tabs>

@@ -1,9 +1,12 @@
 // A bench on which to try any two addresses. Nothing that is done here is recorded.
+import icons { Icon }
 import ../rules/address { Address }
+import ../rules/bench { Setup }
 import ../rules/block { Edge }
-import ../rules/question { Form, Length, Question, Sides }
+import ../rules/question { Form, Length, Question, Reply, Sides }
 import ../rules/steps { Step }
 import ../rules/typed_mask
+import ../screens
 import ../words/asking
 import ../words/explaining
 import ./bits { BitRow, Legend }
@@ -66,6 +69,25 @@ fn slide(to: Length) {
   type_mask(form.write(to))
 }
 
+fn open_with(setup: Setup) {
+  @device_text = setup.device
+  type_mask(setup.mask)
+  @other_text = setup.other
+  @other_mask_text = setup.other_mask
+  screens.show(:explore)
+  Window.focus("slider")
+}
+
+// The second half of a double click on another control may land here, and isn't a press.
+pub view OpenInExplore(asked: Question, reply: Reply?) {
+  setup = bench.setup_for(asked, reply) else return
+
+  <button class="small" on.click={if event.click_count < 2 { open_with(setup) }}>
+    <Icon name={icons.sliders_horizontal}/>
+    "Open in Explore"
+  </button>
+}
+
 pub view ExploreScreen() {
   <div class="explore">
     <section class="panel controls">
@@ -85,6 +107,7 @@ pub view ExploreScreen() {
       <label>
         <span>"Prefix length " <strong class="mono">"/{@slider}"</strong></span>
         <input
+          id="slider"
           type="range"
           aria-label="Prefix length"
           min="8"

@@ -7,10 +7,14 @@
 
 .question > header {
   display: flex;
+  flex-wrap: wrap;
   align-items: center;
-  justify-content: space-between;
-  min-height: 1.6rem;
+  justify-content: end;
+  gap: 0.25rem 0.6rem;
+  min-height: 2rem;
 }
+
+.question > header .eyebrow { margin-right: auto }
 
 h2 { margin-top: -0.7rem; font-size: clamp(1.25rem, 3.6cqw, 1.7rem); letter-spacing: -0.02em }
 .local { margin-top: -0.9rem }

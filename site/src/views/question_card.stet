@@ -5,6 +5,7 @@ import ../words/asking
 import ../words/news
 import ./answers { WholeAnswer }
 import ./devices { Scene }
+import ./explore_screen { OpenInExplore }
 import ./pieces { Pieces }
 import ./review { Review }
 
@@ -19,6 +20,7 @@ pub view QuestionCard(drill: Drill) {
         :step(step) => <span class="badge warning">"Practicing: {asking.step_name(step)}"</span>
         :check => <span class="badge warning">{asking.check_name(@round.question)}</span>
       }
+      <OpenInExplore asked={@round.question} reply={@round.reply}/>
     </header>
     <h2 id="question">{asking.title(@round.question)}</h2>
     if @round.question.ask is :two_masks(_, _) {

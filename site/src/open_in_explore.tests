@@ -1,0 +1,172 @@
+// Opening a question in Explore, from the page.
+import json
+import test_tabs { BrowserTab, css, open_tab }
+import ./helpers { answer, open_at, saved }
+import ./rules/examples { about, ip, routing, two_masks, with_masks }
+import ./rules/drill { Drill }
+
+with test_tabs
+
+const button = "Open in Explore"
+
+fn fields(tab: BrowserTab) -> List<Text> {
+  ["Device", "First mask", "Other address", "Second mask"].map(label => tab.value(label))
+}
+
+fn verdict_in_explore(tab: BrowserTab) -> Text { tab.texts(css(".bench h2")).join("") }
+
+fn after_choosing_both() -> BrowserTab {
+  tab = open_at(with_masks(two_masks("10.20.4.77/24", "10.20.4.98/27")))
+  tab.click(css(".choice", showing: "Both"))
+  tab
+}
+
+test "she slides the mask along a missed pair, and comes back to the same verdict" {
+  tab = open_tab("/")
+  tab.click("Yes")
+  verdict = tab.texts(css(".review"))
+  tab.click(button)
+  expect fields(tab) == ["10.20.4.77", "/27", "10.20.4.98", ""]
+  expect tab.value("Prefix length") == "27" and verdict_in_explore(tab) == "Different subnets"
+  tab.type("Prefix length", "26")
+  expect tab.value("First mask") == "/26" and verdict_in_explore(tab) == "Same subnet"
+  tab.click("Drill")
+  expect tab.texts(css(".plate strong")) == ["10.20.4.77/27", "10.20.4.98/27"]
+  expect verdict.size == 1 and tab.texts(css(".review")) == verdict
+  tab.click("Progress")
+  expect tab.texts(css(".figure"))[..2] == ["0", "1"]
+}
+
+test "two dotted masks are both filled in" {
+  tab = after_choosing_both()
+  expect tab.is_visible("You chose “Both”, but the answer is “Only the first”.")
+  tab.click(button)
+  expect fields(tab) == ["10.20.4.77", "255.255.255.0", "10.20.4.98", "255.255.255.224"]
+  expect verdict_in_explore(tab) == "Only the first sees the other as local"
+}
+
+test "a missed last address is the other address" {
+  tab = open_at(with_masks(about("10.20.37.9/21", :last)))
+  answer(tab, "10.20.47.255")
+  tab.click(button)
+  expect fields(tab) == ["10.20.37.9", "255.255.248.0", "10.20.47.255", ""]
+  expect verdict_in_explore(tab) == "Different subnets"
+  tab.type("Prefix length", "20")
+  expect tab.value("First mask") == "255.255.240.0" and verdict_in_explore(tab) == "Same subnet"
+}
+
+test "a right last address isn't, even after a missed small question" {
+  tab = open_at(with_masks(about("10.20.37.9/21", :last)))
+  if each(false, true) {
+    tab.click("Walk me through it")
+    answer(tab, "1")
+    helpers.answer_pieces(tab)
+  }
+
+  answer(tab, "10.20.39.255")
+  tab.click(button)
+  expect fields(tab) == ["10.20.37.9", "255.255.248.0", "10.20.37.9", ""]
+}
+
+test "whatever she left in Explore is replaced" {
+  tab = open_at(about("10.20.4.77/26", :mask))
+  tab.click("Explore")
+  tab.type("Device", "300.1")
+  tab.type("Second mask", "/7")
+  expect tab.count(css(".controls .warning")) == 2
+  tab.click("Drill")
+  answer(tab, "255.255.255.224")
+  tab.click(button)
+  expect fields(tab) == ["10.20.4.77", "/26", "10.20.4.77", ""]
+  expect tab.count(css(".controls .warning")) == 0 and verdict_in_explore(tab) == "Same subnet"
+}
+
+test "a logged address is the other address" {
+  tab = open_at(about("10.20.4.77/27", :neighbor(ip("10.20.4.96"))))
+  tab.click("No")
+  expect tab.is_visible("Right")
+  tab.click(button)
+  expect fields(tab) == ["10.20.4.77", "/27", "10.20.4.96", ""]
+  expect verdict_in_explore(tab) == "Different subnets"
+}
+
+test "a question about routes has no button" {
+  tab = open_at(routing("10.20.4.70", ["10.20.4.64/27", "0.0.0.0/0"]))
+  expect not tab.is_visible(button)
+  tab.click("0.0.0.0/0")
+  expect tab.is_visible("Next") and not tab.is_visible(button)
+}
+
+test "a press before she answers records nothing, and keeps a half-typed answer" {
+  tab = open_at(about("10.20.4.77/27", :last))
+  if each(false, true) {
+    tab.click("Walk me through it")
+    answer(tab, "3")
+  }
+
+  tab.type(css("#answer"), each("4", "10.20.4.79"))
+  (before, typed) = (saved(tab), tab.value(css("#answer")))
+  tab.click(button)
+  expect fields(tab) == ["10.20.4.77", "/27", "10.20.4.77", ""]
+  tab.click("Drill")
+  expect saved(tab) == before and tab.value(css("#answer")) == typed
+}
+
+test "the button follows the question and her answer, each time that it's pressed" {
+  tab = open_at(about("10.20.4.77/27", :last))
+  tab.click(button)
+  tab.click("Drill")
+  answer(tab, "10.20.4.79")
+  for _ in 0..2 {
+    tab.click(button)
+    expect fields(tab) == ["10.20.4.77", "/27", "10.20.4.79", ""]
+    tab.type("Prefix length", "12")
+    tab.click("Just after")
+    tab.click("Drill")
+  }
+
+  tab.click("Next")
+  host = saved(tab).round.question.host
+  tab.click(button)
+  expect fields(tab) == ["{host}", "/27", "{host}", ""]
+}
+
+test "it opens the question on show, though another tab has moved on unheard" {
+  tab = open_at(about("10.20.37.9/21", :last))
+  tab.store(:local, "subnets", json.encode(Drill()), is_heard: false)
+  tab.click(button)
+  expect fields(tab) == ["10.20.37.9", "/21", "10.20.37.9", ""] and saved(tab) == Drill()
+}
+
+test "the keyboard reaches the button, and goes on to the slider" {
+  tab = open_tab("/")
+  tab.press("y")
+  before = saved(tab)
+  tab.press("shift+tab")
+  expect tab.is_focused(button)
+  tab.press(each("enter", "space"))
+  expect tab.is_focused("Prefix length") and saved(tab) == before
+  tab.press("left")
+  expect tab.value("First mask") == "/26"
+}
+
+test "the button fits a small phone, beside a long badge" {
+  set_time_limit(120s)
+  tab = open_at(with_masks(about("192.168.204.177/21", :last)))
+  answer(tab, "192.168.204.183")
+  tab.click("Next")
+  tab.resize(340, 700)
+  expect tab.is_visible("Practicing: Find the octet")
+    and not tab.overflows_horizontally(css("html"))
+  expect not tab.bounding_box(button).overlaps(tab.bounding_box(css(".question .badge")))
+  tab.click(button)
+  expect tab.value("Prefix length") == "21" and not tab.overflows_horizontally(css("html"))
+}
+
+test "Enter on a verdict goes on, even if the button had the focus as she answered" {
+  tab = open_tab("/")
+  tab.focus(button)
+  tab.press("n")
+  tab.press("enter")
+  expect tab.is_visible("Question 2")
+}
