@@ -1,7 +1,7 @@
 // Opening a question in Explore, from the page.
 import json
 import test_tabs { BrowserTab, css, open_tab }
-import ./helpers { answer, open_at, saved }
+import ./helpers { answer, answer_pieces, answer_whole, open_at, play_right, saved }
 import ./rules/examples { about, ip, routing, two_masks, with_masks }
 import ./rules/drill { Drill }
 
@@ -19,6 +19,11 @@ fn after_choosing_both() -> BrowserTab {
   tab = open_at(with_masks(two_masks("10.20.4.77/24", "10.20.4.98/27")))
   tab.click(css(".choice", showing: "Both"))
   tab
+}
+
+fn reopen_miss(tab: BrowserTab) {
+  tab.click("Progress")
+  tab.click(css("tbody button"))
 }
 
 test "she slides the mask along a missed pair, and comes back to the same verdict" {
@@ -60,7 +65,7 @@ test "a right last address isn't, even after a missed small question" {
   if each(false, true) {
     tab.click("Walk me through it")
     answer(tab, "1")
-    helpers.answer_pieces(tab)
+    answer_pieces(tab)
   }
 
   answer(tab, "10.20.39.255")
@@ -81,6 +86,40 @@ test "whatever she left in Explore is replaced" {
   expect tab.count(css(".controls .warning")) == 0 and verdict_in_explore(tab) == "Same subnet"
 }
 
+test "an old miss opens in its own form, and stays as it was" {
+  tab = after_choosing_both()
+  tab.click("Next")
+  tab.click("Lengths")
+  for _ in 0..4 { play_right(tab) }
+  answer_pieces(tab)
+  answer_whole(tab)
+  (before, card) = (saved(tab), tab.texts(css(".question")))
+  reopen_miss(tab)
+  tab.click(button)
+  expect tab.count(css("dialog")) == 0
+  expect fields(tab) == ["10.20.4.77", "255.255.255.0", "10.20.4.98", "255.255.255.224"]
+  expect verdict_in_explore(tab) == "Only the first sees the other as local"
+  tab.type("Second mask", "/24")
+  tab.click("Progress")
+  expect tab.count(css("dialog")) == 0
+  expect tab.texts(css(".subjects p"))
+    == ["10.20.4.77 with 255.255.255.0", "10.20.4.98 with 255.255.255.224"]
+  tab.click("Drill")
+  expect tab.is_visible("Right") and tab.texts(css(".question")) == card and saved(tab) == before
+}
+
+test "a reopened miss has the address that she typed then" {
+  tab = open_at(about("10.20.4.77/27", :first))
+  answer(tab, "10.20.4.65")
+  tab.click("Next")
+  answer_pieces(tab)
+  answer(tab, "1.2.3.4")
+  tab.click("Progress")
+  tab.click(css("tbody tr:last-child button"))
+  tab.click(button)
+  expect fields(tab) == ["10.20.4.77", "/27", "10.20.4.65", ""]
+}
+
 test "a logged address is the other address" {
   tab = open_at(about("10.20.4.77/27", :neighbor(ip("10.20.4.96"))))
   tab.click("No")
@@ -90,11 +129,13 @@ test "a logged address is the other address" {
   expect verdict_in_explore(tab) == "Different subnets"
 }
 
-test "a question about routes has no button" {
+test "a question about routes has no button, on its card or when its miss is reopened" {
   tab = open_at(routing("10.20.4.70", ["10.20.4.64/27", "0.0.0.0/0"]))
   expect not tab.is_visible(button)
   tab.click("0.0.0.0/0")
   expect tab.is_visible("Next") and not tab.is_visible(button)
+  reopen_miss(tab)
+  expect tab.is_visible("Close") and not tab.is_visible(button)
 }
 
 test "a press before she answers records nothing, and keeps a half-typed answer" {
@@ -148,6 +189,25 @@ test "the keyboard reaches the button, and goes on to the slider" {
   expect tab.is_focused("Prefix length") and saved(tab) == before
   tab.press("left")
   expect tab.value("First mask") == "/26"
+}
+
+test "a reopened miss starts on Close, and the keyboard reaches its button" {
+  tab = after_choosing_both()
+  reopen_miss(tab)
+  expect tab.is_focused("Close")
+  tab.press("shift+tab")
+  tab.press("enter")
+  expect tab.is_focused("Prefix length") and tab.value("Prefix length") == "24"
+}
+
+test "a reopened miss's button fits a small phone" {
+  set_time_limit(120s)
+  tab = after_choosing_both()
+  tab.resize(340, 700)
+  reopen_miss(tab)
+  box = tab.bounding_box(css("dialog .again > header button"))
+  expect 0.0 <= box.x and box.x + box.width <= 340.0 and 0.0 <= box.y
+  expect not tab.overflows_horizontally(css("dialog"))
 }
 
 test "the button fits a small phone, beside a long badge" {

@@ -9,3 +9,11 @@ h2 { font-size: 1.15rem }
 
 .replay { width: 52rem; max-width: calc(100vw - 1rem) }
 .again { container-type: inline-size }
+
+.again > header {
+  display: flex;
+  flex-wrap: wrap;
+  align-items: center;
+  justify-content: space-between;
+  gap: 0.5rem 1rem;
+}

@@ -8,6 +8,7 @@ import ../rules/question { Question }
 import ../words/asking
 import ../words/explaining
 import ./devices { Scene }
+import ./explore_screen { OpenInExplore }
 import ./review { Review }
 
 data Row { position: Int, asked: Text, about: Text, yours: Text, answer: Text, slip: Text }
@@ -63,10 +64,14 @@ pub view Mistakes(mistakes: [Mistake]) {
   if @opened is some(mistake) {
     <dialog.Dialog class="replay" aria-label="A missed question" on.close={@opened = none}>
       <div class="again">
-        <h2>{asking.title(mistake.question)}</h2>
+        <header>
+          <h2>{asking.title(mistake.question)}</h2>
+          // Leaving Progress closes the miss.
+          <OpenInExplore asked={mistake.question} reply={mistake.reply}/>
+        </header>
         <Scene asked={mistake.question}/>
         <Review asked={mistake.question} reply={mistake.reply}>
-          <button on.click={@opened = none}>"Close"</button>
+          <button autofocus on.click={@opened = none}>"Close"</button>
         </Review>
       </div>
     </dialog.Dialog>
