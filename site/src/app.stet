@@ -22,6 +22,13 @@ view Page() {
     session.choose(reply)
   }
 
+  // Enter on a verdict still goes on once she has come back to it. The tabs keep the focus for
+  // themselves if she came by the arrow keys.
+  fn select(chosen: Screen) {
+    screens.show(chosen)
+    if chosen is :drill and session.current.round.is_finished() { Window.focus("next") }
+  }
+
   <div class="page" on.keydown={press(event)}>
     <header class="top">
       <h1><img src="/icon.svg" alt=""/>"Subnets in Your Head"</h1>
@@ -30,7 +37,7 @@ view Page() {
         aria-label="Screens"
         items={Screen.all}
         selected={@screen}
-        on.select={screens.show(value)}
+        on.select={select(value)}
       >
         view label(item) { {item.label} }
       </tabs.Tabs>

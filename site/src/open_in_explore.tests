@@ -230,3 +230,20 @@ test "Enter on a verdict goes on, even if the button had the focus as she answer
   tab.press("enter")
   expect tab.is_visible("Question 2")
 }
+
+test "Enter on a verdict goes on after she comes back to it" {
+  tab = after_choosing_both()
+  tab.click(button)
+  tab.click("Drill")
+  tab.press("enter")
+  expect tab.is_visible("Question 2")
+}
+
+test "coming back by the arrow keys keeps the focus on the tabs, and doesn't skip the verdict" {
+  tab = after_choosing_both()
+  tab.click(button)
+  tab.press_in("Explore", "left")
+  expect tab.is_focused("Drill")
+  tab.press("enter")
+  expect tab.is_visible("Question 1") and tab.is_visible("Next")
+}

@@ -53,6 +53,7 @@ pub view QuestionCard(drill: Drill) {
 // A double click that gave the answer mustn't also dismiss its explanation.
 view NextButton() {
   <button
+    id="next"
     class="primary next"
     autofocus
     aria-describedby="verdict"
