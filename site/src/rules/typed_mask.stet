@@ -1,7 +1,7 @@
 // Reads a mask that is typed on the Explore bench, dotted or as a length.
 import ./address { Malformed }
 import ./block
-import ./question { Length }
+import ./question { Form, Length }
 
 // Why some text isn't a mask that the bench takes.
 pub type Refusal = not_a_mask | malformed(Malformed) | has_gap | out_of_range
@@ -23,4 +23,26 @@ pub fn parse(text: Str) -> Length fails Refusal {
   leading_ones = (~given.bits).leading_zeros()
   if given != block.mask(leading_ones) { fail Refusal.has_gap }
   Length.of(leading_ones) else fail Refusal.out_of_range
+}
+
+pub proof fn every_mask_reads_back(length: Length, form: Form) {
+  claim parse(form.write(length)) == length
+
+  if form is :masks { dotted_mask_reads_back(length) } else { length_reads_back(length) }
+}
+
+proof fn dotted_mask_reads_back(length: Length) {
+  claim parse(block.mask(length).dotted()) == length
+
+  address.every_address_reads_back(block.mask(length))
+  prove block.mask(length).dotted().has('.')
+  prove (~block.mask(length).bits).leading_zeros() == length
+}
+
+proof fn length_reads_back(length: Length) {
+  claim parse("/{length}") == length
+
+  prove not "/{length}".has('.')
+  prove "/{length}"[1..] == "{length}"
+  prove block.parse_prefix("/{length}") == length
 }

@@ -80,6 +80,9 @@ fn open_with(setup: Setup) {
 
 // The second half of a double click on another control may land here, and isn't a press.
 pub view OpenInExplore(asked: Question, reply: Reply?) {
+  // Pressing it is neither an answer nor a miss.
+  claim never uses Storage.set
+
   setup = bench.setup_for(asked, reply) else return
 
   <button class="small" on.click={if event.click_count < 2 { open_with(setup) }}>
