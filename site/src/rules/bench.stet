@@ -70,6 +70,7 @@ pub proof fn the_fields_read_back(asked: Question, reply: Reply?) {
       and (setup.other_mask == "" or typed_mask.parse(setup.other_mask) succeeds)
   }
 
+  // Each field is an address or a mask written out, and any of those reads back.
   address.every_address_reads_back(asked.host)
   address.every_address_reads_back(other_address(asked, reply))
   typed_mask.every_mask_reads_back(asked.length, asked.form)
