@@ -224,3 +224,37 @@ test "a key gives the answer that it's drawn beside" {
   tab.press(keys[..1].lower_ascii())
   expect tab.is_visible("Right")
 }
+
+test "each kind of question opens in Explore as it reads, and nothing there changes it" {
+  set_time_limit(120s)
+  (length, form) = each((8, Form.lengths), (30, Form.lengths), (13, Form.masks), (30, Form.masks))
+  var rng = random.new(length)
+  for kind in [
+    Kind.first,
+    :last,
+    :neighbor,
+    :two_masks,
+    if form is :masks { :length } else { :mask },
+  ] {
+    tab = open_at(dealer.deal(kind, length, edit rng, form: form))
+    (before, card) = (saved(tab), tab.texts(css(".question")))
+    addresses = plates(tab).map(plate => dotted(number_of(plate.cut('/').0)))
+    masks = tab.texts(css(".plate .length"))
+    tab.click("Open in Explore")
+    expect tab.value("Device") == addresses[0] and tab.value("Other address") == addresses.last()
+    expect tab.value("First mask") == masks[0] and tab.value("Prefix length") == "{length}"
+    expect tab.value("Second mask") == if masks.last() == masks[0] { "" } else { masks[1] }
+
+    for field in ["Device", "First mask", "Other address", "Second mask"] {
+      tab.type(field, "255.255.0.0")
+      tab.press("enter")
+    }
+
+    tab.type("Prefix length", "19")
+    for key in ["y", "n", "1", "enter"] { tab.press_in("Prefix length", key) }
+    for edge in ["Just before", "First", "Last", "Just after"] { tab.click(edge) }
+    tab.click("Drill")
+    expect saved(tab) == before and tab.texts(css(".question")) == card
+    tab.close()
+  }
+}
