@@ -56,8 +56,8 @@ The proofs are about the functions in site/src/rules/, up to the methods of `Dri
 - Tested: that Both deals about half in each form, that the card doesn't give the length away, and that the switch is saved. So is that an older save opens on Both, with its question and its steps in length form.
 
 **Your answer is marked by exactly the masks that are on show.**
-- Proved: a question's answer comes from its own addresses and lengths, in either form. Switching never changes the form of a question that you've begun to answer.
-- Tested: that those are the masks that are drawn, by the player who reads only the screen, and that every mask from /8 to /30 reads back as its length.
+- Proved: a question's answer comes from its own addresses and lengths, in either form. Switching never changes the form of a question that you've begun to answer. Every mask from /8 to /30 reads back as its length.
+- Tested: that those are the masks that are drawn, by the player who reads only the screen.
 
 **"Read the mask" is the first step in mask form,** and the reversed question's only step. A wrong length breaks it out, and makes the true length weak. Its trial is the reversed question.
 - Proved: what a wrong length does, which question is the trial, and that you're told you counted the zeros exactly when your wrong length is their number.
@@ -70,21 +70,25 @@ The proofs are about the functions in site/src/rules/, up to the methods of `Dri
 **Whether a device sees another as local comes exactly from their addresses and its own mask, never the other's.** About one new question in seven shows two devices with different masks, and asks which sees the other as local. It's dealt and credited for the first device's length, and settles no edge. Its verdict names the right choice, and on a miss the one that you chose.
 - Proved: a device sees the other as local exactly when they share as many leading bits as its own length, and changing the other's mask never changes that. A right answer settles no edge, and leaves the second length's record alone.
 - Proved: the masks that are dealt are one to eight bits apart, the addresses differ, and neither is the first or last of either block. Each pair is checked for that as it's made up, and drawn again if it fails.
-- Tested: that a pair is always found, how often the question comes, and that over a range each answer is right about equally often. So are the verdict's blocks and words, and that the small questions say that they're for the first device.
+- Tested: that a pair is always found, how often the question comes, and that over a range each answer is right about equally often. So are the verdict's blocks and words, the choices that it names, and that the small questions say that they're for the first device.
 
 **A miss between two masks is put down to the device whose view you got wrong,** or to the first if you got both wrong. Where just one sees the other, it breaks out "Each side", whose trial is such a pair. Otherwise it's examined as a wrong Yes or No from that device.
 - Proved: all of that, and that the misjudged device's length is the one that becomes weak.
 - Tested: that the verdict names that device.
 
 **"Open in Explore" opens with exactly the question's addresses and masks, apart from an address that you typed.** It replaces all four fields, and writes the masks in the question's form. Other address is the second device's or the logged one, or what you typed for a missed first or last address, or else the device's own. Second mask is blank unless the two differ. A question about routes has no such button.
+- Proved: the text that's worked out for each field, for any question and answer, and that only routes get none. Explore's readers refuse none of that text, and read the first device's address and mask back as they were.
+- Tested: that the button is given the question on show or the reopened miss, that the text reaches the fields, and that the slider follows. So is that the button works by keyboard, and fits a phone.
 
 **Nothing that you change in Explore changes a question or a recorded miss.** Opening a question there is neither an answer nor a miss, and the Drill tab takes you back to it.
+- Proved: pressing the button never writes to the saved drill. The compiler checks that of the button itself.
+- Tested: that typing, sliding and pressing keys in Explore leave the question and the saved drill as they were, and that a half-typed answer is kept. So is that Enter on a verdict still goes on.
 
 **A malformed address is sent back, and never recorded.** So is a length that isn't a whole number from 0 to 32.
 - Proved: apart from spaces round it, text is accepted as an address exactly when it's written as four plain numbers with dots, as a length exactly when it's a number from 0 to 32 with or without a slash, and as a small answer exactly when it's a number from 0 to 256. Text that is sent back leaves the drill exactly as it was.
 - Tested: the messages, that the text stays in the field, and that the saved progress doesn't change.
 
-The totals and the typical time on the Progress screen, and the Explore bench, are only tested. It's proved that the bench takes a typed mask only as the length that it spells, and its refusals are tested. Saved progress is checked as it's read, but only for its form, so one that has been edited by hand is believed.
+The totals and the typical time on the Progress screen, and what the Explore bench draws, are only tested. It's proved that the bench takes a typed mask only as the length that it spells, and takes every mask from /8 to /30 in either form. Its refusals are tested. Saved progress is checked as it's read, but only for its form, so one that has been edited by hand is believed.
 
 ## Where the brief was silent
 
@@ -99,11 +103,12 @@ The totals and the typical time on the Progress screen, and the Explore bench, a
 - A /30 can't be the only one to see the other, and a /8's partner can't either. So if you drill one of those by itself, only three of the four answers come up.
 - In Explore, the slider rewrites the first mask in the form in which it was typed. While a mask is refused, no verdict is shown.
 - A look in Explore before you answer doesn't spoil a clean round, though Explore may show the answer. The time that you spend there counts toward the question's, as it does when you go by the tab.
+- "Open in Explore" puts the focus on the slider. Clicking the Drill tab while a verdict waits puts it on Next, so that Enter goes on. The arrow keys leave it on the tabs.
 - Progress also lists both devices of a same-subnet question. A logged address isn't a device, and shows when the miss is reopened.
 - If another tab has moved the drill on, an answer here isn't counted, and the page catches up.
 
 ## The code
 
-In site/src/, rules/ has the logic, with no state or views, and drill.stet there is the place to start. words/ has the wording, session.stet saves the drill, and views/ draws it.
+In site/src/, rules/ has the logic, with no state or views, and drill.stet there is the place to start. words/ has the wording, session.stet saves the drill, screens.stet has which screen is on show, and views/ draws them.
 
 It uses Stet's look, icons, tabs, dialog, toasts, tooltips, shortcuts and data table. It leaves extra/diff_view, which compares lines and words of text, where this page needs 32 fixed columns of bits. The routes to choose from are buttons and not a data table, since each is an answer to press.
