@@ -30,3 +30,34 @@ Most of these are deliberate, or are gaps that README.md names. I saw each one h
 4. **Is the block next door a miscopy at /24?** For the first address of 10.20.4.77/24, 10.20.5.0 gets "Your arithmetic is right", and breaks out no step. So does 10.20.3.255 as its last. That follows the rule, but at /28 the block next door is a "Wrong block", which breaks out "Lower edge".
 5. **Should a walk-through that asks nothing spoil the round?** Asked for the length of 255.255.248.0, she answers both pieces of "Read the mask", and presses "Walk me through it". No question is added, and her right answer then earns nothing.
 6. **Should she be offered an unreadable save back?** The page warns her and starts afresh, and the warning goes at her next answer. The old text stays in the browser's storage, but the page has no way to reach it.
+
+## 2027-01-08, at f5f7c7e
+
+A second review of the same code, which looked where the first didn't. One small bug, about scrolling on a phone. I found no wrong answer, no wrong drawing, no lost progress and no panic. The bug and the questions above are still open.
+
+### What I tried
+
+All of it was on the released page, in Chromium. The phones were emulated, with touch but no on-screen keyboard.
+
+- The drawings of 3,700 verdicts, over half of them misses, against a script's own arithmetic: every bit, which are shaded and marked, and whether each pin is inside the block on the number line. That included drilling /8, /30 and each side of an octet's border alone. I also read a sample of the explanations.
+- Reloading between small questions, and reopening a miss after a reload. Both showed what they had before.
+- 90 real saves, made by playing three earlier versions. Each opened with the same totals and tiles, and right answers then cleared every step and weak length in each version's last save. A tab left open on the previous version didn't overwrite a newer save.
+- Two tabs that gave opposite answers at the same moment, 25 times. Just one counted each time, and both tabs showed it. Storage that was blocked, cleared from another tab, or full and then freed.
+- Caps Lock, the number pad, French and German keyboards, a comma typed in mid-address, and the typical time against known pauses. "Erase" never opened under "Start over", at 11 screen sizes, so a double tap doesn't reach it.
+- Runs of questions on phones and a small laptop, watching what was in view. Dark mode and high contrast.
+
+### Bugs
+
+1. **On a phone, a new question often opens above the top of the screen.** Nothing is lost, and scrolling up finds it.
+   - Input: open a new drill at 390 × 664. Tap Yes, scroll to the end of the card to read the bits, and tap Next. Or, on an unanswered question, scroll down and tap Lengths or Masks.
+   - Right: the new question and its addresses are in view, since she can't answer without them, and they fit on the screen with the answer's controls.
+   - Seen: after Next, the question is 211 pixels above the screen, and both addresses are out of sight, five times in five. She sees only a small question and the steps panel. After the switch, half of eight questions opened out of sight. It carries on through later questions until she scrolls up, so she may get just "Both", "Only the first", "Only the second" and "Neither", with no question and no devices. It also happens at 360 × 640 and 390 × 844, but didn't on a laptop.
+
+### For the owner to decide
+
+I saw each one happen.
+
+1. **Should a range keep her to its lengths?** On /24–30, for a packet to 10.20.4.77, she picks the route 10.20.8.0/21. Then /21 is weak, and seven of the next ten questions are at /21, though she answers them all correctly. It's deliberate, and the verdict announces it, but a beginner who chose /24–30 is sent to work in the third octet. With one answer in five wrong, about 4% of questions were outside the range.
+2. **Should leaving one length bring back the range that she had?** She chooses /8–30, clicks the tile 27, and clicks it again. The range is now /24–30.
+3. **Should the bits be readable in high contrast?** With forced colors, as in Windows' contrast themes, network bits and host bits look the same, and the line between them is gone. So are the legend's swatches and the number line's blocks. A wrong bit is only bold.
+4. **Should Enter go on wherever the focus is?** This adds to question 3 above. After a click on a verdict's text, or on the switch, Enter no longer goes on, though Next still shows the Enter key. Y and N do work after a click elsewhere on the page.
