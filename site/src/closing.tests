@@ -1,24 +1,17 @@
 // The closing check, from the page.
-import json
 import test_tabs { BrowserTab, css }
-import ./helpers { answer, answer_pieces, open_save, play_right, play_right_until, saved }
+import ./helpers {
+  answer, answer_pieces, open_save, open_with, play_right, play_right_until, record, saved,
+}
 import ./rules/block { Edge }
 import ./rules/examples { about, at_edge, ip, with_masks }
 import ./rules/learner { Learner }
 import ./rules/plan { Purpose }
-import ./rules/question { Question, Reply }
-import ./rules/round { Round }
 import ./rules/steps { Piece }
 
 with test_tabs
 
 const device = "10.20.4.77/27"
-
-fn record(edit known: Learner, asked: Question, reply: Reply) {
-  var played = Round(asked, [])
-  _ = played.accept(:whole(reply))
-  known.record_round(played)
-}
 
 // Someone whose only weak length is /27, with no step broken out, and these edges settled.
 fn after_settling(edges: [Edge]) -> Learner {
@@ -29,11 +22,6 @@ fn after_settling(edges: [Edge]) -> Learner {
   }
 
   known
-}
-
-fn open_with(known: Learner, asked: Question, purpose: Purpose) -> BrowserTab {
-  played = Round(asked, known.ladder.prompts_for(asked))
-  open_save(json.fill(`{"learner": ?, "round": ?, "purpose": ?}`, known, played, purpose))
 }
 
 fn owes_only_closing(tab: BrowserTab, length: Int) -> Bool {

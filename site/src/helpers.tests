@@ -1,16 +1,30 @@
 import json
 import test_tabs { BrowserTab, css, open_blank_tab }
 import ./rules/drill { Drill }
-import ./rules/question { Question }
+import ./rules/learner { Learner }
+import ./rules/plan { Purpose }
+import ./rules/question { Question, Reply }
+import ./rules/round { Round }
 
 // Opens the page with this as its first question.
 pub fn open_at(asked: Question) -> BrowserTab { open_save(json.encode(Drill(asked))) }
+
+pub fn open_with(known: Learner, asked: Question, purpose: Purpose) -> BrowserTab {
+  played = Round(asked, known.ladder.prompts_for(asked))
+  open_save(json.fill(`{"learner": ?, "round": ?, "purpose": ?}`, known, played, purpose))
+}
 
 pub fn open_save(text: Str) -> BrowserTab {
   tab = open_blank_tab()
   tab.store(:local, "subnets", text)
   tab.visit("/")
   tab
+}
+
+pub fn record(edit known: Learner, asked: Question, reply: Reply) {
+  var played = Round(asked, [])
+  _ = played.accept(:whole(reply))
+  known.record_round(played)
 }
 
 pub fn saved(tab: BrowserTab) -> Drill {

@@ -1,0 +1,119 @@
+// What it costs to open a question in Explore before answering it.
+import test_tabs { BrowserTab, css, open_tab }
+import ./helpers { answer, answer_pieces, answer_whole, open_with, record, saved }
+import ./rules/block { Edge }
+import ./rules/examples { about, at_edge, ip }
+import ./rules/learner { Learner }
+import ./rules/steps { Piece }
+
+with test_tabs
+
+const device = "10.20.4.77/27"
+const no_credit = "It doesn’t count, because you looked in Explore before you answered."
+
+fn look(tab: BrowserTab) {
+  tab.click("Open in Explore")
+  tab.click("Drill")
+}
+
+fn progress(tab: BrowserTab) -> List<Text> {
+  tab.click("Progress")
+  shown = tab.texts(css(".progress"))
+  tab.click("Drill")
+  shown
+}
+
+// /27 owes only its closing check, and "Upper edge" is on trial there.
+fn open_closing_check() -> BrowserTab {
+  var known = Learner()
+  record(edit known, about(device, :last), :address(ip("10.20.4.96")))
+  for edge in Edge.all {
+    record(edit known, at_edge(device, edge), at_edge(device, edge).answer())
+  }
+
+  open_with(known, about(device, :last), :check)
+}
+
+type WayBack = same_tab | reload | second_tab
+
+fn come_back(tab: BrowserTab, way: WayBack) -> BrowserTab {
+  match way {
+    :same_tab => tab.click("Drill")
+    :reload => tab.reload()
+    :second_tab => return open_tab("/")
+  }
+
+  tab
+}
+
+test "a closing check that she looked up is right, and ends no practice" {
+  first = open_closing_check()
+  before = progress(first)
+  first.click("Open in Explore")
+  tab = come_back(first, each(WayBack.all))
+  answer(tab, "10.20.4.95")
+  expect tab.is_visible("/27: weak, only the closing check is left")
+  expect tab.texts(css(".broken .name, .broken small"))
+    == ["Upper edge", "Now try it unaided · /27"]
+  expect tab.texts(css("#verdict > *")) == ["Right", no_credit]
+  expect progress(tab) == before
+}
+
+test "a wrong answer after a look is one miss" {
+  tab = open_closing_check()
+  look(tab)
+  answer(tab, "10.20.4.127")
+  expect tab.is_visible("Not quite: wrong block size") and not tab.is_visible(no_credit)
+  expect tab.texts(css(".broken .name")) == ["Block size", "Upper edge"]
+  expect tab.texts(css(".broken small"))[0] == "Asked in two pieces · /27"
+  expect saved(tab).learner.standing(27).missed == 2 and saved(tab).learner.mistakes.size == 2
+}
+
+type FreeLook = on_the_verdict | on_an_old_miss | typed_by_hand
+
+test "a look costs nothing on the verdict, on an old miss, or if she types the address herself" {
+  (tab, free) = (open_closing_check(), each(FreeLook.all))
+  if free is :on_an_old_miss {
+    tab.click("Progress")
+    tab.click(css("tbody button"))
+    look(tab)
+  } else if free is :typed_by_hand {
+    tab.click("Explore")
+    tab.type("Device", "10.20.4.77")
+    tab.type("First mask", "/27")
+    tab.click("Drill")
+  }
+
+  answer(tab, "10.20.4.95")
+  if free is :on_the_verdict { look(tab) }
+  expect tab.is_visible("/27 has recovered.") and tab.is_visible("“Upper edge” is folded back in.")
+  expect tab.texts(css("#verdict > *")) == ["Right"] and saved(tab).round.is_clean()
+}
+
+test "a look between small questions keeps the run and the step where they were" {
+  var known = Learner()
+  for _ in 0..2 {
+    record(edit known, about(device, :last), about(device, :last).answer())
+  }
+
+  known.record_piece(about("10.20.4.77/28", :last), Piece.block_size, 200)
+  tab = open_with(known, about(device, :last), :fresh)
+  answer(tab, "5")
+  look(tab)
+  for typed in ["32", "10.20.4.95"] { answer(tab, typed) }
+  expect saved(tab).learner.standing(27).streak == 2 and tab.is_visible("Asked in two pieces · /28")
+  tab.click("/27: learning, 2 right and 0 missed")
+  tab.click("Next")
+  answer_pieces(tab)
+  answer_whole(tab)
+  expect tab.texts(css(".tile.is-solid")) == ["27"]
+}
+
+test "the question that replaces one that she looked up counts" {
+  tab = open_tab("/")
+  look(tab)
+  tab.click("Masks")
+  answer_whole(tab)
+  tab.click("Progress")
+  expect tab.texts(css(".figure"))[..2] == ["1", "0"]
+}
