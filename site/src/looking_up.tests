@@ -1,9 +1,15 @@
 // What it costs to open a question in Explore before answering it.
+import json
+import random
 import test_tabs { BrowserTab, css, open_tab }
-import ./helpers { answer, answer_pieces, answer_whole, open_with, record, saved }
+import ./helpers {
+  answer, answer_pieces, answer_whole, open_with, play_right, play_right_until, record, saved,
+}
 import ./rules/block { Edge }
+import ./rules/dealer
 import ./rules/examples { about, at_edge, ip }
 import ./rules/learner { Learner }
+import ./rules/question { Form, Kind, Length }
 import ./rules/steps { Piece }
 
 with test_tabs
@@ -116,4 +122,80 @@ test "the question that replaces one that she looked up counts" {
   answer_whole(tab)
   tab.click("Progress")
   expect tab.texts(css(".figure"))[..2] == ["1", "0"]
+}
+
+type Doing = small_answer | walk_through | look(WayBack)
+
+test "whenever she looks, right answers leave her progress as it was, and without a look they count" (
+  kind: Kind,
+  form: Form,
+  length: Length,
+  is_troubled: Bool,
+  doings: List<Doing>,
+  seed: u32,
+) {
+  set_time_limit(120s)
+  if kind is :route { return }
+  var rng = random.new(seed), known = Learner()
+  asked = dealer.deal(kind, length, edit rng, form: form)
+  for piece in Piece.all.filter(piece => is_troubled and piece.step().is_part_of(asked)) {
+    known.record_piece(asked, piece, piece.answer(asked) + 1)
+  }
+
+  var tab = open_with(known, asked, :fresh)
+  done = doings[..min(doings.size, 4)]
+  for doing in done {
+    match doing {
+      :small_answer => if saved(tab).round.open_piece() is some(piece) {
+        answer(tab, "{piece.answer(asked)}")
+      }
+      :walk_through => if tab.is_visible("Walk me through it") { tab.click("Walk me through it") }
+      :look(way) => {
+        tab.click("Open in Explore")
+        tab = come_back(tab, way)
+      }
+    }
+  }
+
+  answer_pieces(tab)
+  answer_whole(tab)
+  expect tab.is_visible("Right")
+  expect (saved(tab).learner == known) == done.any(doing => doing is not :small_answer)
+}
+
+test "a look counts though another tab has answered a small question unheard" {
+  var known = Learner()
+  known.record_piece(about("10.20.4.77/28", :last), Piece.block_size, 200)
+  tab = open_with(known, about(device, :last), :fresh)
+  var newer = saved(tab)
+  newer.submit("5")
+  tab.store(:local, "subnets", json.encode(newer), is_heard: false)
+  look(tab)
+  tab.reload()
+  for typed in ["32", "10.20.4.95"] { answer(tab, typed) }
+  expect tab.is_visible("Right") and saved(tab).learner == known
+}
+
+test "a tab that hasn't heard of the look takes her answer, and gives it no credit" {
+  tab = open_closing_check()
+  (known, unlooked) = (saved(tab).learner, tab.stored(:local, "subnets"))
+  look(tab)
+  looked = tab.stored(:local, "subnets")
+  tab.store(:local, "subnets", unlooked)
+  tab.store(:local, "subnets", looked, is_heard: false)
+  answer(tab, "10.20.4.95")
+  expect tab.is_visible(no_credit) and saved(tab).learner == known
+}
+
+test "a round that she looked up isn't timed, and the next one is" {
+  tab = open_tab("/")
+  tab.click("/28: not tried yet")
+  play_right(tab)
+  play_right_until(tab, 1, drill => drill.round.question.kind() is not :route)
+  before = saved(tab).pace
+  look(tab)
+  play_right(tab)
+  expect saved(tab).pace == before
+  play_right(tab)
+  expect saved(tab).pace != before
 }
