@@ -18,7 +18,7 @@ It's written in Stet, whose pages are experimental. It needs Node 22.15 or later
 A few words first:
 - A *length* is a prefix length, such as /27. A miss makes it *weak*, and it then gets extra questions, called *checks*, until it recovers.
 - A *step* is one part of the method, such as "Block size". A slip *breaks it out* into small questions, until you *fold it back in*.
-- A *round* is a question and any small questions ahead of it. It's *clean* if every answer was right and you took no walk-through. That definition is proved. A look in Explore doesn't spoil a round, though Explore may show the answer, so no rule below ensures that you worked it in your head.
+- A *round* is a question and any small questions ahead of it. It's *aided* if you took a walk-through, or *looked it up* by pressing the card's "Open in Explore" before the whole answer. It's *clean* if it's unaided and every answer was right. That definition is proved.
 
 The proofs cover the logic in site/src/rules/. These limits apply to all of them:
 - It's only tested that the page passes your answers to that logic, saves the result, and words and draws it correctly.
@@ -30,7 +30,7 @@ The proofs cover the logic in site/src/rules/. These limits apply to all of them
 - Tested: that the question on the screen is the one that's marked, by a player who reads only the screen and does her own arithmetic. Blocks are also compared with Stet's own address library.
 
 **An answer is recorded as it was given, for the round that was on show.** Changing the range or the switch replaces a question that has had no answer yet, along with any half-typed text or walk-through, and records nothing.
-- Proved: an answer is added to its round, and to your progress, just as it was typed or chosen. No answer is taken back or given twice. Nothing but an answer changes your progress, apart from "Start over". The guard against an out-of-date tab changes nothing if the saved round isn't the one that the tab shows.
+- Proved: an answer is added to its round, and to your progress, just as it was typed or chosen. No answer is taken back or given twice. Nothing but an answer changes your progress, apart from "Start over". The guard against an out-of-date tab changes nothing if the saved round isn't the one that the tab shows, apart from having been looked up since.
 - Tested: that answers, "Walk me through it" and Next all go through that guard, and that "Start over" asks first.
 
 **A miss is examined in binary.** A diagnosis is the likeliest explanation, and can't be certain.
@@ -88,8 +88,12 @@ The proofs cover the logic in site/src/rules/. These limits apply to all of them
 - Proved: the text that's worked out for each field, for any question and answer, and that only routes get none. Explore refuses none of that text, and reads the first device's address and mask back as they were.
 - Tested: that the button is given the question on show or the reopened miss, that the text reaches the fields, and that the slider follows. So is that the button works by keyboard, and fits a phone.
 
-**Nothing that you change in Explore changes a question or a recorded miss.** Opening a question there is neither an answer nor a miss, and the Drill tab takes you back to it.
-- Proved: pressing the button never writes to your saved progress. This one proof is about the page itself.
+**A round that you looked up earns nothing.** The card says so before you press. A right answer is still called right, and its verdict says why it doesn't count. A wrong one is still a miss. The page only knows of that one button. Typing the addresses into Explore yourself costs nothing, so no rule here ensures that you worked a question in your head.
+- Proved: such a round never moves a step on, settles an edge, ends a weakness, or adds to a run, your right answers or your typical time. No answer or walk-through undoes the look, and a newly dealt round starts without one.
+- Tested: that the button records the look, even from an out-of-date tab, and that it lasts through a reload and in another tab. So are the words, that you can still take the walk-through, and that an older save's round isn't looked up.
+
+**Opening a question in Explore is never a miss, and takes away nothing that you've earned.** Nothing that you change there changes a question or a recorded miss, and the Drill tab takes you back.
+- Proved: a look marks the round, if it's that question's and has no whole answer yet, and changes nothing else. It adds no small questions. The button on a verdict or a reopened miss never writes to your saved progress, and that proof is about the page itself.
 - Tested: that typing, sliding and pressing keys in Explore leave the question and your saved progress as they were, and that a half-typed answer is kept. So is that Enter on a verdict still goes on, once you've clicked your way back.
 
 **A malformed address is sent back, and never recorded.** So is a length that isn't a whole number from 0 to 32.
@@ -114,10 +118,10 @@ The totals and the typical time on the Progress screen are only tested. Saved pr
 - Where the second of two devices is misjudged, its step is practiced with that length as the first device's.
 - A /30 can't be the only one to see the other, and a /8's partner can't either. So if you drill one of those by itself, only three of the four answers come up.
 - In Explore, the slider rewrites the first mask in the form in which it was typed. While a mask is refused, no verdict is shown.
-- The time that you spend in Explore before you answer counts toward the question's.
+- If you go to Explore by its tab before you answer, the time that you spend there counts toward the question's.
 - "Open in Explore" puts the focus on the slider. Clicking the Drill tab while a verdict waits puts it on Next, so that Enter goes on. The arrow keys leave it on the tabs.
 - Progress also lists both devices of a same-subnet question. A logged address isn't a device, and shows when the miss is reopened.
-- If another tab has moved the drill on, an answer here isn't counted, and the page catches up.
+- If another tab has moved the drill on, an answer here isn't counted, and the page catches up. A look in another tab doesn't move it on, so your answer is taken, as aided.
 
 ## The code
 

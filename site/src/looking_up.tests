@@ -3,11 +3,13 @@ import json
 import random
 import test_tabs { BrowserTab, css, open_tab }
 import ./helpers {
-  answer, answer_pieces, answer_whole, open_with, play_right, play_right_until, record, saved,
+  answer, answer_pieces, answer_whole, open_at, open_save, open_with, play_right, play_right_until,
+  record, saved,
 }
 import ./rules/block { Edge }
 import ./rules/dealer
-import ./rules/examples { about, at_edge, ip }
+import ./rules/drill { Drill }
+import ./rules/examples { about, at_edge, ip, routing }
 import ./rules/learner { Learner }
 import ./rules/question { Form, Kind, Length }
 import ./rules/steps { Piece }
@@ -198,4 +200,39 @@ test "a round that she looked up isn't timed, and the next one is" {
   expect saved(tab).pace == before
   play_right(tab)
   expect saved(tab).pace != before
+}
+
+test "the card gives the cost before she presses, and the press adds no small questions" {
+  tab = open_at(about(device, :last))
+  expect tab.texts(css("#cost")) == ["If you look first, a right answer won’t count."]
+  expect tab.attribute("Open in Explore", "aria-describedby") == "cost"
+  look(tab)
+  expect tab.texts(css("#cost")) == ["You looked, so a right answer won’t count."]
+  expect tab.count(css(".pieces")) == 0
+  tab.click("Walk me through it")
+  expect tab.is_visible("Find the octet · 1 of 8")
+  answer_pieces(tab)
+  answer_whole(tab)
+  expect tab.is_visible(no_credit) and tab.count(css("#cost")) == 0
+  expect tab.has_text(css(".coming-up"), "get one with no slip, walk-through or look.")
+}
+
+test "a question about routes has no button, and so no cost" {
+  tab = open_at(routing("10.20.4.70", ["10.20.4.64/27", "0.0.0.0/0"]))
+  expect tab.count(css("#cost")) == 0
+}
+
+test "a press on a verdict doesn't spoil the same question, begun again in another tab" {
+  tab = open_tab("/")
+  tab.click("No")
+  tab.store(:local, "subnets", json.encode(Drill()), is_heard: false)
+  tab.click("Open in Explore")
+  expect saved(tab) == Drill()
+}
+
+test "an older save's round isn't looked up" {
+  round = `{"question":{"host":{"bits":169083981},"length":27,"ask":"last"},"pieces":[]}`
+  tab = open_save(`{"learner":{},"round":` + round + `}`)
+  answer(tab, "10.20.4.95")
+  expect tab.is_visible("/27: learning, 1 right and 0 missed")
 }

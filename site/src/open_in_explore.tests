@@ -138,7 +138,7 @@ test "a question about routes has no button, on its card or when its miss is reo
   expect tab.is_visible("Close") and not tab.is_visible(button)
 }
 
-test "a press before she answers records nothing, and keeps a half-typed answer" {
+test "a press before she answers records only the look, and keeps a half-typed answer" {
   tab = open_at(about("10.20.4.77/27", :last))
   if each(false, true) {
     tab.click("Walk me through it")
@@ -146,11 +146,13 @@ test "a press before she answers records nothing, and keeps a half-typed answer"
   }
 
   tab.type(css("#answer"), each("4", "10.20.4.79"))
-  (before, typed) = (saved(tab), tab.value(css("#answer")))
+  var looked = saved(tab)
+  looked.look_up(looked.round.question)
+  typed = tab.value(css("#answer"))
   tab.click(button)
   expect fields(tab) == ["10.20.4.77", "/27", "10.20.4.77", ""]
   tab.click("Drill")
-  expect saved(tab) == before and tab.value(css("#answer")) == typed
+  expect saved(tab) == looked and tab.value(css("#answer")) == typed
 }
 
 test "the button follows the question and her answer, each time that it's pressed" {

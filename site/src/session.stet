@@ -27,6 +27,12 @@ pub fn choose(reply: Reply) {
 
 pub fn walk_through() { _ = change_if_shown(saved => saved.walk_through()) }
 
+pub fn look_up() {
+  seen = @current.round.question
+  @store.change(saved => saved.look_up(seen))
+  @asked_at = none
+}
+
 pub fn next() {
   seed = new_seed()
   if change_if_shown(saved => saved.next(seed)) { @asked_at = Clock.now() }

@@ -42,6 +42,10 @@ pub type Drill {
     learner.has_earned_its_progress(old @learner, @learner, @round)
   }
   claim every pub method { keeps_true_runs(old self, self) }
+  // Whatever she does once she has looked a question up, she gains nothing by that round.
+  claim every pub method {
+    not old @round.is_looked_up or has_gained_nothing(old self, self)
+  }
 
 pub Drill is Json
 
@@ -134,6 +138,37 @@ spec fn keeps_true_runs(before: Drill, after: Drill) -> Bool {
       now == was or now == 0
     }
   }
+}
+
+// No step has moved on, and no edge, weakness, run, right answer or time is any the better.
+spec fn has_gained_nothing(before: Drill, after: Drill) -> Bool {
+  keeps_its_steps = every step, was in before.learner.ladder.broken {
+    after.learner.ladder.broken.get(step) is some(now) and Int(now.rung) <= Int(was.rung)
+  }
+
+  keeps_its_lengths = every length: Length {
+    (was, now) = (before.learner.standing(length), after.learner.standing(length))
+    owes_its_edges = every edge in was.owed { now.owed.has(edge) }
+    owes_its_edges
+      and (now.is_weak() or not was.is_weak())
+      and (now.streak == was.streak or now.streak == 0)
+      and now.right == was.right
+  }
+
+  keeps_its_steps and keeps_its_lengths and identical(after.pace, before.pace)
+}
+
+// She has opened `seen` in Explore. That shows the answer however far another tab has got with it.
+pub fn Drill.look_up(edit self, seen: Question) {
+  // A look is never a miss, and takes nothing away.
+  claim identical(self, Drill { ..old self, round: @round })
+  claim if old @round.question == seen and old @round.reply is none {
+    @round.is_looked_up and @round == (old @round).with_a_look()
+  } else {
+    identical(self, old self)
+  }
+
+  if @round.question == seen { @round.look_up() }
 }
 
 pub fn Drill.walk_through(edit self) {
@@ -233,15 +268,17 @@ fn Drill.deal(edit self, seed: Int) {
 }
 
 // Makes the change and returns true, unless the drill has moved on from the round that was shown.
+// A look in another tab doesn't move it on.
 pub fn change_if_at<E>(
   edit saved: Drill,
   shown: Round,
   make_change: pure fn(edit Drill) fails E,
 ) -> Bool fails E {
-  claim if old saved.round != shown { succeeds and identical(saved, old saved) }
-  claim if succeeds { result == (old saved.round == shown) }
+  spec is_shown = old saved.round == shown or old saved.round == shown.with_a_look()
+  claim if not is_shown { succeeds and identical(saved, old saved) }
+  claim if succeeds { result == is_shown }
 
-  if saved.round != shown { return false }
+  if saved.round != shown and saved.round != shown.with_a_look() { return false }
   make_change(edit saved)
   true
 }

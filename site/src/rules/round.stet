@@ -19,13 +19,15 @@ pub type Round {
   pub readonly numbers: List<Small> = [],
   pub readonly reply: Reply? = none,
   pub readonly is_guided: Bool = false,
+  pub readonly is_looked_up: Bool = false,
 }
   claim @numbers.size <= @pieces.size
-  // No answer is ever taken back or moved to another question, and a walk-through isn't forgotten.
+  // No answer is ever taken back or moved to another question, and no help is forgotten.
   claim every method {
     @question == old @question
       and @numbers.size >= old @numbers.size
       and (@is_guided or not old @is_guided)
+      and (@is_looked_up or not old @is_looked_up)
       and (old @reply is none or identical(self, old self))
       and every index, number in old @numbers {
         @numbers[index] == number and @pieces[index] == (old @pieces)[index]
@@ -36,7 +38,8 @@ pub Round is Json
 
 pub fn Round.new(question: Question, pieces: List<Piece>) -> Round {
   claim result.question == question and result.pieces == pieces
-  claim result.numbers.is_empty() and result.reply is none and not result.is_guided
+  claim result.numbers.is_empty() and result.reply is none
+  claim not result.is_guided and not result.is_looked_up
 
   Round { question, pieces }
 }
@@ -48,16 +51,20 @@ pub fn Round.is_finished(self) -> Bool { @reply is not none }
 
 pub fn Round.is_untouched(self) -> Bool { @numbers.is_empty() and @reply is none }
 
-// Whether every answer was right, without a walk-through.
+// Whether every answer was right, without a walk-through or a look in Explore.
 pub fn Round.is_clean(self) -> Bool {
   spec has_right_numbers = every index, piece in @pieces {
     @numbers.get(index) is some(number) and number == piece.answer(@question)
   }
 
-  claim result == (has_right_numbers and @reply == @question.answer() and not @is_guided)
+  claim result
+    == (has_right_numbers and @reply == @question.answer() and not @is_guided and not @is_looked_up)
 
   right_numbers = @pieces.map(piece => piece.answer(@question))
-  not @is_guided and @numbers == right_numbers and @reply == @question.answer()
+  not @is_guided
+    and not @is_looked_up
+    and @numbers == right_numbers
+    and @reply == @question.answer()
 }
 
 pub fn Round.read(self, typed: Str) -> Entry fails Retype {
@@ -127,11 +134,12 @@ pub spec fn is_answered(before: Round, after: Round, entry: Entry) -> Bool {
     and after.question == before.question
     and after.pieces == before.pieces
     and after.is_guided == before.is_guided
+    and after.is_looked_up == before.is_looked_up
 }
 
 // Adds every small question that hasn't been answered yet.
 pub fn Round.walk_through(edit self) {
-  claim @numbers == old @numbers and @reply == old @reply
+  claim @numbers == old @numbers and @reply == old @reply and @is_looked_up == old @is_looked_up
   claim if @reply is none {
     @is_guided and every piece: Piece {
       if piece.step().is_part_of(@question) { @pieces.has(piece) }
@@ -144,3 +152,12 @@ pub fn Round.walk_through(edit self) {
   @pieces = answered + rest
   @is_guided = true
 }
+
+// She has opened the question in Explore, which only matters before the whole answer.
+pub fn Round.look_up(edit self) {
+  claim identical(self, if old @reply is none { (old self).with_a_look() } else { old self })
+
+  if not @is_finished() { @is_looked_up = true }
+}
+
+pub fn Round.with_a_look(self) -> Round { Round { ..self, is_looked_up: true } }

@@ -69,7 +69,7 @@ fn slide(to: Length) {
   type_mask(form.write(to))
 }
 
-fn open_with(setup: Setup) {
+pub fn open_with(setup: Setup) {
   @device_text = setup.device
   type_mask(setup.mask)
   @other_text = setup.other
@@ -79,8 +79,8 @@ fn open_with(setup: Setup) {
 }
 
 // The second half of a double click on another control may land here, and isn't a press.
-pub view OpenInExplore(asked: Question, reply: Reply?) {
-  // Pressing it is neither an answer nor a miss.
+pub view OpenInExplore(asked: Question, reply: Reply) {
+  // Once she has answered, a press costs nothing.
   claim never uses Storage.set
 
   setup = bench.setup_for(asked, reply) else return

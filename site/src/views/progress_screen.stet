@@ -35,7 +35,7 @@ view Totals(drill: Drill) {
     <Total
       name="Right"
       figure="{@standings.sum(standing => standing.right)}"
-      note="with no slip or walk-through"
+      note="with no slip, walk-through or look"
     />
     <Total
       name="Missed"

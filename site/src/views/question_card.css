@@ -9,12 +9,16 @@
   display: flex;
   flex-wrap: wrap;
   align-items: center;
+  align-content: start;
   justify-content: end;
   gap: 0.25rem 0.6rem;
-  min-height: 2rem;
+
+  /* This leaves room for the cost of a look, so that the question doesn't jump when that goes. */
+  min-height: 3rem;
 }
 
 .question > header .eyebrow { margin-right: auto }
+#cost { flex-basis: 100%; font-size: 0.8rem; text-align: end }
 
 h2 { margin-top: -0.7rem; font-size: clamp(1.25rem, 3.6cqw, 1.7rem); letter-spacing: -0.02em }
 .local { margin-top: -0.9rem }

@@ -1,5 +1,7 @@
 import icons { Icon }
+import ../rules/bench
 import ../rules/drill { Drill }
+import ../rules/round { Round }
 import ../session
 import ../words/asking
 import ../words/news
@@ -20,7 +22,11 @@ pub view QuestionCard(drill: Drill) {
         :step(step) => <span class="badge warning">"Practicing: {asking.step_name(step)}"</span>
         :check => <span class="badge warning">{asking.check_name(@round.question)}</span>
       }
-      <OpenInExplore asked={@round.question} reply={@round.reply}/>
+      if @round.reply is some(reply) {
+        <OpenInExplore asked={@round.question} reply={reply}/>
+      } else {
+        <LookUp round={@round}/>
+      }
     </header>
     <h2 id="question">{asking.title(@round.question)}</h2>
     if @round.question.ask is :two_masks(_, _) {
@@ -29,7 +35,9 @@ pub view QuestionCard(drill: Drill) {
     <Scene asked={@round.question}/>
     if not @round.pieces.is_empty() { <Pieces round={@round}/> }
     if @round.reply is some(reply) {
-      <Review asked={@round.question} reply={reply}><NextButton/></Review>
+      <Review asked={@round.question} reply={reply} note={news.lost_credit(@round)}>
+        <NextButton/>
+      </Review>
       if news.outlook(@round, drill.scope) is some(line) { <p class="coming-up">{line}</p> }
     } else {
       if @round.open_piece() is none {
@@ -48,6 +56,31 @@ pub view QuestionCard(drill: Drill) {
       }
     }
   </article>
+}
+
+// "Open in Explore" before the whole answer, which Explore may give away.
+view LookUp(round: Round) {
+  setup = bench.setup_for(round.question, none) else return
+
+  <button
+    class="small"
+    aria-describedby="cost"
+    on.click={
+      if event.click_count >= 2 { return }
+      session.look_up()
+      explore_screen.open_with(setup)
+    }
+  >
+    <Icon name={icons.sliders_horizontal}/>
+    "Open in Explore"
+  </button>
+  <p id="cost" class="hint">
+    if round.is_looked_up {
+      "You looked, so a right answer won’t count."
+    } else {
+      "If you look first, a right answer won’t count."
+    }
+  </p>
 }
 
 // A double click that gave the answer mustn't also dismiss its explanation.

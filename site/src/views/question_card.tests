@@ -237,7 +237,9 @@ test "each kind of question opens in Explore as it reads, and nothing there chan
     if form is :masks { :length } else { :mask },
   ] {
     tab = open_at(dealer.deal(kind, length, edit rng, form: form))
-    (before, card) = (saved(tab), tab.texts(css(".question")))
+    var looked = saved(tab)
+    looked.look_up(looked.round.question)
+    card = tab.texts(css(".question"))[0].replace("If you look first,", "You looked, so")
     addresses = plates(tab).map(plate => dotted(number_of(plate.cut('/').0)))
     masks = tab.texts(css(".plate .length"))
     tab.click("Open in Explore")
@@ -254,7 +256,7 @@ test "each kind of question opens in Explore as it reads, and nothing there chan
     for key in ["y", "n", "1", "enter"] { tab.press_in("Prefix length", key) }
     for edge in ["Just before", "First", "Last", "Just after"] { tab.click(edge) }
     tab.click("Drill")
-    expect saved(tab) == before and tab.texts(css(".question")) == card
+    expect saved(tab) == looked and tab.texts(css(".question")) == [card]
     tab.close()
   }
 }

@@ -9,8 +9,8 @@ import ../words/explaining
 import ./bits { BitRow, Legend, Tone }
 import ./ruler { Pin, Ruler }
 
-// `children` is drawn beside the verdict.
-pub view Review(asked: Question, reply: Reply, children: view()) {
+// `note` ends the verdict, and `children` is drawn beside it.
+pub view Review(asked: Question, reply: Reply, note: Str? = none, children: view()) {
   live miss = diagnosis.examine(asked, reply)
 
   <section class="review">
@@ -25,6 +25,7 @@ pub view Review(asked: Question, reply: Reply, children: view()) {
           if explaining.misjudged_device(miss, asked) is some(line) { <p>{line}</p> }
           <p>{explaining.slip_detail(miss, reply)}</p>
         }
+        if note is some(line) { <p>{line}</p> }
       </div>
       children()
     </header>

@@ -6,10 +6,16 @@ import ../rules/question
 import ../rules/round { Round }
 import ./asking
 
+pub fn lost_credit(round: Round) -> Str? {
+  if not round.is_looked_up or round.reply != round.question.answer() { return none }
+  "It doesn’t count, because you looked in Explore before you answered."
+}
+
 pub fn outlook(round: Round, scope: Scope) -> Text? {
   if round.is_clean() { return none }
+  spoilers = if round.is_looked_up { "slip, walk-through or look" } else { "slip or walk-through" }
   miss = diagnosis.examine(round.question, try round.reply)
-    else return "That was good practice. To move on, get one with no slip or walk-through."
+    else return "That was good practice. To move on, get one with no {spoilers}."
 
   length = learner.weak_length(miss, round.question)
   when = if scope.repairs(length) { "Coming up" } else { "When you go back to a range" }
