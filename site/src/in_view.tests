@@ -1,5 +1,11 @@
 // Where the page is scrolled to when a new question comes.
+import json
+import random
 import test_tabs { BrowserTab, css, open_blank_tab }
+import ./helpers { saved }
+import ./rules/drill { Drill }
+import ./rules/question { Kind }
+import ./rules/dealer
 
 with test_tabs
 
@@ -34,4 +40,94 @@ test "on a phone, the question after Next and the one after Masks are in view" {
   expect not is_in_view(tab, "#question", height)
   tab.tap("Masks")
   expect is_in_view(tab, "#question, .plate, .field", height)
+}
+
+const controls = ".field, .choices"
+
+fn scrolled(tab: BrowserTab) -> F64 { -top_of(tab, ".page") }
+
+// The top of the question's wording, and the bottom of its controls.
+fn extent(tab: BrowserTab) -> (F64, F64) {
+  box = tab.bounding_box(css(controls))
+  (top_of(tab, "#question"), box.y + box.height)
+}
+
+fn expect_question_in_view(tab: BrowserTab, height: Int) {
+  expect is_in_view(tab, "#question, .plate", height)
+  (top, bottom) = extent(tab)
+  if bottom - top <= F64(height - 2) { expect is_in_view(tab, controls, height) }
+}
+
+// Answers as another tab would, and perhaps misses, so that small questions come too.
+fn finished(shown: Drill, is_missed: Bool) -> Drill {
+  var drill = shown
+  while drill.round.open_piece() is some(piece) {
+    drill.enter(:number(if is_missed { 200 } else { piece.answer(drill.round.question) }))
+  }
+
+  drill.enter(:whole(drill.round.question.answer()))
+  drill
+}
+
+fn store(tab: BrowserTab, drill: Drill) { tab.store(:local, "subnets", json.encode(drill)) }
+
+type Cause = next | enter | switch | range | tile | other_tab | start_over
+
+test "whatever brings a new question, and wherever she has scrolled to, it's in view" {
+  set_time_limit(120s)
+  (width, height) = each((360, 640), (390, 664), (664, 340), (1280, 500))
+  tab = open_phone(width, height)
+  var rng = random.new(width)
+  for turn in 0..21 {
+    cause = Cause.all[turn % Cause.all.size]
+    var drill = saved(tab)
+    if cause is :next | :enter | :other_tab | :start_over {
+      drill.walk_through()
+      drill = finished(drill, rng.chance(0.5))
+      store(tab, drill)
+    }
+
+    before = drill.round.question
+    scroll_down(tab, F64(rng.below(1600) - 400))
+    match cause {
+      :next => tab.tap("Next")
+      :enter => tab.press("enter")
+      :switch => tab.tap(if drill.forms is :both { "Masks" } else { "Both" })
+      :range => tab.tap("/{[8, 16][rng.below(2)]}–30")
+      :tile => tab.tap(css(".tile", text: "{8 + turn}"))
+      :other_tab => {
+        drill.next(turn)
+        store(tab, drill)
+      }
+      :start_over => for control in ["Progress", "Start over", "Erase", "Drill"] {
+        tab.tap(control)
+      }
+    }
+
+    expect saved(tab).round.question != before
+    expect_question_in_view(tab, height)
+  }
+}
+
+test "each kind of question comes into view, and the page moves only if it has to" {
+  set_time_limit(120s)
+  (width, height) = each((360, 640), (1280, 600))
+  tab = open_phone(width, height)
+  var rng = random.new(width), stays = 0
+  for kind in Kind.all {
+    for offset in [0.0, 90.0, 150.0, 400.0] {
+      tab.scroll_by(css("html"), 0.0, offset - scrolled(tab))
+      from = scrolled(tab)
+      store(tab, Drill(dealer.deal(kind, 21, edit rng, form: :masks)))
+      expect_question_in_view(tab, height)
+      moved = scrolled(tab) - from
+      (top, bottom) = extent(tab)
+      if top + moved >= 1.0 and bottom + moved <= F64(height - 1) {
+        expect moved == 0.0
+        stays += 1
+      }
+    }
+  }
+
+  expect stays >= Kind.all.size
 }
