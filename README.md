@@ -96,6 +96,9 @@ The proofs cover the logic in site/src/rules/. These limits apply to all of them
 - Proved: a look marks the round, if it's that question's and has no whole answer yet, and changes nothing else. It adds no small questions. The button on a verdict or a reopened miss never writes to your saved progress, and that proof is about the page itself.
 - Tested: that typing, sliding and pressing keys in Explore leave the question and your saved progress as they were, and that a half-typed answer is kept. So is that Enter on a verdict still goes on, once you've clicked your way back.
 
+**A new question is in view.** That's its wording and addresses, and the answer's controls too if they fit. If they're all in view already, the page doesn't move. Where the controls can't fit, the wording goes to the top.
+- Tested, in Chromium at several sizes: all of that, after Next, Enter, the switch, a range, a tile, "Start over" and another tab's move. The phones are emulated, with no on-screen keyboard.
+
 **A malformed address is sent back, and never recorded.** So is a length that isn't a whole number from 0 to 32.
 - Proved: apart from spaces round it, an address is accepted exactly when it's four numbers from 0 to 255, with dots between them and no leading zeros. A length is accepted exactly when it's a number from 0 to 32, with or without a slash, and a small answer exactly when it's a number from 0 to 256. Text that is sent back leaves the drill exactly as it was.
 - Tested: the messages, that the text stays in the field, and that your saved progress doesn't change.

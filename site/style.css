@@ -16,6 +16,9 @@ html, body { background: light-dark(#f1f5f4, #0f1413) }
 
 h1, h2, h3, p { margin: 0 }
 
+/* Scrolling stops on a whole pixel, which could otherwise cut off a fraction of these. */
+#question, #controls { scroll-margin-block: 1px }
+
 .mono { font-family: var(--mono) }
 
 .panel {

@@ -131,3 +131,13 @@ test "each kind of question comes into view, and the page moves only if it has t
 
   expect stays >= Kind.all.size
 }
+
+test "Next doesn't move a page on which the new question is in view already" {
+  set_time_limit(120s)
+  tab = open_phone(390, 664)
+  tab.tap(each("Yes", "No"))
+  scroll_down(tab, 150.0)
+  tab.tap("Next")
+  expect tab.is_visible("Question 2") and scrolled(tab) == 150.0
+  expect_question_in_view(tab, 664)
+}

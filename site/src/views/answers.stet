@@ -41,7 +41,7 @@ pub view Field(label: Str, is_address: Bool) {
     @problem = none
   }
 
-  <form class="field" on.submit={check()}>
+  <form id="controls" class="field" on.submit={check()}>
     <label for="answer">{label}</label>
     <div class="entry">
       <input
@@ -69,6 +69,7 @@ pub view Field(label: Str, is_address: Bool) {
 // The focus goes to the group and not to a button, so that a stray Enter can't answer.
 view Choices(commands: [Command<Reply>], first_ward: Int) {
   <div
+    id="controls"
     class="choices"
     class.pair={commands[0].id is not :route(_)}
     role="group"

@@ -2,6 +2,7 @@ import icons { Icon }
 import ../rules/bench
 import ../rules/drill { Drill }
 import ../rules/round { Round }
+import ../screens
 import ../session
 import ../words/asking
 import ../words/news
@@ -13,6 +14,16 @@ import ./review { Review }
 
 pub view QuestionCard(drill: Drill) {
   live round = drill.round
+
+  // Each scroll goes only as far as it must. The wording comes last, so it wins if both can't fit.
+  task bring_into_view {
+    run while @round.is_untouched()
+
+    await until screens.shown is :drill
+    await next_draw()
+    Window.scroll_into_view("controls")
+    Window.scroll_into_view("question")
+  }
 
   <article class="panel question">
     <header>
