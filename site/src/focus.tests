@@ -1,7 +1,8 @@
 // Where Enter and her typing go, after she has clicked about.
 import test_tabs { BrowserTab, css, open_tab }
-import ./helpers { answer, open_at, saved }
+import ./helpers { answer_whole, open_at, saved }
 import ./rules/examples { about }
+import ./rules/question { Length }
 
 with test_tabs
 
@@ -64,4 +65,132 @@ test "the new question's field has the focus after a double click on Next" {
   tab = open_verdict()
   tab.double_click("Next")
   expect tab.is_visible("Question 2") and tab.is_focused(css("#answer"))
+}
+
+type Wander =
+  | click_tile(Length)
+  | click_range
+  | click_switch
+  | click_verdict
+  | click_heading
+  | click_drill
+  | double_click_drill
+  | back_by_click
+  | back_by_arrows
+  | back_by_home
+  | back_from_a_look
+
+fn wander(tab: BrowserTab, way: Wander) {
+  match way {
+    :click_tile(length) => tab.click(tile(length))
+    :click_range => tab.click("/16–30")
+    :click_switch => tab.click("Masks")
+    :click_verdict => tab.click(css("#verdict"))
+    :click_heading => tab.click(css("h1"))
+    :click_drill => tab.click("Drill")
+    :double_click_drill => tab.double_click("Drill")
+    :back_by_click => for screen in ["Progress", "Drill"] { tab.click(screen) }
+    :back_by_arrows => {
+      tab.click("Progress")
+      for _ in 0..2 { tab.press("left") }
+    }
+    :back_by_home => {
+      tab.click("Explore")
+      tab.press("home")
+    }
+    :back_from_a_look => for control in ["Open in Explore", "Drill"] { tab.click(control) }
+  }
+}
+
+// The number with each is how often she presses the Tab key first.
+test "whatever she last did on a verdict, Enter goes on once and changes nothing else" (
+  earlier: List<(u8, Wander)>,
+  last: (u8, Wander),
+) {
+  set_time_limit(120s)
+  tab = open_verdict()
+  for (presses, way) in earlier[..min(earlier.size, 2)] + [last] {
+    for _ in 0..presses % 3 { tab.press("tab") }
+    wander(tab, way)
+  }
+
+  before = saved(tab)
+  tab.press("enter")
+  after = saved(tab)
+  expect (before.number, after.number) == (1, 2) and after.round.is_untouched()
+  expect (after.scope, after.forms, after.learner) == (before.scope, before.forms, before.learner)
+  expect tab.is_focused(css("#answer")) and not tab.is_visible(css("#retype"))
+}
+
+test "each button that she reaches by the Tab key keeps Enter, even one that she had clicked" {
+  tab = open_verdict()
+  tab.click("/24–30")
+  for label in ["/16–30", "/8–30", "Lengths", "Masks", "Both", tile(8), tile(9)] {
+    tab.press("tab")
+    tab.press("enter")
+    expect tab.attribute(label, "aria-pressed") == "true" and saved(tab).number == 1
+  }
+
+  tab.click(tile(27))
+  for key in ["tab", "shift+tab", "enter"] { tab.press(key) }
+  expect tab.attribute(tile(27), "aria-pressed") == "false" and saved(tab).number == 1
+}
+
+test "Enter goes on only from a verdict that is on show, and never while it's held" {
+  tab = open_verdict()
+  for screen in ["Explore", "Progress"] {
+    tab.click(screen)
+    tab.press("enter")
+  }
+
+  tab.key_down("enter")
+  for control in ["Drill", tile(27)] {
+    tab.click(control)
+    tab.key_repeat("enter")
+  }
+
+  tab.key_up("enter")
+  expect saved(tab).number == 1 and saved(tab).scope == :only(27)
+}
+
+test "however she clicks back to a typed question, whole or small, its field has the focus" {
+  tab = open_at(about("10.20.4.77/27", :last))
+  if each(false, true) { tab.click("Walk me through it") }
+  tab.type(css("#answer"), "1")
+  wander(tab, each(Wander.click_drill, :double_click_drill, :back_by_click, :back_from_a_look))
+  tab.press("4")
+  expect tab.value(css("#answer")) == "14"
+}
+
+test "the arrow keys move on through a typed question" {
+  tab = open_at(about("10.20.4.77/27", :last))
+  tab.click("Explore")
+  for key in ["left", "left"] { tab.press(key) }
+  expect tab.is_focused("Progress")
+}
+
+test "a double click that brings a field leaves it the focus, whatever is under its second half" {
+  set_time_limit(120s)
+  (width, height) = each((1280, 800), (390, 664))
+  tab = open_tab("/")
+  tab.resize(width, height)
+  var fields = 0
+  for turn in 0..8 {
+    if turn == 5 { tab.double_click("Walk me through it") }
+    while saved(tab).round.open_piece() is some(piece) {
+      expect tab.is_focused(css("#answer")) and not tab.is_visible(css("#retype"))
+      tab.type(css("#answer"), "{piece.answer(saved(tab).round.question)}")
+      tab.double_click("Check")
+    }
+
+    answer_whole(tab)
+    tab.double_click("Next")
+    expect saved(tab).number == turn + 2 and saved(tab).round.is_untouched()
+    if tab.is_visible(css("#answer")) {
+      expect tab.is_focused(css("#answer")) and not tab.is_visible(css("#retype"))
+      fields += 1
+    }
+  }
+
+  expect fields >= 2
 }
