@@ -94,10 +94,13 @@ The proofs cover the logic in site/src/rules/. These limits apply to all of them
 
 **Opening a question in Explore is never a miss, and takes away nothing that you've earned.** Nothing that you change there changes a question or a recorded miss, and the Drill tab takes you back.
 - Proved: a look marks the round, if it's that question's and has no whole answer yet, and changes nothing else. It adds no small questions. The button on a verdict or a reopened miss never writes to your saved progress, and that proof is about the page itself.
-- Tested: that typing, sliding and pressing keys in Explore leave the question and your saved progress as they were, and that a half-typed answer is kept. So is that Enter on a verdict still goes on, once you've clicked your way back.
+- Tested: that typing, sliding and pressing keys in Explore leave the question and your saved progress as they were, and that a half-typed answer is kept.
 
 **A new question is in view.** That's its wording and addresses, and the answer's controls too if they fit. If they're all in view already, the page doesn't move. Where the controls can't fit, the wording goes to the top.
 - Tested, in Chromium at several sizes: all of that, after Next, Enter, the switch, a range, a tile, "Start over" and another tab's move. The phones are emulated, with no on-screen keyboard.
+
+**Enter goes on from a verdict that's on show in Drill,** whatever you last clicked and however you came back. A button that you reach by the Tab key keeps Enter for itself, and the arrow keys move among the tabs. An unanswered question's field has the focus when you click the Drill tab, or double-click Next.
+- Tested: all of that, and that holding Enter down doesn't skip a verdict.
 
 **A malformed address is sent back, and never recorded.** So is a length that isn't a whole number from 0 to 32.
 - Proved: apart from spaces round it, an address is accepted exactly when it's four numbers from 0 to 255, with dots between them and no leading zeros. A length is accepted exactly when it's a number from 0 to 32, with or without a slash, and a small answer exactly when it's a number from 0 to 256. Text that is sent back leaves the drill exactly as it was.
@@ -122,12 +125,12 @@ The totals and the typical time on the Progress screen are only tested. Saved pr
 - A /30 can't be the only one to see the other, and a /8's partner can't either. So if you drill one of those by itself, only three of the four answers come up.
 - In Explore, the slider rewrites the first mask in the form in which it was typed. While a mask is refused, no verdict is shown.
 - If you go to Explore by its tab before you answer, the time that you spend there counts toward the question's.
-- "Open in Explore" puts the focus on the slider. Clicking the Drill tab while a verdict waits puts it on Next, so that Enter goes on. The arrow keys leave it on the tabs.
+- "Open in Explore" puts the focus on the slider. Clicking back to a verdict from another screen puts it on Next. The arrow keys leave it on the tabs, even at a typed question. The tabs have no use for Enter, so it goes on from the Drill tab even if you reached that by the Tab key.
 - Progress also lists both devices of a same-subnet question. A logged address isn't a device, and shows when the miss is reopened.
 - If another tab has moved the drill on, an answer here isn't counted, and the page catches up. A look in another tab doesn't move it on, so your answer is taken, as aided.
 
 ## The code
 
-In site/src/, rules/ has the logic, with no state or views, and drill.stet there is the place to start. words/ has the wording, session.stet saves the drill, screens.stet has which screen is on show, and views/ draws them.
+In site/src/, rules/ has the logic, with no state or views, and drill.stet there is the place to start. words/ has the wording, session.stet saves the drill, screens.stet has which screen is on show, focus.stet tells a clicked button from one reached by keyboard, and views/ draws them.
 
 It uses Stet's look, icons, tabs, dialog, toasts, tooltips, shortcuts and data table. It leaves extra/diff_view, which compares lines and words of text, where this page needs 32 fixed columns of bits. The routes to choose from are buttons and not a data table, since each is an answer to press.

@@ -3,6 +3,7 @@ import widgets/shortcuts
 import widgets/tabs
 import widgets/toasts
 import widgets/tooltips
+import ./focus
 import ./keys
 import ./screens { Screen }
 import ./session
@@ -17,19 +18,32 @@ view Page() {
   var listener = shortcuts.Listener()
 
   fn press(key: KeyEvent) {
+    focus.note_key(key)
     if @screen is not :drill { return }
+    if key.key == "Enter" and session.current.round.is_finished() {
+      if focus.button_keeps_enter() { return }
+      key.prevent_default()
+      if not key.repeat { session.next() }
+      return
+    }
+
     reply = @listener.press(key, keys.commands(session.current.round)) else return
     session.choose(reply)
   }
 
-  // Enter on a verdict still goes on once she has come back to it. The tabs keep the focus for
-  // themselves if she came by the arrow keys.
+  // She goes on where she left off. The tabs keep the focus if she came by the arrow keys.
   fn select(chosen: Screen) {
     screens.show(chosen)
-    if chosen is :drill and session.current.round.is_finished() { Window.focus("next") }
+    if chosen is not :drill { return }
+    Window.focus(if session.current.round.is_finished() { "next" } else { "answer" })
   }
 
-  <div class="page" on.keydown={press(event)}>
+  // The tabs don't report a click on the one that's selected already.
+  fn release_tab() {
+    if @screen is :drill and focus.has_clicked_selected_tab() { Window.focus("answer") }
+  }
+
+  <div class="page" on.keydown={press(event)} on.mousedown={focus.note_click(event)}>
     <header class="top">
       <h1><img src="/icon.svg" alt=""/>"Subnets in Your Head"</h1>
       <tabs.Tabs
@@ -38,6 +52,7 @@ view Page() {
         items={Screen.all}
         selected={@screen}
         on.select={select(value)}
+        on.mouseup={release_tab()}
       >
         view label(item) { {item.label} }
       </tabs.Tabs>

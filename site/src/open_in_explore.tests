@@ -241,11 +241,11 @@ test "Enter on a verdict goes on after she comes back to it" {
   expect tab.is_visible("Question 2")
 }
 
-test "coming back by the arrow keys keeps the focus on the tabs, and doesn't skip the verdict" {
+test "coming back by the arrow keys keeps the focus on the tabs, and the verdict waits for Enter" {
   tab = after_choosing_both()
   tab.click(button)
   tab.press_in("Explore", "left")
-  expect tab.is_focused("Drill")
+  expect tab.is_focused("Drill") and tab.is_visible("Question 1") and tab.is_visible("Next")
   tab.press("enter")
-  expect tab.is_visible("Question 1") and tab.is_visible("Next")
+  expect tab.is_visible("Question 2")
 }
