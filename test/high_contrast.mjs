@@ -17,6 +17,12 @@ function describe(selector) {
   const standsOut = (color, from = ground) =>
     Math.max(brightness(color) / brightness(from), brightness(from) / brightness(color)) >= 3;
 
+  // Things of one kind share their first class. A plain tag takes its kind from what it's in.
+  function kindOf(element) {
+    const isPlain = element.matches("i, b, li, :not([class])");
+    return isPlain ? `${kindOf(element.parentElement)} ${element.localName}` : element.classList[0];
+  }
+
   function shape(element, pseudo) {
     const style = getComputedStyle(element, pseudo);
     const fill = standsOut(style.backgroundColor) ? [`fill ${style.backgroundColor}`] : [];
@@ -25,7 +31,21 @@ function describe(selector) {
       .filter((line) => standsOut(style[`${line}Color`]))
       .map((line) => `${line} ${style[`${line}Width`]} ${style[`${line}Style`]}`);
     const { left, right } = element.getBoundingClientRect();
-    return { text: pseudo ? "" : element.textContent, marks: [...fill, ...lines].join(), left, right };
+    const text = pseudo ? "" : element.textContent;
+
+    // Unless it's told not to, the browser lays a plate of the page's color under any text.
+    const behind = fill.length > 0 && style.forcedColorAdjust === "none" ? style.backgroundColor : ground;
+    return {
+      kind: kindOf(element) + (pseudo ?? ""),
+      name: `${element.localName}[${element.className}]${pseudo ?? ""}`,
+      background: style.backgroundColor,
+      isShape: pseudo !== undefined || !element.hasChildNodes(),
+      isLegible: text === "" || standsOut(style.color, behind),
+      marks: [...fill, ...lines].join(),
+      text,
+      left,
+      right,
+    };
   }
 
   return [...document.querySelectorAll(selector)].filter((element) => element.checkVisibility()).map((element) => ({
@@ -72,9 +92,71 @@ async function checkTheOpeningVerdict(page, scheme) {
   expect(pointsInto(first, own) && pointsInto(second, after), ".77 is pinned inside the block, and .98 outside");
 }
 
+// Whatever the ordinary look shows by a background has to show without one. This finds those for
+// itself, so it also covers a drawing that is added later.
+async function checkAllThatIsOnShow(page, scheme) {
+  async function shapes(colors) {
+    await force(page, scheme, colors);
+    const found = await page.run(describe, ".page :not(svg, svg *, img, input)");
+    return found.flatMap((element) => [element, ...element.extras]);
+  }
+
+  const [ordinary, forced] = [await shapes("none"), await shapes("active")];
+  const backgrounds = new Map();
+  for (const [at, { kind, name, background, isShape }] of ordinary.entries()) {
+    const { marks, isLegible } = forced[at];
+    expect(isLegible, `${name} can be read`);
+    if (isShape && background !== "rgba(0, 0, 0, 0)") expect(marks, `${name} in ${kind} is drawn`);
+
+    // A wrong pin is only red, but its label says that it's hers.
+    if (kind === "pin" || kind === "lane i") continue;
+    const twin = backgrounds.get(`${kind} ${marks}`) ?? ordinary[at];
+    backgrounds.set(`${kind} ${marks}`, twin);
+    expect(twin.background === background, `${name} differs from ${twin.name} in ${kind}`);
+  }
+}
+
+const at = (last) => ({ bits: 0x0a140400 + last });
+const about = (ask) => ({ host: at(77), length: 27, ask });
+const routes = [{ first: at(64), prefix: 27 }, { first: at(96), prefix: 28 }, { first: { bits: 0 }, prefix: 0 }];
+const misses = [
+  { question: about("last"), reply: { address: at(127) } },
+  { question: about("first"), reply: { address: { bits: 1 } } },
+  { question: about("mask"), reply: { address: { bits: 0xfffffff0 } } },
+  { question: { ...about("length"), form: "masks" }, reply: { length: 26 } },
+  { question: about({ two_masks: [at(98), 24] }), reply: { sides: "both" } },
+  { question: about({ route: [at(70), routes] }), reply: { route: routes[1] } },
+];
+
+// She has a tile of every sort, and a step broken out.
+const learner = {
+  ladder: { broken: [["size", { rung: "prompt", length: 27, kind: "last" }]] },
+  standings: [[27, { owed: ["after"] }], [26, { is_closing: true }], [25, { right: 1 }], [24, { right: 3, streak: 3 }]],
+  mistakes: misses,
+};
+
+async function checkEveryScreen(page, scheme) {
+  for (const miss of misses) {
+    await page.open({ learner, round: { ...miss, pieces: ["block_size"], numbers: [16] } });
+    expect((await page.run(describe, ".verdict.missed")).length === 1, "each saved miss opens");
+    await checkAllThatIsOnShow(page, scheme);
+  }
+
+  for (const length of [27, 25, 24, 23]) {
+    await page.open({ learner, round: { ...misses[0], pieces: [] }, scope: { only: length } });
+    await checkAllThatIsOnShow(page, scheme);
+  }
+
+  for (const control of ["Explore", "Progress", "Wrong block size"]) {
+    await page.click(control);
+    await checkAllThatIsOnShow(page, scheme);
+  }
+}
+
 await withPage(async (page) => {
   for (const scheme of ["light", "dark"]) {
     await checkTheOpeningVerdict(page, scheme);
+    await checkEveryScreen(page, scheme);
   }
 });
 
