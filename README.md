@@ -10,6 +10,7 @@ It's written in Stet, whose pages are experimental. It needs Node 22.15 or later
 
     stet run --watch    # serves it at http://127.0.0.1:8080
     stet test           # add --js to try the rules as JavaScript, which is how they ship
+    stet test --scripts # also checks the built site in high contrast
     stet prove
     stet release        # writes the site to site/dist
 
@@ -101,6 +102,9 @@ The proofs cover the logic in site/src/rules/. These limits apply to all of them
 
 **Enter goes on from a verdict that's on show in Drill,** whatever you last clicked and however you came back. A button that you reach by the Tab key keeps Enter for itself, and the arrow keys move among the tabs. An unanswered question's field has the focus when you click the Drill tab, or double-click Next.
 - Tested: all of that, and that holding Enter down doesn't skip a verdict.
+
+**The drawings say the same in high contrast.** With forced colors, network bits stand on a bar, host bits on dots, and marked bits are filled. Each block is outlined, and the true one heavily. A weak tile is dashed, a learning one stands on a bar, and a solid one is filled.
+- Tested, in Chromium's light and dark forced colors: the opening verdict's bits, blocks and pins. On each kind of missed verdict and each screen, whatever is ordinarily told apart by its background still differs, and text can be read. That goes by the styles that the browser works out, and not by pixels.
 
 **A malformed address is sent back, and never recorded.** So is a length that isn't a whole number from 0 to 32.
 - Proved: apart from spaces round it, an address is accepted exactly when it's four numbers from 0 to 255, with dots between them and no leading zeros. A length is accepted exactly when it's a number from 0 to 32, with or without a slash, and a small answer exactly when it's a number from 0 to 256. Text that is sent back leaves the drill exactly as it was.

@@ -81,3 +81,27 @@
   .bit-row { grid-template-columns: minmax(0, 1fr) }
   .label { display: flex; align-items: baseline; gap: 0.5rem; min-height: 0; margin-top: 0.3rem }
 }
+
+/* In high contrast, a network bit stands on a bar, a host bit on dots, and a marked one is filled. */
+
+@media (forced-colors: active) {
+  .bit, .legend i {
+    forced-color-adjust: none;
+    border-bottom: 2px dotted CanvasText;
+    border-radius: 0;
+    background: Canvas;
+    color: CanvasText;
+  }
+
+  .bit.network, .legend .network {
+    border-top: 1px solid CanvasText;
+    border-bottom: 4px solid CanvasText;
+    background: Canvas;
+    color: CanvasText;
+  }
+
+  .bit:not(.network) { padding-block: 1px 2px }
+  .bit.marked, .legend .marked { background: CanvasText; color: Canvas }
+  .legend .marked { border-top: 1px solid CanvasText; border-bottom: 4px solid CanvasText }
+  .cut::after { inset-block: -5px -8px; width: 2px; background: Highlight; box-shadow: 0 0 0 1px Canvas }
+}

@@ -58,3 +58,22 @@
   border-radius: 3px;
   vertical-align: -1px;
 }
+
+/* In high contrast, weak is dashed, learning stands on a bar, and solid is filled. */
+
+@media (forced-colors: active) {
+  .tiles .tile, .key i {
+    forced-color-adjust: none;
+    border: 1px solid CanvasText;
+    outline-color: CanvasText;
+    background: Canvas;
+    color: CanvasText;
+  }
+
+  .tiles .unasked.is-untried { border-color: Canvas; box-shadow: none }
+  .tiles .is-weak, .key .is-weak { border: 2px dashed CanvasText }
+  .tiles .is-learning, .key .is-learning { border-bottom-width: 5px }
+  .tiles .is-solid, .key .is-solid { background: CanvasText; color: Canvas }
+  .tiles .tile[aria-pressed="true"] { box-shadow: 0 0 0 1px Canvas, 0 0 0 4px Highlight; z-index: 1 }
+  .key i { width: 0.9rem; height: 0.9rem }
+}

@@ -17,3 +17,5 @@ h2 { font-size: 1.15rem }
   justify-content: space-between;
   gap: 0.5rem 1rem;
 }
+
+@media (forced-colors: active) { .tally i { background: CanvasText } }

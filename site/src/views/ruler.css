@@ -56,3 +56,11 @@ figcaption {
   color: var(--muted-foreground);
   font-size: 0.78rem;
 }
+
+@media (forced-colors: active) {
+  .block { border: 1px solid CanvasText }
+  .block.own { border-width: 3px }
+  .imagined { inset-block: -6px; border-color: Highlight }
+  .pin, .stem { forced-color-adjust: none; background: CanvasText; color: Canvas }
+  .stem { box-shadow: 0 0 0 1px Canvas }
+}

@@ -47,3 +47,9 @@
 .rungs { display: flex; gap: 3px }
 .rungs i { width: 1rem; height: 0.45rem; border: 1px solid var(--warning-mark); border-radius: 3px }
 .rungs .reached { background: var(--warning-mark) }
+
+@media (forced-colors: active) {
+  .chain li::before, .rungs .reached { background: CanvasText }
+  .chain li.broken { border: 1px solid CanvasText }
+  .chain li.broken::before { background: Highlight }
+}
