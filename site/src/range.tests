@@ -1,5 +1,7 @@
 // Choosing one length, and leaving it again.
+import random
 import test_tabs { BrowserTab, css, open_tab }
+import ./helpers { open_save, play_right }
 
 with test_tabs
 
@@ -23,4 +25,60 @@ test "leaving a length that is outside her range doesn't widen it" {
   tab = open_tab("/")
   for _ in 0..2 { click_tile(tab, 21) }
   expect chosen(tab) == ["/24–30"]
+}
+
+type Move = choose_range | choose_tile | leave_tile | switch | answer | reload | other_tab
+
+test "whatever she does meanwhile, she comes back to the range that she last chose" {
+  set_time_limit(120s)
+  var rng = random.new(each(0..4)), tab = open_tab("/"), range = "/24–30"
+  var single: Int? = none
+  for _ in 0..60 {
+    match Move.all[rng.below(Move.all.size)] {
+      :choose_range => {
+        range = "/{8 + 8 * rng.below(3)}–30"
+        single = none
+        tab.click(range)
+      }
+      :choose_tile => {
+        length = 8 + rng.below(23)
+        single = if single == length { none } else { length }
+        click_tile(tab, length)
+      }
+      :leave_tile => if single.take() is some(length) { click_tile(tab, length) }
+      :switch => tab.click(if rng.chance(0.5) { "Masks" } else { "Lengths" })
+      :answer => play_right(tab)
+      :reload => tab.reload()
+      :other_tab => {
+        tab.close()
+        tab = open_tab("/")
+      }
+    }
+
+    expect chosen(tab) == [if single is some(length) { "{length}" } else { range }]
+  }
+}
+
+// The page wrote this before it remembered her range.
+fn open_older_save(scope: Str) -> BrowserTab {
+  round = `{"question":{"host":{"bits":169083981},"length":27,"ask":"last"},"pieces":[]}`
+  open_save(`{"learner":{},"round":` + round + `,"scope":` + scope + `}`)
+}
+
+test "an older save that is on one length leaves it for the narrowest range that has it" {
+  (length, range) =
+    each((8, "/8–30"), (15, "/8–30"), (16, "/16–30"), (23, "/16–30"), (30, "/24–30"))
+  tab = open_older_save(`{"only":` + "{length}" + `}`)
+  if each(false, true) {
+    for other in [27, length] { click_tile(tab, other) }
+  }
+
+  click_tile(tab, length)
+  expect chosen(tab) == [range]
+}
+
+test "an older save that is on a range comes back to it" {
+  tab = open_older_save(`{"from":8}`)
+  for _ in 0..2 { click_tile(tab, 27) }
+  expect chosen(tab) == ["/8–30"]
 }
