@@ -2,7 +2,7 @@
 
 A drill for IPv4 subnetting that runs in the browser. It asks for masks and their lengths, for a block's first and last address, whether two devices share a subnet, which of two with different masks sees the other as local, and which route matches most specifically. When you miss, it lines your answer up against the right bits, names the slip, and breaks just that step into smaller questions until you can fold it back in.
 
-- **Drill.** Type an answer and press Enter, or press Y, N or a choice's number. "Walk me through it" asks every step of a question. Choose a range of prefix lengths, from /8 to /30, or click one to drill it by itself. Choose whether devices show lengths, dotted masks or both.
+- **Drill.** Type an answer and press Enter, or press Y, N or a choice's number. "Walk me through it" asks every step of a question. Choose a range of prefix lengths, from /8 to /30, or click one to drill it by itself, and again to go back. Choose whether devices show lengths, dotted masks or both.
 - **Explore.** Try any two addresses, and slide the prefix length along their bits. Type a mask for each, dotted or as a length from /8 to /30, to see both views where they differ. "Open in Explore", on a question or a reopened miss, fills them in for you.
 - **Progress.** See your totals and typical time, and reopen any of your last 50 missed questions, as it was asked. It's all kept in your browser.
 
@@ -96,6 +96,10 @@ The proofs cover the logic in site/src/rules/. These limits apply to all of them
 **Opening a question in Explore is never a miss, and takes away nothing that you've earned.** Nothing that you change there changes a question or a recorded miss, and the Drill tab takes you back.
 - Proved: a look marks the round, if it's that question's and has no whole answer yet, and changes nothing else. It adds no small questions. The button on a verdict or a reopened miss never writes to your saved progress, and that proof is about the page itself.
 - Tested: that typing, sliding and pressing keys in Explore leave the question and your saved progress as they were, and that a half-typed answer is kept.
+
+**Leaving a single length brings back the range that you last had.** An older save that is on one length has no range to go back to, and gets the narrowest that has the length that you leave.
+- Proved: nothing that you do on one length, or in choosing it or another, loses that range, and leaving goes back to it. "Start over" forgets it.
+- Tested: that the tile does this, that the range lasts through a reload, and the older saves.
 
 **A new question is in view.** That's its wording and addresses, and the answer's controls too if they fit. If they're all in view already, the page doesn't move. Where the controls can't fit, the wording goes to the top.
 - Tested, in Chromium at several sizes: all of that, after Next, Enter, the switch, a range, a tile, "Start over" and another tab's move. The phones are emulated, with no on-screen keyboard.

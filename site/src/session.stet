@@ -44,6 +44,12 @@ pub fn set_scope(scope: Scope) {
   @asked_at = none
 }
 
+pub fn leave_length() {
+  seed = new_seed()
+  @store.change(saved => saved.leave_length(seed))
+  @asked_at = none
+}
+
 pub fn set_forms(forms: Forms) {
   seed = new_seed()
   @store.change(saved => saved.set_forms(forms, seed))

@@ -28,6 +28,9 @@ pub type Drill {
   pub readonly pace: Pace = Pace(),
   beat: Beat = :step,
   turns: Turns = Turns(),
+
+  // Where the range that she last left began. An older save may be on one length without this.
+  left_range: Length? = none,
 }
   // Nothing is held against her, or credited to her, without a new answer to the question in hand.
   claim every pub method {
@@ -45,6 +48,10 @@ pub type Drill {
   // Whatever she does once she has looked a question up, she gains nothing by that round.
   claim every pub method {
     not old @round.is_looked_up or has_gained_nothing(old self, self)
+  }
+  // Nothing that she does on one length, or in getting there, loses the range that she had.
+  claim every pub method {
+    @scope is :from(_) or @last_range() == (old self).last_range()
   }
 
 pub Drill is Json
@@ -236,8 +243,23 @@ pub fn Drill.set_scope(edit self, scope: Scope, seed: Int) {
   }
 
   if scope == @scope { return }
+  @left_range = @last_range()
   @scope = scope
   if @round.is_untouched() { @deal(seed) }
+}
+
+// The shortest length of the range that she's on, or else of the one that she last had.
+fn Drill.last_range(self) -> Length? {
+  if @scope is :from(shortest) { shortest } else { @left_range }
+}
+
+// Where no range is remembered, she gets the narrowest that has the length.
+pub fn Drill.leave_length(edit self, seed: Int) {
+  claim @scope is :from(_)
+  claim if (old self).last_range() is some(shortest) { @scope == :from(shortest) }
+
+  :only(length) = @scope else return
+  @set_scope(:from(@left_range else (length / 8 * 8)), seed)
 }
 
 // This treats the question in hand just as a change of scope does.

@@ -45,7 +45,7 @@ test "one length can be drilled until it's solid, and then let go" {
   for _ in 0..3 { play_right(tab) }
   expect tab.texts(css(".tile.is-solid")) == ["19"]
   tab.click("/19: solid, 3 right and 0 missed")
-  expect tab.attribute("/16–30", "aria-pressed") == "true"
+  expect tab.attribute("/24–30", "aria-pressed") == "true"
 }
 
 test "each range button chooses its own range" {

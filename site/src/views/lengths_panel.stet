@@ -73,7 +73,7 @@ view Tile(length: Length, standing: Standing, scope: Scope) {
     aria-label={@summary}
     data-tip={@summary}
     aria-pressed={@is_chosen}
-    on.click={session.set_scope(if @is_chosen { :from(length / 8 * 8) } else { :only(length) })}
+    on.click={if @is_chosen { session.leave_length() } else { session.set_scope(:only(length)) }}
   >
     "{length}"
     if standing.owes_only_closing() {
