@@ -30,7 +30,7 @@ The proofs cover the logic in site/src/rules/. These limits apply to all of them
 - Proved: a mask's length is right, and so is every bit of a mask and of a block's first and last address. Two devices share a subnet exactly when their network bits are the same. The best route holds the address, and no listed route that holds it is longer. The small questions' answers agree with the bits, and together they make up the whole address, mask or length.
 - Tested: that the question on the screen is the one that's marked, by a player who reads only the screen and does her own arithmetic. Blocks are also compared with Stet's own address library.
 
-**An answer is recorded as it was given, for the round that was on show.** Changing the range or the switch replaces a question that has had no answer yet, along with any half-typed text or walk-through, and records nothing.
+**An answer is recorded as it was given, for the round that was on show.** Changing the range or the switch replaces a question that has had no answer yet, along with any half-typed text, walk-through or look, and records nothing.
 - Proved: an answer is added to its round, and to your progress, just as it was typed or chosen. No answer is taken back or given twice. Nothing but an answer changes your progress, apart from "Start over". The guard against an out-of-date tab changes nothing if the saved round isn't the one that the tab shows, apart from having been looked up since.
 - Tested: that answers, "Walk me through it" and Next all go through that guard, and that "Start over" asks first.
 
@@ -126,6 +126,11 @@ The totals and the typical time on the Progress screen are only tested. Saved pr
 - A well-formed address that can't be a mask, such as 255.255.255.223, is a miss.
 - A block includes its network and broadcast addresses. No device has those, so they're shown as lines from a firewall log.
 - Any miss makes its length weak. One that fits no known slip, or is only miscopied, breaks out no step. Among routes, the weak length is that of the route that was misjudged.
+- A misjudged length is practiced even if it's outside your range. While you drill one length, it waits.
+- The block next door at /24 is a miscopy, as when you give 10.20.5.0 for the first address of 10.20.4.77/24, since that octet should have been copied.
+- A closing check counts even with small questions, though they may do part of its work.
+- A walk-through spoils a round even if it adds no question.
+- A save that can't be read isn't offered back. The page warns you, and starts afresh.
 - A question about routes shows no device, so it's in length form whatever the switch says, and so is a slip in it.
 - A new drill opens with the same question as ever, in length form. Switching replaces it, as changing the range does.
 - You're told that you counted the zeros when your length is the number of zeros in the whole mask.
