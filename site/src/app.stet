@@ -35,12 +35,17 @@ view Page() {
   fn select(chosen: Screen) {
     screens.show(chosen)
     if chosen is not :drill { return }
-    Window.focus(if session.current.round.is_finished() { "next" } else { "answer" })
+    if session.current.round.is_finished() { Window.focus("next") } else { focus_any_field() }
   }
 
   // The tabs don't report a click on the one that's selected already.
   fn release_tab() {
-    if @screen is :drill and focus.has_clicked_selected_tab() { Window.focus("answer") }
+    if @screen is :drill and focus.has_clicked_selected_tab() { focus_any_field() }
+  }
+
+  fn focus_any_field() {
+    round = session.current.round
+    if not round.is_finished() and keys.commands(round).is_empty() { Window.focus("answer") }
   }
 
   <div class="page" on.keydown={press(event)} on.mousedown={focus.note_click(event)}>
