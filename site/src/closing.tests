@@ -1,10 +1,10 @@
 // The closing check, from the page.
 import test_tabs { BrowserTab, css }
 import ./helpers {
-  answer, answer_pieces, open_save, open_with, play_right, play_right_until, record, saved,
+  answer, answer_pieces, open_save, open_with, play_right, play_right_until, saved,
 }
 import ./rules/block { Edge }
-import ./rules/examples { about, at_edge, ip, with_masks }
+import ./rules/examples { about, after_settling, at_edge, get_right, ip, record, with_masks }
 import ./rules/learner { Learner }
 import ./rules/plan { Purpose }
 import ./rules/steps { Piece }
@@ -12,17 +12,6 @@ import ./rules/steps { Piece }
 with test_tabs
 
 const device = "10.20.4.77/27"
-
-// Someone whose only weak length is /27, with no step broken out, and these edges settled.
-fn after_settling(edges: [Edge]) -> Learner {
-  var known = Learner()
-  record(edit known, about(device, :last), :address(ip("1.2.3.4")))
-  for edge in edges {
-    record(edit known, at_edge(device, edge), at_edge(device, edge).answer())
-  }
-
-  known
-}
 
 fn owes_only_closing(tab: BrowserTab, length: Int) -> Bool {
   tab.is_visible("/{length}: weak, only the closing check is left")
@@ -114,7 +103,7 @@ test "a step that slipped in mask form isn't folded in by a length" {
   (plain, dotted) = (about(device, :last), with_masks(about(device, :last)))
   var known = Learner()
   record(edit known, dotted, :address(ip("10.20.4.127")))
-  for _ in 0..2 { record(edit known, dotted, dotted.answer()) }
+  for _ in 0..2 { get_right(edit known, dotted) }
   asked = each(plain, dotted)
   tab = open_with(known, asked, :fresh)
   expect tab.is_visible("Now try it unaided · 255.255.255.224")

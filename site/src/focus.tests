@@ -1,6 +1,6 @@
 // Where Enter and her typing go, after she has clicked about.
 import test_tabs { BrowserTab, css, open_tab }
-import ./helpers { answer_whole, open_at, saved }
+import ./helpers { answer_whole, open_at, saved, tile }
 import ./rules/examples { about }
 import ./rules/question { Length }
 
@@ -11,8 +11,6 @@ fn open_verdict() -> BrowserTab {
   tab.click("Yes")
   tab
 }
-
-fn tile(length: Int) -> Text { css(".tile", text: "{length}") }
 
 test "Enter goes on after a click on a tile, which stays chosen" {
   tab = open_verdict()

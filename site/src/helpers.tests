@@ -1,9 +1,10 @@
+// Ways to open and work the page, for any page test.
 import json
 import test_tabs { BrowserTab, css, open_blank_tab }
 import ./rules/drill { Drill }
 import ./rules/learner { Learner }
 import ./rules/plan { Purpose }
-import ./rules/question { Question, Reply }
+import ./rules/question { Question }
 import ./rules/round { Round }
 
 // Opens the page with this as its first question.
@@ -21,15 +22,22 @@ pub fn open_save(text: Str) -> BrowserTab {
   tab
 }
 
-pub fn record(edit known: Learner, asked: Question, reply: Reply) {
-  var played = Round(asked, [])
-  _ = played.accept(:whole(reply))
-  known.record_round(played)
-}
-
 pub fn saved(tab: BrowserTab) -> Drill {
   text = tab.stored(:local, "subnets") else return Drill()
   json.try_decode<Drill>(text) else panic("the saved drill can't be read")
+}
+
+// Saves as another tab would. A tab that is frozen meanwhile doesn't hear of it.
+pub fn save_elsewhere(tab: BrowserTab, drill: Drill, is_heard: Bool = true) {
+  tab.store(:local, "subnets", json.encode(drill), is_heard: is_heard)
+}
+
+pub fn tile(length: Int) -> Text { css(".tile", text: "{length}") }
+
+// Opens the only miss that Progress lists.
+pub fn reopen_miss(tab: BrowserTab) {
+  tab.click("Progress")
+  tab.click(css("tbody button"))
 }
 
 pub fn answer(tab: BrowserTab, text: Str) {

@@ -1,11 +1,11 @@
 // Where the page is scrolled to when a new question comes.
-import json
 import random
 import test_tabs { BrowserTab, css, open_blank_tab }
-import ./helpers { saved }
-import ./rules/drill { Drill }
-import ./rules/question { Kind }
+import ./helpers { save_elsewhere, saved, tile }
 import ./rules/dealer
+import ./rules/drill { Drill }
+import ./rules/examples { enter_pieces }
+import ./rules/question { Kind }
 
 with test_tabs
 
@@ -58,19 +58,6 @@ fn expect_question_in_view(tab: BrowserTab, height: Int) {
   if bottom - top <= F64(height - 2) { expect is_in_view(tab, controls, height) }
 }
 
-// Answers as another tab would, and perhaps misses, so that small questions come too.
-fn finished(shown: Drill, is_missed: Bool) -> Drill {
-  var drill = shown
-  while drill.round.open_piece() is some(piece) {
-    drill.enter(:number(if is_missed { 200 } else { piece.answer(drill.round.question) }))
-  }
-
-  drill.enter(:whole(drill.round.question.answer()))
-  drill
-}
-
-fn store(tab: BrowserTab, drill: Drill) { tab.store(:local, "subnets", json.encode(drill)) }
-
 type Cause = next | enter | switch | range | tile | other_tab | start_over
 
 test "whatever brings a new question, and wherever she has scrolled to, it's in view" {
@@ -82,9 +69,11 @@ test "whatever brings a new question, and wherever she has scrolled to, it's in 
     cause = Cause.all[turn % Cause.all.size]
     var drill = saved(tab)
     if cause is :next | :enter | :other_tab | :start_over {
+      // Another tab finishes the round, and perhaps misses, so that small questions come too.
       drill.walk_through()
-      drill = finished(drill, rng.chance(0.5))
-      store(tab, drill)
+      enter_pieces(edit drill, error: if rng.chance(0.5) { 1 } else { 0 })
+      drill.enter(:whole(drill.round.question.answer()))
+      save_elsewhere(tab, drill)
     }
 
     before = drill.round.question
@@ -94,10 +83,10 @@ test "whatever brings a new question, and wherever she has scrolled to, it's in 
       :enter => tab.press("enter")
       :switch => tab.tap(if drill.forms is :both { "Masks" } else { "Both" })
       :range => tab.tap("/{[8, 16][rng.below(2)]}–30")
-      :tile => tab.tap(css(".tile", text: "{8 + turn}"))
+      :tile => tab.tap(tile(8 + turn))
       :other_tab => {
         drill.next(turn)
-        store(tab, drill)
+        save_elsewhere(tab, drill)
       }
       :start_over => for control in ["Progress", "Start over", "Erase", "Drill"] {
         tab.tap(control)
@@ -118,7 +107,7 @@ test "each kind of question comes into view, and the page moves only if it has t
     for offset in [0.0, 90.0, 150.0, 400.0] {
       tab.scroll_by(css("html"), 0.0, offset - scrolled(tab))
       from = scrolled(tab)
-      store(tab, Drill(dealer.deal(kind, 21, edit rng, form: :masks)))
+      save_elsewhere(tab, Drill(dealer.deal(kind, 21, edit rng, form: :masks)))
       expect_question_in_view(tab, height)
       moved = scrolled(tab) - from
       (top, bottom) = extent(tab)

@@ -1,15 +1,14 @@
 // What it costs to open a question in Explore before answering it.
-import json
 import random
 import test_tabs { BrowserTab, css, open_tab }
 import ./helpers {
   answer, answer_pieces, answer_whole, open_at, open_save, open_with, play_right, play_right_until,
-  record, saved,
+  reopen_miss, save_elsewhere, saved,
 }
 import ./rules/block { Edge }
 import ./rules/dealer
 import ./rules/drill { Drill }
-import ./rules/examples { about, at_edge, ip, routing }
+import ./rules/examples { about, after_settling, get_right, routing }
 import ./rules/learner { Learner }
 import ./rules/question { Form, Kind, Length }
 import ./rules/steps { Piece }
@@ -33,13 +32,7 @@ fn progress(tab: BrowserTab) -> List<Text> {
 
 // /27 owes only its closing check, and "Upper edge" is on trial there.
 fn open_closing_check() -> BrowserTab {
-  var known = Learner()
-  record(edit known, about(device, :last), :address(ip("10.20.4.96")))
-  for edge in Edge.all {
-    record(edit known, at_edge(device, edge), at_edge(device, edge).answer())
-  }
-
-  open_with(known, about(device, :last), :check)
+  open_with(after_settling(Edge.all, miss: "10.20.4.96"), about(device, :last), :check)
 }
 
 type WayBack = same_tab | reload | second_tab
@@ -82,8 +75,7 @@ type FreeLook = on_the_verdict | on_an_old_miss | typed_by_hand
 test "a look costs nothing on the verdict, on an old miss, or if she types the address herself" {
   (tab, free) = (open_closing_check(), each(FreeLook.all))
   if free is :on_an_old_miss {
-    tab.click("Progress")
-    tab.click(css("tbody button"))
+    reopen_miss(tab)
     look(tab)
   } else if free is :typed_by_hand {
     tab.click("Explore")
@@ -100,10 +92,7 @@ test "a look costs nothing on the verdict, on an old miss, or if she types the a
 
 test "a look between small questions keeps the run and the step where they were" {
   var known = Learner()
-  for _ in 0..2 {
-    record(edit known, about(device, :last), about(device, :last).answer())
-  }
-
+  for _ in 0..2 { get_right(edit known, about(device, :last)) }
   known.record_piece(about("10.20.4.77/28", :last), Piece.block_size, 200)
   tab = open_with(known, about(device, :last), :fresh)
   answer(tab, "5")
@@ -171,7 +160,7 @@ test "a look counts though another tab has answered a small question unheard" {
   tab = open_with(known, about(device, :last), :fresh)
   var newer = saved(tab)
   newer.submit("5")
-  tab.store(:local, "subnets", json.encode(newer), is_heard: false)
+  save_elsewhere(tab, newer, is_heard: false)
   look(tab)
   tab.reload()
   for typed in ["32", "10.20.4.95"] { answer(tab, typed) }
@@ -180,11 +169,11 @@ test "a look counts though another tab has answered a small question unheard" {
 
 test "a tab that hasn't heard of the look takes her answer, and gives it no credit" {
   tab = open_closing_check()
-  (known, unlooked) = (saved(tab).learner, tab.stored(:local, "subnets"))
+  (known, unlooked) = (saved(tab).learner, saved(tab))
   look(tab)
-  looked = tab.stored(:local, "subnets")
-  tab.store(:local, "subnets", unlooked)
-  tab.store(:local, "subnets", looked, is_heard: false)
+  looked = saved(tab)
+  save_elsewhere(tab, unlooked)
+  save_elsewhere(tab, looked, is_heard: false)
   answer(tab, "10.20.4.95")
   expect tab.is_visible(no_credit) and saved(tab).learner == known
 }
@@ -225,7 +214,7 @@ test "a question about routes has no button, and so no cost" {
 test "a press on a verdict doesn't spoil the same question, begun again in another tab" {
   tab = open_tab("/")
   tab.click("No")
-  tab.store(:local, "subnets", json.encode(Drill()), is_heard: false)
+  save_elsewhere(tab, Drill(), is_heard: false)
   tab.click("Open in Explore")
   expect saved(tab) == Drill()
 }

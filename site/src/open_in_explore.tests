@@ -1,7 +1,8 @@
 // Opening a question in Explore, from the page.
-import json
 import test_tabs { BrowserTab, css, open_tab }
-import ./helpers { answer, answer_pieces, answer_whole, open_at, play_right, saved }
+import ./helpers {
+  answer, answer_pieces, answer_whole, open_at, play_right, reopen_miss, save_elsewhere, saved,
+}
 import ./rules/examples { about, ip, routing, two_masks, with_masks }
 import ./rules/drill { Drill }
 
@@ -19,11 +20,6 @@ fn after_choosing_both() -> BrowserTab {
   tab = open_at(with_masks(two_masks("10.20.4.77/24", "10.20.4.98/27")))
   tab.click(css(".choice", showing: "Both"))
   tab
-}
-
-fn reopen_miss(tab: BrowserTab) {
-  tab.click("Progress")
-  tab.click(css("tbody button"))
 }
 
 test "she slides the mask along a missed pair, and comes back to the same verdict" {
@@ -176,7 +172,7 @@ test "the button follows the question and her answer, each time that it's presse
 
 test "it opens the question on show, though another tab has moved on unheard" {
   tab = open_at(about("10.20.37.9/21", :last))
-  tab.store(:local, "subnets", json.encode(Drill()), is_heard: false)
+  save_elsewhere(tab, Drill(), is_heard: false)
   tab.click(button)
   expect fields(tab) == ["10.20.37.9", "/21", "10.20.37.9", ""] and saved(tab) == Drill()
 }

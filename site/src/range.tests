@@ -1,11 +1,9 @@
 // Choosing one length, and leaving it again.
 import random
 import test_tabs { BrowserTab, css, open_tab }
-import ./helpers { open_save, play_right }
+import ./helpers { open_save, play_right, tile }
 
 with test_tabs
-
-fn click_tile(tab: BrowserTab, length: Int) { tab.click(css(".tile", text: "{length}")) }
 
 // The range or the tile that is chosen.
 fn chosen(tab: BrowserTab) -> List<Text> {
@@ -15,15 +13,15 @@ fn chosen(tab: BrowserTab) -> List<Text> {
 test "leaving one length brings back her range, after another tile and a reload" {
   tab = open_tab("/")
   tab.click("/8–30")
-  for length in [27, 28] { click_tile(tab, length) }
+  for length in [27, 28] { tab.click(tile(length)) }
   tab.reload()
-  click_tile(tab, 28)
+  tab.click(tile(28))
   expect chosen(tab) == ["/8–30"]
 }
 
 test "leaving a length that is outside her range doesn't widen it" {
   tab = open_tab("/")
-  for _ in 0..2 { click_tile(tab, 21) }
+  for _ in 0..2 { tab.click(tile(21)) }
   expect chosen(tab) == ["/24–30"]
 }
 
@@ -43,9 +41,9 @@ test "whatever she does meanwhile, she comes back to the range that she last cho
       :choose_tile => {
         length = 8 + rng.below(23)
         single = if single == length { none } else { length }
-        click_tile(tab, length)
+        tab.click(tile(length))
       }
-      :leave_tile => if single.take() is some(length) { click_tile(tab, length) }
+      :leave_tile => if single.take() is some(length) { tab.click(tile(length)) }
       :switch => tab.click(if rng.chance(0.5) { "Masks" } else { "Lengths" })
       :answer => play_right(tab)
       :reload => tab.reload()
@@ -70,15 +68,15 @@ test "an older save that is on one length leaves it for the narrowest range that
     each((8, "/8–30"), (15, "/8–30"), (16, "/16–30"), (23, "/16–30"), (30, "/24–30"))
   tab = open_older_save(`{"only":` + "{length}" + `}`)
   if each(false, true) {
-    for other in [27, length] { click_tile(tab, other) }
+    for other in [27, length] { tab.click(tile(other)) }
   }
 
-  click_tile(tab, length)
+  tab.click(tile(length))
   expect chosen(tab) == [range]
 }
 
 test "an older save that is on a range comes back to it" {
   tab = open_older_save(`{"from":8}`)
-  for _ in 0..2 { click_tile(tab, 27) }
+  for _ in 0..2 { tab.click(tile(27)) }
   expect chosen(tab) == ["/8–30"]
 }

@@ -1,14 +1,8 @@
-import json
-import test_tabs { BrowserTab, css }
-import ./helpers { answer, open_at, saved }
+import test_tabs { css }
+import ./helpers { answer, open_at, save_elsewhere, saved }
 import ./rules/examples { about, ip }
 
 with test_tabs
-
-// Saves another tab's work, which this one doesn't hear of, as happens while it's frozen.
-fn save_unheard(tab: BrowserTab, drill: Drill) {
-  tab.store(:local, "subnets", json.encode(drill), is_heard: false)
-}
 
 type Elsewhere = next_question | other_length | other_form | walk_through | start_over
 
@@ -34,7 +28,7 @@ test "a typed answer isn't counted for a round that wasn't on show" {
     saved(tab),
     each(Elsewhere.next_question, :other_length, :other_form, :walk_through, :start_over),
   )
-  save_unheard(tab, newer)
+  save_elsewhere(tab, newer, is_heard: false)
   answer(tab, each("10.20.4.95", "3"))
   expect saved(tab) == newer
   expect tab.is_visible("Question {newer.number}")
@@ -44,7 +38,7 @@ test "a choice isn't counted for a round that wasn't on show" {
   tab = open_at(about("10.20.4.77/27", :neighbor(ip("10.20.4.70"))))
   newer =
     moved_on(saved(tab), each(Elsewhere.next_question, :other_length, :other_form, :start_over))
-  save_unheard(tab, newer)
+  save_elsewhere(tab, newer, is_heard: false)
   tab.click("Yes")
   expect saved(tab) == newer
 }
@@ -54,7 +48,7 @@ test "a small answer isn't counted for the small question after it" {
   tab.click("Walk me through it")
   var newer = saved(tab)
   newer.submit("3")
-  save_unheard(tab, newer)
+  save_elsewhere(tab, newer, is_heard: false)
   answer(tab, "3")
   expect saved(tab) == newer
   answer(tab, "4")
@@ -64,7 +58,7 @@ test "a small answer isn't counted for the small question after it" {
 test "a walk-through doesn't spoil a round that wasn't on show" {
   tab = open_at(about("10.20.4.77/27", :last))
   newer = moved_on(saved(tab), :next_question)
-  save_unheard(tab, newer)
+  save_elsewhere(tab, newer, is_heard: false)
   tab.click("Walk me through it")
   expect saved(tab) == newer
 }
@@ -74,7 +68,7 @@ test "Next doesn't start the clock on a question that another tab dealt" {
   answer(tab, "10.20.4.95")
   var newer = saved(tab)
   newer.next(1)
-  save_unheard(tab, newer)
+  save_elsewhere(tab, newer, is_heard: false)
   tab.click("Next")
   expect saved(tab) == newer
   helpers.play_right(tab)
@@ -95,7 +89,7 @@ test "progress that another tab erased isn't cheered as a recovery" {
   tab = open_at(about("10.20.4.77/27", :last))
   answer(tab, "10.20.4.79")
   tab.click("Next")
-  save_unheard(tab, Drill())
+  save_elsewhere(tab, Drill(), is_heard: false)
   answer(tab, "5")
   expect saved(tab) == Drill() and tab.is_visible("Question 1")
   expect not tab.is_visible("“Block size” is folded back in.")
@@ -105,7 +99,7 @@ test "the time spent on a round that has gone isn't charged to the one in its pl
   tab = open_at(about("10.20.4.77/27", :last))
   answer(tab, "10.20.4.95")
   tab.click("Next")
-  save_unheard(tab, Drill())
+  save_elsewhere(tab, Drill(), is_heard: false)
   tab.click("Walk me through it")
   tab.click("No")
   expect saved(tab).round.is_clean() and saved(tab).pace.typical_seconds() is none

@@ -1,6 +1,6 @@
 // Two devices with different masks, from the page.
 import test_tabs { BrowserTab, css }
-import ./helpers { open_at }
+import ./helpers { open_at, reopen_miss }
 import ./rules/examples { about, ip, two_masks, with_masks }
 
 with test_tabs
@@ -41,8 +41,7 @@ test "the verdict names the right choice, and on a miss the one that she chose" 
 
   line = "You chose “{chosen}”, but the answer is “{right}”."
   expect tab.texts(css("#verdict p"))[0] == line
-  tab.click("Progress")
-  tab.click(css("tbody button"))
+  reopen_miss(tab)
   expect tab.texts(css("dialog #verdict p"))[0] == line
 }
 

@@ -1,6 +1,6 @@
 import ./block { Block, Edge }
 import ./dealer
-import ./examples { about, ip, routing, two_masks, with_masks }
+import ./examples { about, enter_pieces, ip, routing, two_masks, with_masks }
 import ./ladder { Rung }
 import ./question { Form, Kind, Reply, Sides }
 import ./routes
@@ -15,12 +15,6 @@ type Move =
   | guided
   | rescope(Scope)
   | switch(Forms)
-
-fn answer_pieces(edit drill: Drill, error: Int = 0) {
-  while drill.round.open_piece() is some(piece) {
-    drill.enter(:number((piece.answer(drill.round.question) + error) % 257))
-  }
-}
 
 fn reply_for(asked: Question, move: Move) -> Reply {
   if move is :right | :wrong_piece | :guided | :rescope(_) | :switch(_) { return asked.answer() }
@@ -40,7 +34,7 @@ fn reply_for(asked: Question, move: Move) -> Reply {
 
 fn finish(edit drill: Drill, move: Move) {
   if move is :guided { drill.walk_through() }
-  answer_pieces(edit drill, error: if move is :wrong_piece { 1 } else { 0 })
+  enter_pieces(edit drill, error: if move is :wrong_piece { 1 } else { 0 })
   drill.enter(:whole(reply_for(drill.round.question, move)))
 }
 
@@ -142,7 +136,7 @@ test "an answer that was wrong or had prompts isn't timed" {
   var drill = Drill()
   drill.enter(:whole(:inside(true)), took: 1s)
   drill.next(1)
-  answer_pieces(edit drill)
+  enter_pieces(edit drill)
   drill.enter(:whole(drill.round.question.answer()), took: 1s)
   expect drill.round.is_clean() and drill.pace.typical_seconds() is none
 }
@@ -295,7 +289,7 @@ test "a step isn't folded in while she still makes its slip" {
   for turn in 0..300 {
     expect drill.learner.ladder.broken.has(habit.step)
     drill.next(turn)
-    answer_pieces(edit drill)
+    enter_pieces(edit drill)
     asked = drill.round.question
     drill.enter(
       :whole(if drill.round.pieces.is_empty() { reply_by(habit, asked) } else { asked.answer() })

@@ -1,6 +1,10 @@
+// Questions, rounds and learners for any test to start from.
 import ./address { Address }
 import ./block { Block, Edge }
-import ./question { Ask, Question }
+import ./drill { Drill }
+import ./learner { Learner }
+import ./question { Ask, Question, Reply }
+import ./round { Round }
 
 pub fn ip(text: Str) -> Address {
   address.parse(text) catch _ { panic("not an address") }
@@ -30,4 +34,34 @@ pub fn routing(destination: Str, routes: [Str]) -> Question {
 // A question about the address at one edge of the device's block.
 pub fn at_edge(device: Str, edge: Edge) -> Question {
   about(device, :neighbor(cidr(device).address_at(edge) else panic("there's no such address")))
+}
+
+// A round with no small questions, in which she gave this reply.
+pub fn finished_round(asked: Question, reply: Reply) -> Round {
+  var played = Round(asked, [])
+  _ = played.accept(:whole(reply))
+  played
+}
+
+pub fn record(edit known: Learner, asked: Question, reply: Reply) {
+  known.record_round(finished_round(asked, reply))
+}
+
+pub fn get_right(edit known: Learner, asked: Question) { record(edit known, asked, asked.answer()) }
+
+// Someone who gave `miss` as the last address of 10.20.4.77/27, and has since settled these edges.
+// The default fits no slip, so it breaks out no step.
+pub fn after_settling(edges: [Edge], miss: Str = "1.2.3.4") -> Learner {
+  device = "10.20.4.77/27"
+  var known = Learner()
+  record(edit known, about(device, :last), :address(ip(miss)))
+  for edge in edges { get_right(edit known, at_edge(device, edge)) }
+  known
+}
+
+// Gives the drill a number for each small question that is left, which is out by `error`.
+pub fn enter_pieces(edit drill: Drill, error: Int = 0) {
+  while drill.round.open_piece() is some(piece) {
+    drill.enter(:number((piece.answer(drill.round.question) + error) % 257))
+  }
 }

@@ -1,15 +1,9 @@
-import ./examples { about, cidr, ip, routing, two_masks }
+import ./examples { about, cidr, finished_round, get_right, ip, record, routing, two_masks }
 import ./question { Ask, Sides }
-
-fn finished(question: Question, reply: Reply) -> Round {
-  var played = Round(question, [])
-  _ = played.accept(:whole(reply))
-  played
-}
 
 test "a miss breaks out its own step, and weakens its own length" {
   var learner = Learner()
-  learner.record_round(finished(about("10.20.4.77/27", :last), :address(ip("10.20.4.96"))))
+  record(edit learner, about("10.20.4.77/27", :last), :address(ip("10.20.4.96")))
   expect learner.ladder.broken.keys() == [:end]
   expect learner.standing(27).strength() == :weak
   expect learner.standing(28).strength() == :untried
@@ -18,7 +12,7 @@ test "a miss breaks out its own step, and weakens its own length" {
 test "a misjudged route weakens that route's length" {
   var learner = Learner()
   question = routing("10.20.4.100", ["10.20.4.64/27", "10.20.4.112/28", "0.0.0.0/0"])
-  learner.record_round(finished(question, :route(cidr("10.20.4.112/28"))))
+  record(edit learner, question, :route(cidr("10.20.4.112/28")))
   expect learner.standing(28).strength() == :weak
   expect learner.standing(27).strength() == :untried
 }
@@ -37,7 +31,7 @@ test "a right answer after a wrong small one earns nothing" {
 test "only the latest mistakes are kept, newest first" {
   var learner = Learner()
   for octet in 0..60 {
-    learner.record_round(finished(about("10.20.4.77/27", :last), :address(ip("1.1.1.{octet}"))))
+    record(edit learner, about("10.20.4.77/27", :last), :address(ip("1.1.1.{octet}")))
   }
 
   expect learner.mistakes.size == 50 and learner.mistakes[0].reply == :address(ip("1.1.1.59"))
@@ -58,19 +52,19 @@ test "each slip breaks out the step that it belongs to" {
     (Ask.last, "1.2.3.4", ""),
   )
   var learner = Learner()
-  learner.record_round(finished(about("10.20.37.9/20", ask), :address(ip(typed))))
+  record(edit learner, about("10.20.37.9/20", ask), :address(ip(typed)))
   expect learner.ladder.broken.keys().map(step => step.name).join(" ") == names
 }
 
 test "a missed route restarts the run at the length for which it was dealt" {
   listed = ["10.20.0.0/16", "10.20.4.64/27", "10.20.4.80/28", "0.0.0.0/0"].map(route => cidr(route))
   dealt = about("10.20.4.77/27", :route(ip("10.20.4.77"), listed))
-  clean = finished(about("10.20.4.77/27", :last), :address(ip("10.20.4.95")))
+  clean = finished_round(about("10.20.4.77/27", :last), :address(ip("10.20.4.95")))
   var learner = Learner()
 
   // With three behind her, /27 is solid before the miss.
   for _ in 0..each(2, 3) { learner.record_round(clean) }
-  learner.record_round(finished(dealt, :route(cidr("10.20.4.80/28"))))
+  record(edit learner, dealt, :route(cidr("10.20.4.80/28")))
   expect learner.standing(28).strength() == :weak
   expect question.all_lengths.sum(length => learner.standing(length).missed) == 1
   for _ in 0..3 {
@@ -85,12 +79,9 @@ test "between two masks, the misjudged length is weak, and the first's run resta
   (given, weak, first_run, second_run) =
     each((Sides.both, 27, 0, 0), (Sides.neither, 24, 0, 1), (Sides.only_second, 24, 0, 1))
   var learner = Learner()
-  for length in [24, 27] {
-    asked = about("10.20.4.77/{length}", :mask)
-    learner.record_round(finished(asked, asked.answer()))
-  }
+  for length in [24, 27] { get_right(edit learner, about("10.20.4.77/{length}", :mask)) }
 
-  learner.record_round(finished(two_masks("10.20.4.77/24", "10.20.4.98/27"), :sides(given)))
+  record(edit learner, two_masks("10.20.4.77/24", "10.20.4.98/27"), :sides(given))
   expect question.all_lengths.filter(length => learner.standing(length).is_weak()) == [weak]
   expect (learner.standing(24).streak, learner.standing(27).streak) == (first_run, second_run)
   expect learner.ladder.broken.get(:sides)?.length == weak
@@ -98,8 +89,8 @@ test "between two masks, the misjudged length is weak, and the first's run resta
 
 test "a right answer about two masks settles no edge, and credits only the first length" {
   var learner = Learner()
-  learner.record_round(finished(about("10.20.4.77/27", :last), :address(ip("1.2.3.4"))))
-  learner.record_round(finished(two_masks("10.20.4.77/27", "10.20.4.96/24"), :sides(:only_second)))
+  record(edit learner, about("10.20.4.77/27", :last), :address(ip("1.2.3.4")))
+  record(edit learner, two_masks("10.20.4.77/27", "10.20.4.96/24"), :sides(:only_second))
   expect learner.standing(27).right == 1 and learner.standing(27).owed == Edge.all
   expect learner.standing(24) == Standing()
 }

@@ -1,5 +1,4 @@
-import ./examples { about }
-import ./round
+import ./examples { about, get_right }
 import ./steps { Piece }
 
 fn many_fresh(learner: Learner, scope: Scope, form: Form = :lengths) -> List<Question> {
@@ -9,12 +8,6 @@ fn many_fresh(learner: Learner, scope: Scope, form: Form = :lengths) -> List<Que
 
 fn miss_piece(edit learner: Learner, length: Length, piece: Piece) {
   learner.record_piece(about("10.20.4.77/{length}", :last), piece, 200)
-}
-
-fn get_right(edit learner: Learner, asked: Question) {
-  var played = round.Round(asked, [])
-  _ = played.accept(:whole(asked.answer()))
-  learner.record_round(played)
 }
 
 test "new questions reach every length in the range, and every kind but the last one asked" {

@@ -3,7 +3,7 @@ import ./examples { about, at_edge }
 const device = "10.20.4.77/27"
 
 // A length that has been missed, and has since had these edges settled.
-fn after_settling(edges: [Edge]) -> Standing {
+fn missed_then_settled(edges: [Edge]) -> Standing {
   var standing = Standing()
   standing.record_miss()
   for edge in edges { standing.record_right(at_edge(device, edge)) }
@@ -19,7 +19,7 @@ test "three right answers in a row make a length solid" {
 }
 
 test "a missed length stays weak until all four edges are judged correctly, and then closed" {
-  var standing = after_settling([])
+  var standing = missed_then_settled([])
   for _ in 0..10 { standing.record_right(about(device, :mask)) }
   for edge in [Edge.first, :first, :last, :before] { standing.record_right(at_edge(device, edge)) }
   expect standing.strength() == :weak and standing.owed == [:after]
@@ -34,7 +34,7 @@ test "a missed length stays weak until all four edges are judged correctly, and 
 }
 
 test "only a typed boundary that takes working out at that length closes it" {
-  var standing = after_settling(Edge.all)
+  var standing = missed_then_settled(Edge.all)
   standing.record_right(
     each(
       // A /26 and a /28 start at 10.20.4.64 too.
@@ -47,14 +47,14 @@ test "only a typed boundary that takes working out at that length closes it" {
 }
 
 test "a fair boundary doesn't count while an edge is owed" {
-  var standing = after_settling([:before, :first, :last])
+  var standing = missed_then_settled([:before, :first, :last])
   standing.record_right(about(device, :last))
   standing.record_right(at_edge(device, :after))
   expect standing.owes_only_closing()
 }
 
 test "a miss in place of the closing check owes everything afresh" {
-  var standing = after_settling(Edge.all)
+  var standing = missed_then_settled(Edge.all)
   standing.record_miss()
   standing.record_right(about(device, :last))
   expect standing.owed == Edge.all
