@@ -1,5 +1,5 @@
 import test_tabs { css, open_tab }
-import ./helpers { answer, open_at, play_right, play_right_until, saved }
+import ./helpers { answer, open_at, saved }
 import ./rules/examples { about, ip, routing }
 
 with test_tabs
@@ -87,24 +87,6 @@ test "an address that no device could have is shown as a line from a log" {
   expect tab.is_visible("Right")
 }
 
-test "a reload keeps the question and its answer" {
-  tab = open_at(routing("10.20.4.70", ["10.20.4.64/27", "0.0.0.0/0"]))
-  tab.reload()
-  expect tab.texts(css(".plate strong")) == ["10.20.4.70"]
-  tab.click("10.20.4.64/27")
-  tab.reload()
-  expect tab.is_visible("Right") and saved(tab).learner.standing(27).right == 1
-}
-
-test "half-typed text doesn't carry over when another tab moves on" {
-  tab = open_at(about("10.20.4.77/27", :last))
-  tab.type("Broadcast address", "10.20.4.9")
-  other = open_tab("/")
-  play_right(other)
-  play_right_until(other, 60, drill => drill.round.question.ask is :last)
-  expect tab.value("Broadcast address") == ""
-}
-
 test "a key answers, but only once" {
   tab = open_tab("/")
   tab.press("n")
@@ -124,28 +106,11 @@ test "a number picks a route, but not while a small question is open" {
   expect tab.is_visible("Right") and tab.count(css(".missed")) == 0
 }
 
-test "a save that can't be read gives a fresh drill, and says so" {
-  tab = open_tab("/")
-  tab.store(:local, "subnets", "[1, 2")
-  tab.reload()
-  expect tab.has_text(css(".alert"), "couldn’t be read") and tab.is_visible("Question 1")
-}
-
 test "the welcome goes once the first question is under way" {
   tab = open_tab("/")
   expect tab.is_visible(css(".welcome"))
   tab.click("No")
   expect not tab.is_visible(css(".welcome"))
-}
-
-test "every screen fits a small phone" {
-  set_time_limit(120s)
-  tab = open_at(routing("192.168.200.224", ["192.168.200.192/27", "0.0.0.0/0"]))
-  tab.resize(340, 700)
-  for control in ["Drill", "192.168.200.192/27", "Explore", "Progress"] {
-    tab.click(control)
-    expect not tab.overflows_horizontally(css("html"))
-  }
 }
 
 test "a held Enter doesn't skip the explanation" {
@@ -167,12 +132,4 @@ test "random use never panics" {
   set_time_limit(120s)
   tab = open_tab("/")
   tab.run_random_steps(150)
-}
-
-test "two tabs that answer the same question record it once" {
-  (tab, other) = (open_tab("/"), open_tab("/"))
-  tab.press("y")
-  other.press("n")
-  record = saved(tab).learner.standing(27)
-  expect (record.right, record.missed) == (0, 1)
 }

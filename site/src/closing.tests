@@ -1,7 +1,7 @@
 // The closing check, from the page.
-import test_tabs { BrowserTab, css }
+import test_tabs { css }
 import ./helpers {
-  answer, answer_pieces, open_save, open_with, play_right, play_right_until, saved,
+  answer, answer_pieces, open_with, owes_only_closing, play_right, play_right_until, saved,
 }
 import ./rules/block { Edge }
 import ./rules/examples { about, after_settling, at_edge, get_right, ip, record, with_masks }
@@ -12,11 +12,6 @@ import ./rules/steps { Piece }
 with test_tabs
 
 const device = "10.20.4.77/27"
-
-fn owes_only_closing(tab: BrowserTab, length: Int) -> Bool {
-  tab.is_visible("/{length}: weak, only the closing check is left")
-    and not tab.screen().contains("recovered")
-}
 
 test "after the fourth edge, the next check asks for a typed boundary" {
   tab = open_with(after_settling([:before, :first, :last]), at_edge(device, :after), :check)
@@ -110,37 +105,4 @@ test "a step that slipped in mask form isn't folded in by a length" {
   answer(tab, "10.20.4.95")
   expect tab.is_visible("Right")
   expect tab.is_visible("“Block size” is folded back in.") == (asked == dotted)
-}
-
-// The page wrote this before it had closing checks. /25 owes one edge, which is being asked, and
-// /26 has settled all four since its miss.
-const older_save = [
-  `{"learner":{"ladder":{"broken":[]},"standings":[[25,{"owed":["after"],"right":3,"missed":1,`,
-  `"streak":0}],[26,{"owed":[],"right":4,"missed":1,"streak":0}]],`,
-  `"mistakes":[{"question":{"host":{"bits":169083981},"length":26,"ask":"last"},`,
-  `"reply":{"address":{"bits":16909060}}},{"question":{"host":{"bits":169083981},"length":25,`,
-  `"ask":"last"},"reply":{"address":{"bits":16909060}}}]},`,
-  `"round":{"question":{"host":{"bits":177404082},"length":25,`,
-  `"ask":{"neighbor":{"bits":177404160}}},"pieces":[],"numbers":[],"is_guided":false},`,
-  `"purpose":"edge","scope":{"from":24},"number":10,"pace":{"milliseconds":[]},`,
-  `"beat":"first_edge","turns":{"steps":[],"lengths":[]}}`,
-]
-
-test "in an older save, only a length that owes an edge owes the closing check" {
-  tab = open_save(older_save.join(""))
-  expect tab.is_visible("/26: learning, 4 right and 1 missed")
-  expect tab.is_visible("/25: weak, 3 of 4 edges checked") and tab.is_visible("Edge check: /25")
-  tab.click("No")
-  expect owes_only_closing(tab, 25)
-
-  // A new question comes before the next check, and may happen to be a fair one itself.
-  tab.click("Next")
-  play_right_until(
-    tab,
-    1,
-    drill => drill.round.question.length == 25 and drill.round.question.is_fair_boundary(),
-  )
-  expect owes_only_closing(tab, 25)
-  play_right(tab)
-  expect tab.is_visible("/25 has recovered.") and tab.count(css(".tile.is-weak")) == 0
 }

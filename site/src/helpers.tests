@@ -1,7 +1,9 @@
 // Ways to open and work the page, for any page test.
 import json
 import test_tabs { BrowserTab, css, open_blank_tab }
+import ./rules/block { Edge }
 import ./rules/drill { Drill }
+import ./rules/examples { about, after_settling, two_masks, with_masks }
 import ./rules/learner { Learner }
 import ./rules/plan { Purpose }
 import ./rules/question { Question }
@@ -22,6 +24,18 @@ pub fn open_save(text: Str) -> BrowserTab {
   tab
 }
 
+// /27 owes only its closing check, and "Upper edge" is on trial there.
+pub fn open_closing_check() -> BrowserTab {
+  open_with(after_settling(Edge.all, miss: "10.20.4.96"), about("10.20.4.77/27", :last), :check)
+}
+
+// The verdict on a missed pair in mask form, where only the first sees the other.
+pub fn after_choosing_both() -> BrowserTab {
+  tab = open_at(with_masks(two_masks("10.20.4.77/24", "10.20.4.98/27")))
+  tab.click(css(".choice", showing: "Both"))
+  tab
+}
+
 pub fn saved(tab: BrowserTab) -> Drill {
   text = tab.stored(:local, "subnets") else return Drill()
   json.try_decode<Drill>(text) else panic("the saved drill can't be read")
@@ -33,6 +47,30 @@ pub fn save_elsewhere(tab: BrowserTab, drill: Drill, is_heard: Bool = true) {
 }
 
 pub fn tile(length: Int) -> Text { css(".tile", text: "{length}") }
+
+pub fn owes_only_closing(tab: BrowserTab, length: Int) -> Bool {
+  tab.is_visible("/{length}: weak, only the closing check is left")
+    and not tab.screen().contains("recovered")
+}
+
+pub fn switch_position(tab: BrowserTab) -> List<Text> {
+  tab.texts(css(`.forms [aria-pressed="true"]`))
+}
+
+// The range or the tile that is chosen.
+pub fn chosen_scope(tab: BrowserTab) -> List<Text> {
+  tab.texts(css(`[aria-label="Range"] [aria-pressed="true"], .tile[aria-pressed="true"]`))
+}
+
+pub fn explore_fields(tab: BrowserTab) -> List<Text> {
+  ["Device", "First mask", "Other address", "Second mask"].map(label => tab.value(label))
+}
+
+// Opens the question in Explore, and comes back.
+pub fn look(tab: BrowserTab) {
+  tab.click("Open in Explore")
+  tab.click("Drill")
+}
 
 // Opens the only miss that Progress lists.
 pub fn reopen_miss(tab: BrowserTab) {

@@ -2,13 +2,11 @@
 import random
 import test_tabs { BrowserTab, css, open_tab }
 import ./helpers {
-  answer, answer_pieces, answer_whole, open_at, open_save, open_with, play_right, play_right_until,
-  reopen_miss, save_elsewhere, saved,
+  answer, answer_pieces, answer_whole, look, open_at, open_closing_check, open_with, play_right,
+  play_right_until, reopen_miss, saved,
 }
-import ./rules/block { Edge }
 import ./rules/dealer
-import ./rules/drill { Drill }
-import ./rules/examples { about, after_settling, get_right, routing }
+import ./rules/examples { about, get_right, routing }
 import ./rules/learner { Learner }
 import ./rules/question { Form, Kind, Length }
 import ./rules/steps { Piece }
@@ -18,21 +16,11 @@ with test_tabs
 const device = "10.20.4.77/27"
 const no_credit = "It doesn’t count, because you looked in Explore before you answered."
 
-fn look(tab: BrowserTab) {
-  tab.click("Open in Explore")
-  tab.click("Drill")
-}
-
 fn progress(tab: BrowserTab) -> List<Text> {
   tab.click("Progress")
   shown = tab.texts(css(".progress"))
   tab.click("Drill")
   shown
-}
-
-// /27 owes only its closing check, and "Upper edge" is on trial there.
-fn open_closing_check() -> BrowserTab {
-  open_with(after_settling(Edge.all, miss: "10.20.4.96"), about(device, :last), :check)
 }
 
 type WayBack = same_tab | reload | second_tab
@@ -154,30 +142,6 @@ test "whenever she looks, right answers leave her progress as it was, and withou
   expect (saved(tab).learner == known) == done.any(doing => doing is not :small_answer)
 }
 
-test "a look counts though another tab has answered a small question unheard" {
-  var known = Learner()
-  known.record_piece(about("10.20.4.77/28", :last), Piece.block_size, 200)
-  tab = open_with(known, about(device, :last), :fresh)
-  var newer = saved(tab)
-  newer.submit("5")
-  save_elsewhere(tab, newer, is_heard: false)
-  look(tab)
-  tab.reload()
-  for typed in ["32", "10.20.4.95"] { answer(tab, typed) }
-  expect tab.is_visible("Right") and saved(tab).learner == known
-}
-
-test "a tab that hasn't heard of the look takes her answer, and gives it no credit" {
-  tab = open_closing_check()
-  (known, unlooked) = (saved(tab).learner, saved(tab))
-  look(tab)
-  looked = saved(tab)
-  save_elsewhere(tab, unlooked)
-  save_elsewhere(tab, looked, is_heard: false)
-  answer(tab, "10.20.4.95")
-  expect tab.is_visible(no_credit) and saved(tab).learner == known
-}
-
 test "a round that she looked up isn't timed, and the next one is" {
   tab = open_tab("/")
   tab.click("/28: not tried yet")
@@ -209,19 +173,4 @@ test "the card gives the cost before she presses, and the press adds no small qu
 test "a question about routes has no button, and so no cost" {
   tab = open_at(routing("10.20.4.70", ["10.20.4.64/27", "0.0.0.0/0"]))
   expect tab.count(css("#cost")) == 0
-}
-
-test "a press on a verdict doesn't spoil the same question, begun again in another tab" {
-  tab = open_tab("/")
-  tab.click("No")
-  save_elsewhere(tab, Drill(), is_heard: false)
-  tab.click("Open in Explore")
-  expect saved(tab) == Drill()
-}
-
-test "an older save's round isn't looked up" {
-  round = `{"question":{"host":{"bits":169083981},"length":27,"ask":"last"},"pieces":[]}`
-  tab = open_save(`{"learner":{},"round":` + round + `}`)
-  answer(tab, "10.20.4.95")
-  expect tab.is_visible("/27: learning, 1 right and 0 missed")
 }

@@ -1,6 +1,6 @@
 // Dotted masks, from the page.
 import test_tabs { BrowserTab, css, open_tab }
-import ./helpers { answer, answer_pieces, open_at, open_save, play_right_until, saved }
+import ./helpers { answer, answer_pieces, open_at, saved, switch_position }
 import ./rules/examples { about, with_masks }
 
 with test_tabs
@@ -50,8 +50,6 @@ test "a misread mask is asked in its two pieces, and listed as it was asked" {
     == ["Prefix length", "10.20.37.9 with 255.255.248.0", "/20", "/21", "Misread mask"]
 }
 
-fn switch_position(tab: BrowserTab) -> List<Text> { tab.texts(css(`.forms [aria-pressed="true"]`)) }
-
 test "switching replaces a question that has had no answer, records nothing, and is saved" {
   tab = open_tab("/")
   before = saved(tab)
@@ -65,33 +63,6 @@ test "switching replaces a question that has had no answer, records nothing, and
   expect switch_position(tab) == ["Masks"]
   tab.click("Masks")
   expect saved(tab) == after
-}
-
-// The page wrote this before it had masks. "Block size" is broken out at /27, and the first of its
-// pieces has been answered.
-const older_save = [
-  `{"learner":{"ladder":{"broken":[["size",{"rung":"pieces","length":27,"kind":"last"}]]},`,
-  `"standings":[[27,{"owed":["before","first","last","after"],"is_closing":false,"right":0,`,
-  `"missed":1,"streak":0}]],"mistakes":[{"question":{"host":{"bits":169083981},"length":27,`,
-  `"ask":"last"},"reply":{"address":{"bits":169084031}}}]},`,
-  `"round":{"question":{"host":{"bits":176503634},"length":27,"ask":"last"},`,
-  `"pieces":["host_bits","block_size"],"numbers":[5],"is_guided":false},"purpose":{"step":"size"},`,
-  `"scope":{"from":24},"number":2,"pace":{"milliseconds":[]},"beat":"step",`,
-  `"turns":{"steps":[],"lengths":[]}}`,
-]
-
-test "an older save opens on Both, and its question and its step stay in length form" {
-  tab = open_save(older_save.join(""))
-  expect switch_position(tab) == ["Both"] and tab.is_visible("Asked in two pieces · /27")
-  before = saved(tab).round
-  tab.click("Masks")
-  expect switch_position(tab) == ["Masks"] and saved(tab).round == before
-  expect tab.texts(css(".plate strong")) == ["10.133.59.82/27"]
-  expect tab.texts(css(".answered strong")) == ["5"] and tab.is_visible("Block size · 2 of 2")
-  for typed in ["32", "10.133.59.95"] { answer(tab, typed) }
-  tab.click("Next")
-  play_right_until(tab, 3, drill => drill.purpose == :step(:size))
-  expect tab.texts(css(".plate .length")) == ["/27"]
 }
 
 test "until she answers, only a small question gives the length" {

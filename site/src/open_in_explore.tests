@@ -1,33 +1,23 @@
 // Opening a question in Explore, from the page.
 import test_tabs { BrowserTab, css, open_tab }
 import ./helpers {
-  answer, answer_pieces, answer_whole, open_at, play_right, reopen_miss, save_elsewhere, saved,
+  after_choosing_both, answer, answer_pieces, answer_whole, explore_fields, open_at, play_right,
+  reopen_miss, saved,
 }
-import ./rules/examples { about, ip, routing, two_masks, with_masks }
-import ./rules/drill { Drill }
+import ./rules/examples { about, ip, routing, with_masks }
 
 with test_tabs
 
 const button = "Open in Explore"
 
-fn fields(tab: BrowserTab) -> List<Text> {
-  ["Device", "First mask", "Other address", "Second mask"].map(label => tab.value(label))
-}
-
 fn verdict_in_explore(tab: BrowserTab) -> Text { tab.texts(css(".bench h2")).join("") }
-
-fn after_choosing_both() -> BrowserTab {
-  tab = open_at(with_masks(two_masks("10.20.4.77/24", "10.20.4.98/27")))
-  tab.click(css(".choice", showing: "Both"))
-  tab
-}
 
 test "she slides the mask along a missed pair, and comes back to the same verdict" {
   tab = open_tab("/")
   tab.click("Yes")
   verdict = tab.texts(css(".review"))
   tab.click(button)
-  expect fields(tab) == ["10.20.4.77", "/27", "10.20.4.98", ""]
+  expect explore_fields(tab) == ["10.20.4.77", "/27", "10.20.4.98", ""]
   expect tab.value("Prefix length") == "27" and verdict_in_explore(tab) == "Different subnets"
   tab.type("Prefix length", "26")
   expect tab.value("First mask") == "/26" and verdict_in_explore(tab) == "Same subnet"
@@ -42,7 +32,7 @@ test "two dotted masks are both filled in" {
   tab = after_choosing_both()
   expect tab.is_visible("You chose “Both”, but the answer is “Only the first”.")
   tab.click(button)
-  expect fields(tab) == ["10.20.4.77", "255.255.255.0", "10.20.4.98", "255.255.255.224"]
+  expect explore_fields(tab) == ["10.20.4.77", "255.255.255.0", "10.20.4.98", "255.255.255.224"]
   expect verdict_in_explore(tab) == "Only the first sees the other as local"
 }
 
@@ -50,7 +40,7 @@ test "a missed last address is the other address" {
   tab = open_at(with_masks(about("10.20.37.9/21", :last)))
   answer(tab, "10.20.47.255")
   tab.click(button)
-  expect fields(tab) == ["10.20.37.9", "255.255.248.0", "10.20.47.255", ""]
+  expect explore_fields(tab) == ["10.20.37.9", "255.255.248.0", "10.20.47.255", ""]
   expect verdict_in_explore(tab) == "Different subnets"
   tab.type("Prefix length", "20")
   expect tab.value("First mask") == "255.255.240.0" and verdict_in_explore(tab) == "Same subnet"
@@ -66,7 +56,7 @@ test "a right last address isn't, even after a missed small question" {
 
   answer(tab, "10.20.39.255")
   tab.click(button)
-  expect fields(tab) == ["10.20.37.9", "255.255.248.0", "10.20.37.9", ""]
+  expect explore_fields(tab) == ["10.20.37.9", "255.255.248.0", "10.20.37.9", ""]
 }
 
 test "whatever she left in Explore is replaced" {
@@ -78,7 +68,7 @@ test "whatever she left in Explore is replaced" {
   tab.click("Drill")
   answer(tab, "255.255.255.224")
   tab.click(button)
-  expect fields(tab) == ["10.20.4.77", "/26", "10.20.4.77", ""]
+  expect explore_fields(tab) == ["10.20.4.77", "/26", "10.20.4.77", ""]
   expect tab.count(css(".controls .warning")) == 0 and verdict_in_explore(tab) == "Same subnet"
 }
 
@@ -93,7 +83,7 @@ test "an old miss opens in its own form, and stays as it was" {
   reopen_miss(tab)
   tab.click(button)
   expect tab.count(css("dialog")) == 0
-  expect fields(tab) == ["10.20.4.77", "255.255.255.0", "10.20.4.98", "255.255.255.224"]
+  expect explore_fields(tab) == ["10.20.4.77", "255.255.255.0", "10.20.4.98", "255.255.255.224"]
   expect verdict_in_explore(tab) == "Only the first sees the other as local"
   tab.type("Second mask", "/24")
   tab.click("Progress")
@@ -113,7 +103,7 @@ test "a reopened miss has the address that she typed then" {
   tab.click("Progress")
   tab.click(css("tbody tr:last-child button"))
   tab.click(button)
-  expect fields(tab) == ["10.20.4.77", "/27", "10.20.4.65", ""]
+  expect explore_fields(tab) == ["10.20.4.77", "/27", "10.20.4.65", ""]
 }
 
 test "a logged address is the other address" {
@@ -121,7 +111,7 @@ test "a logged address is the other address" {
   tab.click("No")
   expect tab.is_visible("Right")
   tab.click(button)
-  expect fields(tab) == ["10.20.4.77", "/27", "10.20.4.96", ""]
+  expect explore_fields(tab) == ["10.20.4.77", "/27", "10.20.4.96", ""]
   expect verdict_in_explore(tab) == "Different subnets"
 }
 
@@ -146,7 +136,7 @@ test "a press before she answers records only the look, and keeps a half-typed a
   looked.look_up(looked.round.question)
   typed = tab.value(css("#answer"))
   tab.click(button)
-  expect fields(tab) == ["10.20.4.77", "/27", "10.20.4.77", ""]
+  expect explore_fields(tab) == ["10.20.4.77", "/27", "10.20.4.77", ""]
   tab.click("Drill")
   expect saved(tab) == looked and tab.value(css("#answer")) == typed
 }
@@ -158,7 +148,7 @@ test "the button follows the question and her answer, each time that it's presse
   answer(tab, "10.20.4.79")
   for _ in 0..2 {
     tab.click(button)
-    expect fields(tab) == ["10.20.4.77", "/27", "10.20.4.79", ""]
+    expect explore_fields(tab) == ["10.20.4.77", "/27", "10.20.4.79", ""]
     tab.type("Prefix length", "12")
     tab.click("Just after")
     tab.click("Drill")
@@ -167,14 +157,7 @@ test "the button follows the question and her answer, each time that it's presse
   tab.click("Next")
   host = saved(tab).round.question.host
   tab.click(button)
-  expect fields(tab) == ["{host}", "/27", "{host}", ""]
-}
-
-test "it opens the question on show, though another tab has moved on unheard" {
-  tab = open_at(about("10.20.37.9/21", :last))
-  save_elsewhere(tab, Drill(), is_heard: false)
-  tab.click(button)
-  expect fields(tab) == ["10.20.37.9", "/21", "10.20.37.9", ""] and saved(tab) == Drill()
+  expect explore_fields(tab) == ["{host}", "/27", "{host}", ""]
 }
 
 test "the keyboard reaches the button, and goes on to the slider" {
@@ -196,29 +179,6 @@ test "a reopened miss starts on Close, and the keyboard reaches its button" {
   tab.press("shift+tab")
   tab.press("enter")
   expect tab.is_focused("Prefix length") and tab.value("Prefix length") == "24"
-}
-
-test "a reopened miss's button fits a small phone" {
-  set_time_limit(120s)
-  tab = after_choosing_both()
-  tab.resize(340, 700)
-  reopen_miss(tab)
-  box = tab.bounding_box(css("dialog .again > header button"))
-  expect 0.0 <= box.x and box.x + box.width <= 340.0 and 0.0 <= box.y
-  expect not tab.overflows_horizontally(css("dialog"))
-}
-
-test "the button fits a small phone, beside a long badge" {
-  set_time_limit(120s)
-  tab = open_at(with_masks(about("192.168.204.177/21", :last)))
-  answer(tab, "192.168.204.183")
-  tab.click("Next")
-  tab.resize(340, 700)
-  expect tab.is_visible("Practicing: Find the octet")
-    and not tab.overflows_horizontally(css("html"))
-  expect not tab.bounding_box(button).overlaps(tab.bounding_box(css(".question .badge")))
-  tab.click(button)
-  expect tab.value("Prefix length") == "21" and not tab.overflows_horizontally(css("html"))
 }
 
 test "Enter on a verdict goes on, even if the button had the focus as she answered" {

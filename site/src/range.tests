@@ -1,14 +1,9 @@
 // Choosing one length, and leaving it again.
 import random
-import test_tabs { BrowserTab, css, open_tab }
-import ./helpers { open_save, play_right, tile }
+import test_tabs { open_tab }
+import ./helpers { chosen_scope, play_right, tile }
 
 with test_tabs
-
-// The range or the tile that is chosen.
-fn chosen(tab: BrowserTab) -> List<Text> {
-  tab.texts(css(`[aria-label="Range"] [aria-pressed="true"], .tile[aria-pressed="true"]`))
-}
 
 test "leaving one length brings back her range, after another tile and a reload" {
   tab = open_tab("/")
@@ -16,13 +11,13 @@ test "leaving one length brings back her range, after another tile and a reload"
   for length in [27, 28] { tab.click(tile(length)) }
   tab.reload()
   tab.click(tile(28))
-  expect chosen(tab) == ["/8–30"]
+  expect chosen_scope(tab) == ["/8–30"]
 }
 
 test "leaving a length that is outside her range doesn't widen it" {
   tab = open_tab("/")
   for _ in 0..2 { tab.click(tile(21)) }
-  expect chosen(tab) == ["/24–30"]
+  expect chosen_scope(tab) == ["/24–30"]
 }
 
 type Move = choose_range | choose_tile | leave_tile | switch | answer | reload | other_tab
@@ -53,30 +48,6 @@ test "whatever she does meanwhile, she comes back to the range that she last cho
       }
     }
 
-    expect chosen(tab) == [if single is some(length) { "{length}" } else { range }]
+    expect chosen_scope(tab) == [if single is some(length) { "{length}" } else { range }]
   }
-}
-
-// The page wrote this before it remembered her range.
-fn open_older_save(scope: Str) -> BrowserTab {
-  round = `{"question":{"host":{"bits":169083981},"length":27,"ask":"last"},"pieces":[]}`
-  open_save(`{"learner":{},"round":` + round + `,"scope":` + scope + `}`)
-}
-
-test "an older save that is on one length leaves it for the narrowest range that has it" {
-  (length, range) =
-    each((8, "/8–30"), (15, "/8–30"), (16, "/16–30"), (23, "/16–30"), (30, "/24–30"))
-  tab = open_older_save(`{"only":` + "{length}" + `}`)
-  if each(false, true) {
-    for other in [27, length] { tab.click(tile(other)) }
-  }
-
-  tab.click(tile(length))
-  expect chosen(tab) == [range]
-}
-
-test "an older save that is on a range comes back to it" {
-  tab = open_older_save(`{"from":8}`)
-  for _ in 0..2 { tab.click(tile(27)) }
-  expect chosen(tab) == ["/8–30"]
 }

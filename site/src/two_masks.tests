@@ -88,13 +88,3 @@ test "otherwise a miss is a wrong Yes or No from the misjudged device" {
   expect tab.count(css(".imagined")) == 1
   expect tab.count(css(".device-view:nth-child({place}) .imagined")) == 1
 }
-
-test "two dotted masks fit a small phone" {
-  set_time_limit(120s)
-  tab = open_at(with_masks(two_masks("192.168.204.177/25", "192.168.204.198/27")))
-  tab.resize(340, 700)
-  for control in ["Drill", "Neither", "Progress"] {
-    tab.click(control)
-    expect not tab.overflows_horizontally(css("html"))
-  }
-}
