@@ -4,8 +4,7 @@ import ./helpers {
   answer, answer_pieces, open_with, owes_only_closing, play_right, play_right_until, saved,
 }
 import ./rules/block { Edge }
-import ./rules/examples { about, after_settling, at_edge, get_right, ip, record, with_masks }
-import ./rules/learner { Learner }
+import ./rules/examples { about, after_settling, at_edge, with_masks }
 import ./rules/plan { Purpose }
 import ./rules/steps { Piece }
 
@@ -92,17 +91,4 @@ test "a closing check that is missed in mask form is diagnosed as ever, and prac
   tab.click("Next")
   play_right_until(tab, 3, drill => drill.purpose == :step(:size))
   expect tab.is_visible("Practicing: Block size") and tab.is_visible("Mask 255.255.255.224")
-}
-
-test "a step that slipped in mask form isn't folded in by a length" {
-  (plain, dotted) = (about(device, :last), with_masks(about(device, :last)))
-  var known = Learner()
-  record(edit known, dotted, :address(ip("10.20.4.127")))
-  for _ in 0..2 { get_right(edit known, dotted) }
-  asked = each(plain, dotted)
-  tab = open_with(known, asked, :fresh)
-  expect tab.is_visible("Now try it unaided · 255.255.255.224")
-  answer(tab, "10.20.4.95")
-  expect tab.is_visible("Right")
-  expect tab.is_visible("“Block size” is folded back in.") == (asked == dotted)
 }

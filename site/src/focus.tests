@@ -1,6 +1,6 @@
-// Where Enter and her typing go, after she has clicked about.
+// Where Enter and her typing go, however she has clicked or moved about.
 import test_tabs { BrowserTab, css, open_tab }
-import ./helpers { answer_whole, open_at, saved, tile }
+import ./helpers { after_choosing_both, answer, answer_whole, open_at, reopen_miss, saved, tile }
 import ./rules/examples { about }
 import ./rules/question { Length }
 
@@ -191,4 +191,59 @@ test "a double click that brings a field leaves it the focus, whatever is under 
   }
 
   expect fields >= 2
+}
+
+test "a held Enter doesn't skip the explanation" {
+  tab = open_at(about("10.20.4.77/27", :last))
+  tab.type("Broadcast address", "10.20.4.96")
+  tab.key_down("enter")
+  tab.key_repeat("enter")
+  tab.key_up("enter")
+  expect tab.is_visible("Not quite: off by one") and saved(tab).learner.mistakes.size == 1
+}
+
+test "Enter on a verdict goes on, even if “Open in Explore” had the focus as she answered" {
+  tab = open_tab("/")
+  tab.focus("Open in Explore")
+  tab.press("n")
+  tab.press("enter")
+  expect tab.is_visible("Question 2")
+}
+
+test "Enter on a verdict goes on after she comes back to it" {
+  tab = after_choosing_both()
+  tab.click("Open in Explore")
+  tab.click("Drill")
+  tab.press("enter")
+  expect tab.is_visible("Question 2")
+}
+
+test "coming back by the arrow keys keeps the focus on the tabs, and the verdict waits for Enter" {
+  tab = after_choosing_both()
+  tab.click("Open in Explore")
+  tab.press_in("Explore", "left")
+  expect tab.is_focused("Drill") and tab.is_visible("Question 1") and tab.is_visible("Next")
+  tab.press("enter")
+  expect tab.is_visible("Question 2")
+}
+
+test "the keyboard reaches “Open in Explore”, and goes on to the slider" {
+  tab = open_tab("/")
+  tab.press("y")
+  before = saved(tab)
+  tab.press("shift+tab")
+  expect tab.is_focused("Open in Explore")
+  tab.press(each("enter", "space"))
+  expect tab.is_focused("Prefix length") and saved(tab) == before
+  tab.press("left")
+  expect tab.value("First mask") == "/26"
+}
+
+test "a reopened miss starts on Close, and the keyboard reaches its button" {
+  tab = after_choosing_both()
+  reopen_miss(tab)
+  expect tab.is_focused("Close")
+  tab.press("shift+tab")
+  tab.press("enter")
+  expect tab.is_focused("Prefix length") and tab.value("Prefix length") == "24"
 }

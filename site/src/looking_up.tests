@@ -2,8 +2,8 @@
 import random
 import test_tabs { BrowserTab, css, open_tab }
 import ./helpers {
-  answer, answer_pieces, answer_whole, look, open_at, open_closing_check, open_with, play_right,
-  play_right_until, reopen_miss, saved,
+  answer, answer_pieces, answer_whole, explore_fields, look, open_at, open_closing_check, open_with,
+  play_right, play_right_until, reopen_miss, saved,
 }
 import ./rules/dealer
 import ./rules/examples { about, get_right, routing }
@@ -173,4 +173,21 @@ test "the card gives the cost before she presses, and the press adds no small qu
 test "a question about routes has no button, and so no cost" {
   tab = open_at(routing("10.20.4.70", ["10.20.4.64/27", "0.0.0.0/0"]))
   expect tab.count(css("#cost")) == 0
+}
+
+test "a press before she answers records only the look, and keeps a half-typed answer" {
+  tab = open_at(about("10.20.4.77/27", :last))
+  if each(false, true) {
+    tab.click("Walk me through it")
+    answer(tab, "3")
+  }
+
+  tab.type(css("#answer"), each("4", "10.20.4.79"))
+  var looked = saved(tab)
+  looked.look_up(looked.round.question)
+  typed = tab.value(css("#answer"))
+  tab.click("Open in Explore")
+  expect explore_fields(tab) == ["10.20.4.77", "/27", "10.20.4.77", ""]
+  tab.click("Drill")
+  expect saved(tab) == looked and tab.value(css("#answer")) == typed
 }

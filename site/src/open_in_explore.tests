@@ -1,4 +1,4 @@
-// Opening a question in Explore, from the page.
+// What "Open in Explore" puts in Explore's fields. What it costs is in looking_up.tests.
 import test_tabs { BrowserTab, css, open_tab }
 import ./helpers {
   after_choosing_both, answer, answer_pieces, answer_whole, explore_fields, open_at, play_right,
@@ -124,23 +124,6 @@ test "a question about routes has no button, on its card or when its miss is reo
   expect tab.is_visible("Close") and not tab.is_visible(button)
 }
 
-test "a press before she answers records only the look, and keeps a half-typed answer" {
-  tab = open_at(about("10.20.4.77/27", :last))
-  if each(false, true) {
-    tab.click("Walk me through it")
-    answer(tab, "3")
-  }
-
-  tab.type(css("#answer"), each("4", "10.20.4.79"))
-  var looked = saved(tab)
-  looked.look_up(looked.round.question)
-  typed = tab.value(css("#answer"))
-  tab.click(button)
-  expect explore_fields(tab) == ["10.20.4.77", "/27", "10.20.4.77", ""]
-  tab.click("Drill")
-  expect saved(tab) == looked and tab.value(css("#answer")) == typed
-}
-
 test "the button follows the question and her answer, each time that it's pressed" {
   tab = open_at(about("10.20.4.77/27", :last))
   tab.click(button)
@@ -158,50 +141,4 @@ test "the button follows the question and her answer, each time that it's presse
   host = saved(tab).round.question.host
   tab.click(button)
   expect explore_fields(tab) == ["{host}", "/27", "{host}", ""]
-}
-
-test "the keyboard reaches the button, and goes on to the slider" {
-  tab = open_tab("/")
-  tab.press("y")
-  before = saved(tab)
-  tab.press("shift+tab")
-  expect tab.is_focused(button)
-  tab.press(each("enter", "space"))
-  expect tab.is_focused("Prefix length") and saved(tab) == before
-  tab.press("left")
-  expect tab.value("First mask") == "/26"
-}
-
-test "a reopened miss starts on Close, and the keyboard reaches its button" {
-  tab = after_choosing_both()
-  reopen_miss(tab)
-  expect tab.is_focused("Close")
-  tab.press("shift+tab")
-  tab.press("enter")
-  expect tab.is_focused("Prefix length") and tab.value("Prefix length") == "24"
-}
-
-test "Enter on a verdict goes on, even if the button had the focus as she answered" {
-  tab = open_tab("/")
-  tab.focus(button)
-  tab.press("n")
-  tab.press("enter")
-  expect tab.is_visible("Question 2")
-}
-
-test "Enter on a verdict goes on after she comes back to it" {
-  tab = after_choosing_both()
-  tab.click(button)
-  tab.click("Drill")
-  tab.press("enter")
-  expect tab.is_visible("Question 2")
-}
-
-test "coming back by the arrow keys keeps the focus on the tabs, and the verdict waits for Enter" {
-  tab = after_choosing_both()
-  tab.click(button)
-  tab.press_in("Explore", "left")
-  expect tab.is_focused("Drill") and tab.is_visible("Question 1") and tab.is_visible("Next")
-  tab.press("enter")
-  expect tab.is_visible("Question 2")
 }

@@ -1,7 +1,7 @@
-// Choosing one length, and leaving it again.
+// Choosing a range or one length, and leaving that length again.
 import random
-import test_tabs { open_tab }
-import ./helpers { chosen_scope, play_right, tile }
+import test_tabs { css, open_tab }
+import ./helpers { answer, chosen_scope, play_right, saved, tile }
 
 with test_tabs
 
@@ -50,4 +50,31 @@ test "whatever she does meanwhile, she comes back to the range that she last cho
 
     expect chosen_scope(tab) == [if single is some(length) { "{length}" } else { range }]
   }
+}
+
+test "each range button chooses its own range" {
+  tab = open_tab("/")
+  for shortest in [16, 8, 24] {
+    tab.click("/{shortest}–30")
+    expect saved(tab).scope == :from(shortest)
+    expect tab.count(css(".tile.unasked")) == shortest - 8
+  }
+}
+
+test "changing the range leaves a half-answered round to be finished" {
+  tab = open_tab("/")
+  tab.click("Walk me through it")
+  answer(tab, "3")
+  before = saved(tab).round
+  tab.click("/8–30")
+  expect saved(tab).round == before and saved(tab).scope == :from(8)
+}
+
+test "one length can be drilled until it's solid, and then let go" {
+  tab = open_tab("/")
+  tab.click("/19: not tried yet")
+  for _ in 0..3 { play_right(tab) }
+  expect tab.texts(css(".tile.is-solid")) == ["19"]
+  tab.click("/19: solid, 3 right and 0 missed")
+  expect tab.attribute("/24–30", "aria-pressed") == "true"
 }

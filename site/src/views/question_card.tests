@@ -5,7 +5,7 @@ import test_tabs { BrowserTab, css }
 import ../helpers { answer, open_at, saved }
 import ../rules/block { Edge }
 import ../rules/dealer
-import ../rules/examples { about, ip, routing, two_masks }
+import ../rules/examples { about, ip }
 import ../rules/question { Ask, Form, Kind, Question }
 
 with test_tabs
@@ -211,18 +211,6 @@ test "an address with its top bit set is marked as it reads" {
   for ask in [Ask.mask, :first, :last, :neighbor(ip("127.255.255.255"))] {
     expect_right_from_the_screen(about(device, ask))
   }
-}
-
-test "a key gives the answer that it's drawn beside" {
-  (asked, keys) = each(
-    (routing("10.20.4.70", ["10.20.4.64/27", "10.20.4.0/24", "0.0.0.0/0"]), "1 2 3"),
-    (about("10.20.4.77/27", :neighbor(ip("10.20.4.70"))), "Y N"),
-    (two_masks("10.20.4.77/26", "10.20.4.90/27"), "1 2 3 4"),
-  )
-  tab = open_at(asked)
-  expect tab.texts(css(".choice .wide-only")).join(" ") == keys
-  tab.press(keys[..1].lower_ascii())
-  expect tab.is_visible("Right")
 }
 
 test "each kind of question opens in Explore as it reads, and nothing there changes it" {

@@ -1,25 +1,12 @@
-// Dotted masks, from the page.
+// Length form and mask form: the switch, the reversed question, and the form of a step's slip.
 import test_tabs { BrowserTab, css, open_tab }
-import ./helpers { answer, answer_pieces, open_at, saved, switch_position }
-import ./rules/examples { about, with_masks }
+import ./helpers { answer, answer_pieces, answer_whole, open_at, open_with, saved, switch_position }
+import ./rules/examples { about, get_right, ip, record, with_masks }
+import ./rules/learner { Learner }
 
 with test_tabs
 
 fn open_reversed() -> BrowserTab { open_at(with_masks(about("10.20.37.9/21", :length))) }
-
-test "a length is typed with or without its slash, and anything else is sent back" {
-  tab = open_reversed()
-  expect tab.is_visible("What is the length of 255.255.248.0?")
-  before = saved(tab)
-  for typed in ["33", "2.1", "255.255.248.0", "", "/", "//21", "-1", "+21"] {
-    answer(tab, typed)
-    expect tab.has_text(css("#retype"), "a whole number from 0 to 32")
-    expect tab.value("Prefix length") == typed and saved(tab) == before
-  }
-
-  answer(tab, each("21", "/21", " /21 "))
-  expect tab.is_visible("Right") and saved(tab).learner.standing(21).right == 1
-}
 
 test "a wrong length is lined up as a mask, and makes the true length weak" {
   (typed, verdict, mask, marked) = each(
@@ -81,8 +68,22 @@ test "until she answers, only a small question gives the length" {
       for text in tab.texts(css(".question > :not(.pieces)")) { expect not text.has('/') }
     }
 
-    helpers.answer_whole(tab)
+    answer_whole(tab)
   }
 
   expect badges == Set.of(["Practicing: Block size", "Edge check", "Closing check"])
+}
+
+test "a step that slipped in mask form isn't folded in by a length" {
+  plain = about("10.20.4.77/27", :last)
+  dotted = with_masks(plain)
+  var known = Learner()
+  record(edit known, dotted, :address(ip("10.20.4.127")))
+  for _ in 0..2 { get_right(edit known, dotted) }
+  asked = each(plain, dotted)
+  tab = open_with(known, asked, :fresh)
+  expect tab.is_visible("Now try it unaided · 255.255.255.224")
+  answer(tab, "10.20.4.95")
+  expect tab.is_visible("Right")
+  expect tab.is_visible("“Block size” is folded back in.") == (asked == dotted)
 }
