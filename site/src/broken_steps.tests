@@ -1,7 +1,8 @@
 // Breaking a step out into small questions, the walk-through, and folding a step back in.
 import test_tabs { css }
-import ./helpers { answer, open_at, play_right, saved }
-import ./rules/examples { about, routing }
+import ./helpers { answer, open_at, open_with, play_right, saved }
+import ./rules/examples { about, record, routing, with_masks }
+import ./rules/learner { Learner }
 
 with test_tabs
 
@@ -86,4 +87,19 @@ test "a walk-through asks every step, and breaks out only the one that is missed
   answer(tab, "10.20.39.255")
   expect saved(tab).learner.ladder.broken.keys() == [:end]
   expect tab.has_text(css(".coming-up"), "get one with no slip or walk-through")
+}
+
+test "a walk-through that adds no small question still spoils the round" {
+  asked = with_masks(about("10.20.37.9/21", :length))
+  var known = Learner()
+  record(edit known, asked, :length(20))
+  tab = open_with(known, asked, :step(:read))
+  expect tab.is_visible("What is the length of 255.255.248.0?")
+  for typed in ["16", "5"] { answer(tab, typed) }
+  tab.click("Walk me through it")
+  expect tab.count(css(".pieces > li")) == 2 and tab.count(css(".pieces > .answered")) == 2
+  answer(tab, "21")
+  expect tab.is_visible("Right") and saved(tab).learner == known
+  expect tab.texts(css(".broken .name, .broken small"))
+    == ["Read the mask", "Asked in two pieces · 255.255.248.0"]
 }

@@ -3,7 +3,7 @@ import random
 import test_tabs { BrowserTab, css, open_tab }
 import ./helpers {
   answer, answer_pieces, answer_whole, explore_fields, look, open_at, open_closing_check, open_with,
-  play_right, play_right_until, reopen_miss, saved,
+  play_right, play_right_until, reopen_miss, saved, switch_position,
 }
 import ./rules/dealer
 import ./rules/examples { about, get_right, routing }
@@ -101,6 +101,16 @@ test "the question that replaces one that she looked up counts" {
   answer_whole(tab)
   tab.click("Progress")
   expect tab.texts(css(".figure"))[..2] == ["1", "0"]
+}
+
+test "once she has given a small answer, the switch leaves the question and her look" {
+  tab = open_at(about(device, :last))
+  look(tab)
+  tab.click("Walk me through it")
+  answer(tab, "3")
+  tab.click("Masks")
+  expect switch_position(tab) == ["Masks"] and tab.texts(css(".plate strong")) == [device]
+  expect tab.texts(css("#cost")) == ["You looked, so a right answer won’t count."]
 }
 
 type Doing = small_answer | walk_through | look(WayBack)

@@ -1,7 +1,7 @@
 // Choosing a range or one length, and leaving that length again.
 import random
 import test_tabs { css, open_tab }
-import ./helpers { answer, chosen_scope, play_right, saved, tile }
+import ./helpers { answer, chosen_scope, play_right, saved, switch_position, tile }
 
 with test_tabs
 
@@ -18,6 +18,21 @@ test "leaving a length that is outside her range doesn't widen it" {
   tab = open_tab("/")
   for _ in 0..2 { tab.click(tile(21)) }
   expect chosen_scope(tab) == ["/24–30"]
+}
+
+test "starting over forgets her range, her length and the switch" {
+  tab = open_tab("/")
+  for control in ["/8–30", "Masks", tile(27), "Progress", "Start over", "Erase", "Drill"] {
+    tab.click(control)
+  }
+
+  expect chosen_scope(tab) == ["/24–30"] and switch_position(tab) == ["Both"]
+  expect tab.is_visible("Question 1")
+  expect tab.texts(css(".plate strong")) == ["10.20.4.77/27", "10.20.4.98/27"]
+  for chosen in ["21", "/24–30"] {
+    tab.click(tile(21))
+    expect chosen_scope(tab) == [chosen]
+  }
 }
 
 type Move = choose_range | choose_tile | leave_tile | switch | answer | reload | other_tab

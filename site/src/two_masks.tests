@@ -1,7 +1,8 @@
 // Two devices with different masks, from the page.
 import test_tabs { BrowserTab, css }
-import ./helpers { open_at, reopen_miss }
-import ./rules/examples { about, ip, two_masks, with_masks }
+import ./helpers { answer, open_at, open_with, reopen_miss }
+import ./rules/examples { about, ip, record, two_masks, with_masks }
+import ./rules/learner { Learner }
 
 with test_tabs
 
@@ -87,4 +88,26 @@ test "otherwise a miss is a wrong Yes or No from the misjudged device" {
     and tab.texts(css(".broken .name")) == ["Block size"]
   expect tab.count(css(".imagined")) == 1
   expect tab.count(css(".device-view:nth-child({place}) .imagined")) == 1
+}
+
+test "missed small questions about each side are worked, and count at the first length" {
+  asked = two_masks("10.20.4.77/24", "10.20.4.98/27")
+  var known = Learner()
+  record(edit known, asked, :sides(:neither))
+  tab = open_with(known, asked, :step(:sides))
+  expect tab.texts(css(".broken .name, .broken small"))
+    == ["Each side", "Asked in two pieces · /24"]
+  for typed in ["24", "2"] { answer(tab, typed) }
+  expect tab.texts(css(".missed .line .mono")) == ["24", "26", "2", "1"]
+  expect tab.texts(css(".working")) == [
+    "Count 8 for each octet that matches, and go on to the first bit that differs: 3 × 8 + 2 = 26.",
+    "A device sees the other as local if its own length is at most the 26 bits that they share.",
+  ]
+  tab.click(css(".choice", showing: "Only the first"))
+  expect tab.is_visible("Right")
+  expect tab.texts(css(".tile.is-weak")) == ["24"] and tab.is_visible("/27: not tried yet")
+
+  // She began with none right, and one miss, which was listed.
+  tab.click("Progress")
+  expect tab.texts(css(".figure"))[..2] == ["0", "3"] and tab.count(css("tbody tr")) == 1
 }

@@ -113,6 +113,16 @@ test "any other mask is refused with its reason, and shows no verdict" {
   }
 }
 
+test "a pasted mask that has a length too is refused, and the slider stays" {
+  tab = explore()
+  tab.press_in("First mask", "ctrl+a")
+  tab.paste("First mask", "255.255.255.0/24")
+  expect tab.value("First mask") == "255.255.255.0/24"
+  expect tab.texts(css(".controls .warning")) == ["Give a dotted mask or a length, and not both."]
+  expect tab.value("Prefix length") == "20"
+  expect tab.texts(css(".bench > *")) == ["The bits will show once both masks can be read."]
+}
+
 test "the drill's keys do nothing here" {
   tab = explore()
   tab.press("y")

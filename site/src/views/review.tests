@@ -1,3 +1,4 @@
+// The verdict on a whole answer: its words, its bits and its number line.
 import test_tabs { BrowserTab, css }
 import ../helpers { answer, open_at }
 import ../rules/examples { about, ip, routing }
@@ -84,6 +85,27 @@ test "the verdict names the slip, with its numbers" {
   expect tab.is_visible("Not quite: {name}") and tab.has_text(css("#verdict"), detail)
 }
 
+test "an edge of the block next door is a wrong block" {
+  tab = open_at(about("10.20.4.77/27", :first))
+  answer(tab, "10.20.4.96")
+  expect tab.texts(css("#verdict > *")) == [
+    "Not quite: wrong block",
+    "That’s an edge of a /27 block, but not of the one that holds the device.",
+  ]
+  expect tab.count(css(".bit.marked")) == 1 and tab.is_visible("1 wrong bit")
+  expect tab.texts(css(".broken .name")) == ["Lower edge"]
+  expect tab.texts(css(".tile.is-weak")) == ["27"]
+}
+
+test "at /24 the block next door is a miscopy, and only edge checks are promised" {
+  tab = open_at(about("10.20.4.77/24", :first))
+  answer(tab, "10.20.5.0")
+  expect tab.is_visible("Not quite: miscopied octet") and tab.count(css(".broken")) == 0
+  expect tab.texts(css(".tile.is-weak")) == ["24"]
+  expect tab.texts(css(".question > :last-child"))
+    == ["Coming up: addresses just inside and just outside /24 blocks."]
+}
+
 test "a missed small question is worked, and compared in binary too" {
   tab = open_at(about("10.20.4.77/27", :mask))
   tab.click("Walk me through it")
@@ -111,6 +133,13 @@ test "an answer that is off the number line points the way" {
   tab = open_at(about("10.20.4.77/27", :last))
   answer(tab, "255.255.255.255")
   expect tab.texts(css(".pin")) == ["Device .77", "Yours 255.255.255.255 →"]
+}
+
+test "an answer that is before the number line points back" {
+  tab = open_at(about("10.20.4.77/27", :first))
+  answer(tab, "10.2.4.64")
+  expect tab.texts(css(".review .legend span")).last() == "3 wrong bits"
+  expect tab.texts(css(".pin")) == ["Device .77", "← Yours 10.2.4.64"]
 }
 
 test "a mask is explained, and has no number line" {
