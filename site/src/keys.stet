@@ -1,26 +1,28 @@
 // The keys that answer a question whose answer is chosen and not typed.
 import widgets/shortcuts { Command }
-import ./rules/question { Reply, Sides }
-import ./rules/round { Round }
+import ./rules/question { Question, Reply }
+import ./session
 import ./words/explaining
 
-pub fn commands(round: Round) -> List<Command<Reply>> {
-  if round.is_finished() or round.open_piece() is not none { return [] }
-  match round.question.ask {
-    :neighbor(_) => [
-      Command { id: Reply.inside(true), label: "Yes", keys: "y" },
-      Command { id: Reply.inside(false), label: "No", keys: "n" },
-    ]
-    :two_masks(_, _) => Sides.all.map(sides => Command {
-      id: Reply.sides(sides),
-      label: explaining.reply_text(:sides(sides)),
-      keys: "{Int(sides) + 1}",
-    })
-    :route(_, table) => List.filled_by(table.size, index => Command {
-      id: Reply.route(table[index]),
-      label: "{table[index]}",
-      keys: "{index + 1}",
-    })
-    else => []
-  }
+var listener = shortcuts.Listener()
+
+pub fn commands(asked: Question) -> List<Command<Reply>> {
+  choices = asked.choices()
+  List.filled_by(choices.size, index => Command {
+    id: choices[index],
+    label: explaining.reply_text(choices[index]),
+    keys: match choices[index] {
+      :inside(true) => "y"
+      :inside(false) => "n"
+      else => "{index + 1}"
+    },
+  })
+}
+
+// Gives the answer that this key stands for, if the choices are on show.
+pub fn press(key: KeyEvent) {
+  round = session.current.round
+  is_choosing = not round.is_finished() and not round.awaits_typing()
+  reply = @listener.press(key, if is_choosing { commands(round.question) } else { [] }) else return
+  session.choose(reply)
 }

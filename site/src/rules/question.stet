@@ -68,6 +68,18 @@ pub fn Question.kind(self) -> Kind {
   }
 }
 
+// The replies that she picks from, in the order in which they're shown.
+pub fn Question.choices(self) -> List<Reply> {
+  match @ask {
+    :mask | :length | :first | :last => []
+    :neighbor(_) => [:inside(true), :inside(false)]
+    :two_masks(_, _) => Sides.all.map(sides => Reply.sides(sides))
+    :route(_, table) => table.map(route => Reply.route(route))
+  }
+}
+
+pub fn Question.is_typed(self) -> Bool { @choices().is_empty() }
+
 pub fn Question.answer(self) -> Reply {
   // A mask has a one for each network bit, and then zeros.
   claim if @ask is :mask {

@@ -51,6 +51,11 @@ pub fn Round.is_finished(self) -> Bool { @reply is not none }
 
 pub fn Round.is_untouched(self) -> Bool { @numbers.is_empty() and @reply is none }
 
+// Whether the next answer is one to type, as every small question's is.
+pub fn Round.awaits_typing(self) -> Bool {
+  not @is_finished() and (@open_piece() is not none or @question.is_typed())
+}
+
 // Whether every answer was right, without a walk-through or a look in Explore.
 pub fn Round.is_clean(self) -> Bool {
   spec has_right_numbers = every index, piece in @pieces {

@@ -1,4 +1,5 @@
 import ./examples { about, ip }
+import ./question { Ask }
 
 test "the small questions come first, and nothing is answered twice" {
   var round = Round(about("10.20.4.77/27", :last), [:block_size])
@@ -35,4 +36,12 @@ test "one wrong small answer spoils a round, wherever it comes" {
   expect not round.is_clean()
   expect round.accept(:whole(:address(ip("10.20.4.95"))))
   expect round.is_clean() == is_clean
+}
+
+test "typing is awaited for a small question or a typed whole one, and never after the answer" {
+  (ask, is_typed) = each((Ask.mask, true), (Ask.last, true), (Ask.neighbor(ip("10.20.4.1")), false))
+  var round = Round(about("10.20.4.77/27", ask), [:block_size])
+  expect round.awaits_typing() and round.accept(:number(32))
+  expect round.awaits_typing() == is_typed
+  expect round.accept(:whole(round.question.answer())) and not round.awaits_typing()
 }

@@ -1,8 +1,8 @@
 // The controls with which a question is answered.
 import widgets/shortcuts { Command }
+import ../focus
 import ../keys
-import ../rules/question { Reply }
-import ../rules/round { Round }
+import ../rules/question { Question, Reply }
 import ../rules/routes
 import ../session
 import ../words/asking
@@ -11,20 +11,16 @@ const wards: List<Text> = [
   "Radiology", "Intensive care", "Pharmacy", "Pathology", "Maternity", "Emergency", "Surgery",
 ]
 
-pub view WholeAnswer(round: Round) {
-  commands = keys.commands(round)
-
-  if commands.is_empty() {
-    <Field
-      label={asking.kind_name(round.question.kind())}
-      is_address={round.question.ask is not :length}
-    />
+pub view WholeAnswer(asked: Question) {
+  if asked.is_typed() {
+    <Field label={asking.kind_name(asked.kind())} is_address={asked.ask is not :length}/>
   } else {
-    <Choices commands={commands} first_ward={round.question.length}/>
+    <Choices commands={keys.commands(asked)} first_ward={asked.length}/>
   }
 }
 
 pub view Field(label: Str, is_address: Bool) {
+  // A new question clears this, by the card's key in drill_screen.stet.
   var typed = ""
   var problem: Text? = none
 
@@ -78,11 +74,10 @@ view Choices(commands: [Command<Reply>], first_ward: Int) {
     autofocus
   >
     for index, command in commands key index {
-      // The second half of a double click on Next may land here, and isn't an answer.
       <button
         class="choice"
         aria-label={command.label}
-        on.click={if event.click_count < 2 { session.choose(command.id) }}
+        on.click={if not focus.is_repeat(event) { session.choose(command.id) }}
       >
         <span class="wide-only"><shortcuts.KeyCaps keys={command.keys}/></span>
         if command.id is :route(route) {

@@ -1,5 +1,6 @@
 // A bench on which to try any two addresses. Nothing that is done here is recorded.
 import icons { Icon }
+import ../focus
 import ../rules/address { Address }
 import ../rules/bench { Setup }
 import ../rules/block { Edge }
@@ -78,14 +79,13 @@ pub fn open_with(setup: Setup) {
   Window.focus("slider")
 }
 
-// The second half of a double click on another control may land here, and isn't a press.
 pub view OpenInExplore(asked: Question, reply: Reply) {
   // Once she has answered, a press costs nothing.
   claim never uses Storage.set
 
   setup = bench.setup_for(asked, reply) else return
 
-  <button class="small" on.click={if event.click_count < 2 { open_with(setup) }}>
+  <button class="small" on.click={if not focus.is_repeat(event) { open_with(setup) }}>
     <Icon name={icons.sliders_horizontal}/>
     "Open in Explore"
   </button>

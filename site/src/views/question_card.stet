@@ -1,4 +1,5 @@
 import icons { Icon }
+import ../focus
 import ../rules/bench
 import ../rules/drill { Drill }
 import ../rules/round { Round }
@@ -15,7 +16,8 @@ import ./review { Review }
 pub view QuestionCard(drill: Drill) {
   live round = drill.round
 
-  // Each scroll goes only as far as it must. The wording comes last, so it wins if both can't fit.
+  // This starts again for each question, by the card's key in drill_screen.stet. Each scroll goes
+  // only as far as it must. The wording comes last, so it wins if both can't fit.
   task bring_into_view {
     run while @round.is_untouched()
 
@@ -57,10 +59,13 @@ pub view QuestionCard(drill: Drill) {
             <span class="eyebrow">"Now the whole question"</span>{asking.title(@round.question)}
           </p>
         }
-        <WholeAnswer round={@round}/>
+        <WholeAnswer asked={@round.question}/>
       }
       if not @round.is_guided {
-        <button class="ghost guide" on.click={if event.click_count < 2 { session.walk_through() }}>
+        <button
+          class="ghost guide"
+          on.click={if not focus.is_repeat(event) { session.walk_through() }}
+        >
           <Icon name={icons.footprints}/>
           "Walk me through it"
         </button>
@@ -77,7 +82,7 @@ view LookUp(round: Round) {
     class="small"
     aria-describedby="cost"
     on.click={
-      if event.click_count >= 2 { return }
+      if focus.is_repeat(event) { return }
       session.look_up()
       explore_screen.open_with(setup)
     }
@@ -94,14 +99,13 @@ view LookUp(round: Round) {
   </p>
 }
 
-// A double click that gave the answer mustn't also dismiss its explanation.
 view NextButton() {
   <button
     id="next"
     class="primary next"
     autofocus
     aria-describedby="verdict"
-    on.click={if event.click_count < 2 { session.next() }}
+    on.click={if not focus.is_repeat(event) { session.next() }}
   >
     "Next"
     <Icon name={icons.corner_down_left}/>
