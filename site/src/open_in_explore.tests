@@ -10,7 +10,7 @@ with test_tabs
 
 const button = "Open in Explore"
 
-fn verdict_in_explore(tab: BrowserTab) -> Text { tab.texts(css(".bench h2")).join("") }
+fn verdict_in_explore(tab: BrowserTab) -> Text { tab.texts(css(".result h2")).join("") }
 
 test "she slides the mask along a missed pair, and comes back to the same verdict" {
   tab = open_tab("/")

@@ -1,9 +1,9 @@
-// Reads a mask that is typed on the Explore bench, dotted or as a length.
+// Reads a mask that is typed in Explore, dotted or as a length.
 import ./address { Malformed }
 import ./block
 import ./question { Form, Length }
 
-// Why some text isn't a mask that the bench takes.
+// Why some text isn't a mask that Explore takes.
 pub type Refusal = not_a_mask | malformed(Malformed) | has_gap | out_of_range
 
 pub fn parse(text: Str) -> Length fails Refusal {

@@ -11,10 +11,10 @@ fn explore() -> BrowserTab {
 }
 
 fn rows(tab: BrowserTab) -> List<Text> {
-  tab.texts(css(".bench .decimal")).chunks(4).map(octets => octets.join("."))
+  tab.texts(css(".result .decimal")).chunks(4).map(octets => octets.join("."))
 }
 
-test "the bench follows the slider" {
+test "the result follows the slider" {
   tab = explore()
   expect tab.is_visible("Different subnets")
   expect rows(tab)
@@ -47,7 +47,7 @@ test "the other address jumps to each edge" {
 test "the ends of the address space have nothing beyond them" {
   tab = explore()
   tab.type("Device", "255.255.255.255")
-  expect tab.is_disabled("Just after") and tab.count(css(".bench .block")) == 2
+  expect tab.is_disabled("Just after") and tab.count(css(".result .block")) == 2
   tab.type("Device", "0.0.0.0")
   expect tab.is_disabled("Just before")
 }
@@ -65,7 +65,7 @@ test "different masks show both views, and a blank second mask follows the first
   tab.type("Other address", "10.20.4.98")
   tab.type("Second mask", each("/27", "27", " 255.255.255.224 "))
   expect tab.is_visible("Only the first sees the other as local")
-  expect tab.texts(css(".bench h4")) == [
+  expect tab.texts(css(".result h4")) == [
     "The first would send directly: 10.20.4.98 is inside 10.20.4.0/24.",
     "The second would send to its gateway: 10.20.4.77 is outside 10.20.4.96/27.",
   ]
@@ -82,7 +82,7 @@ test "different masks show both views, and a blank second mask follows the first
   tab.type("First mask", "/24")
   expect tab.is_visible("Both see the other as local")
   tab.type("Second mask", "")
-  expect tab.is_visible("Same subnet") and tab.count(css(".bench h4")) == 0
+  expect tab.is_visible("Same subnet") and tab.count(css(".result h4")) == 0
 }
 
 test "the first mask and the slider follow each other" {
@@ -120,7 +120,7 @@ test "a pasted mask that has a length too is refused, and the slider stays" {
   expect tab.value("First mask") == "255.255.255.0/24"
   expect tab.texts(css(".controls .warning")) == ["Give a dotted mask or a length, and not both."]
   expect tab.value("Prefix length") == "20"
-  expect tab.texts(css(".bench > *")) == ["The bits will show once both masks can be read."]
+  expect tab.texts(css(".result > *")) == ["The bits will show once both masks can be read."]
 }
 
 test "the drill's keys do nothing here" {

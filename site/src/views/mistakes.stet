@@ -8,7 +8,7 @@ import ../rules/question { Question }
 import ../words/asking
 import ../words/explaining
 import ./devices { Scene }
-import ./explore_screen { OpenInExplore }
+import ./open_in_explore { OpenForFree }
 import ./review { Review }
 
 data Row { position: Int, asked: Text, about: Text, yours: Text, answer: Text, slip: Text }
@@ -67,7 +67,7 @@ pub view Mistakes(mistakes: [Mistake]) {
         <header>
           <h2>{asking.title(mistake.question)}</h2>
           // Leaving Progress closes the miss.
-          <OpenInExplore asked={mistake.question} reply={mistake.reply}/>
+          <OpenForFree asked={mistake.question} reply={mistake.reply}/>
         </header>
         <Scene asked={mistake.question}/>
         <Review asked={mistake.question} reply={mistake.reply}>

@@ -18,7 +18,6 @@
 }
 
 .question > header .eyebrow { margin-right: auto }
-#cost { flex-basis: 100%; font-size: 0.8rem; text-align: end }
 
 h2 { margin-top: -0.7rem; font-size: clamp(1.25rem, 3.6cqw, 1.7rem); letter-spacing: -0.02em }
 .local { margin-top: -0.9rem }

@@ -1,15 +1,13 @@
 import icons { Icon }
 import ../focus
-import ../rules/bench
 import ../rules/drill { Drill }
-import ../rules/round { Round }
 import ../screens
 import ../session
 import ../words/asking
 import ../words/news
 import ./answers { WholeAnswer }
 import ./devices { Scene }
-import ./explore_screen { OpenInExplore }
+import ./open_in_explore { OpenAtACost, OpenForFree }
 import ./pieces { Pieces }
 import ./review { Review }
 
@@ -36,9 +34,9 @@ pub view QuestionCard(drill: Drill) {
         :check => <span class="badge warning">{asking.check_name(@round.question)}</span>
       }
       if @round.reply is some(reply) {
-        <OpenInExplore asked={@round.question} reply={reply}/>
+        <OpenForFree asked={@round.question} reply={reply}/>
       } else {
-        <LookUp round={@round}/>
+        <OpenAtACost round={@round}/>
       }
     </header>
     <h2 id="question">{asking.title(@round.question)}</h2>
@@ -72,31 +70,6 @@ pub view QuestionCard(drill: Drill) {
       }
     }
   </article>
-}
-
-// "Open in Explore" before the whole answer, which Explore may give away.
-view LookUp(round: Round) {
-  setup = bench.setup_for(round.question, none) else return
-
-  <button
-    class="small"
-    aria-describedby="cost"
-    on.click={
-      if focus.is_repeat(event) { return }
-      session.look_up()
-      explore_screen.open_with(setup)
-    }
-  >
-    <Icon name={icons.sliders_horizontal}/>
-    "Open in Explore"
-  </button>
-  <p id="cost" class="hint">
-    if round.is_looked_up {
-      "You looked, so a right answer won’t count."
-    } else {
-      "If you look first, a right answer won’t count."
-    }
-  </p>
 }
 
 view NextButton() {

@@ -4,7 +4,6 @@ import ../rules/block { Block }
 import ../rules/question { Form, Kind, Length, Question }
 import ../rules/round { Retype }
 import ../rules/steps { Piece, Step }
-import ../rules/typed_mask { Refusal }
 
 pub table step_name(step: Step) -> Str {
   :read        => "Read the mask"
@@ -106,18 +105,6 @@ pub fn retype(reason: Retype) -> Text {
     :not_an_address(:octet_count(count)) =>
       "An address has four parts with dots between them, and this has {count}."
     :not_an_address(:bad_octet(index, flaw)) => "The {ordinal(index)} octet {flaw_words(flaw)}."
-  }
-}
-
-pub fn mask_refusal(reason: Refusal) -> Text {
-  match reason {
-    :not_a_mask => "Type a dotted mask, or a length from /8 to /30."
-    :malformed(:has_prefix) => "Give a dotted mask or a length, and not both."
-    :malformed(:octet_count(count)) =>
-      "A mask has four parts with dots between them, and this has {count}."
-    :malformed(problem) => retype(:not_an_address(problem))
-    :has_gap => "This has a gap. A mask is an unbroken run of ones and then zeros."
-    :out_of_range => "This is outside /8 to /30."
   }
 }
 

@@ -1,4 +1,4 @@
-// What "Open in Explore" puts on the bench.
+// What "Open in Explore" puts in Explore's fields.
 import ./address { Address }
 import ./block
 import ./question { Form, Length, Question, Reply }
