@@ -86,7 +86,7 @@ test "a look between small questions keeps the run and the step where they were"
   answer(tab, "5")
   look(tab)
   for typed in ["32", "10.20.4.95"] { answer(tab, typed) }
-  expect saved(tab).learner.standing(27).streak == 2 and tab.is_visible("Asked in two pieces · /28")
+  expect saved(tab).learner.standing(27).run == 2 and tab.is_visible("Asked in two pieces · /28")
   tab.click("/27: learning, 2 right and 0 missed")
   tab.click("Next")
   answer_pieces(tab)

@@ -1,4 +1,5 @@
 // Saving the drill, and opening what earlier versions of the page saved.
+import json
 import test_tabs { BrowserTab, css, open_tab }
 import ./helpers {
   answer, chosen_scope, open_at, open_save, owes_only_closing, play_right, play_right_until, saved,
@@ -123,4 +124,26 @@ test "an older save that is on a range comes back to it" {
   tab = open_before_ranges(`{"from":8}`)
   for _ in 0..2 { tab.click(tile(27)) }
   expect chosen_scope(tab) == ["/8–30"]
+}
+
+// The page wrote this before a stage, a run, the checks' beats and her last range were renamed.
+const before_renaming = [
+  `{"learner":{"ladder":{"broken":[["read",{"rung":"pieces","length":20,"kind":"last",`,
+  `"form":"masks"}]]},"standings":[[27,{"owed":[],"is_closing":false,"right":2,"missed":0,`,
+  `"streak":2}],[20,{"owed":["before","first","last","after"],"is_closing":false,"right":0,`,
+  `"missed":1,"streak":0}]],"mistakes":[]},"round":{"question":{"host":{"bits":178516862},`,
+  `"length":20,"ask":"last","form":"masks"},"pieces":["leading_ones","next_ones"],"numbers":[],`,
+  `"is_guided":false,"is_looked_up":false},"purpose":{"step":"read"},"scope":{"only":20},`,
+  `"forms":"both","number":4,"pace":{"milliseconds":[]},"beat":"step",`,
+  `"turns":{"steps":[],"lengths":[]},"left_range":16}`,
+]
+
+test "what has been renamed in the code is read and written under its old name" {
+  beat = each(`"beat":"step"`, `"beat":"first_edge"`, `"beat":"second_edge"`)
+  text = before_renaming.join("").replace(`"beat":"step"`, beat)
+  tab = open_save(text)
+  expect json.encode(saved(tab)) == text and saved(tab).learner.standing(27).run == 2
+  expect tab.is_visible("Asked in two pieces · 255.255.240.0")
+  tab.click(tile(20))
+  expect chosen_scope(tab) == ["/16–30"]
 }

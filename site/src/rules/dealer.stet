@@ -13,7 +13,7 @@ const widest_gap = 8
 pub fn deal(kind: Kind, length: Length, edit rng: Rng, form: Form = :lengths) -> Question {
   claim never panics
   claim result.kind() == kind and result.length == length and result.form == form
-  claim if kind is :two_masks { is_fair_pair(result) }
+  claim if kind is :two_masks { is_plausible_pair(result) }
 
   host = any_host(length, edit rng)
   ask: Ask = match kind {
@@ -30,16 +30,21 @@ pub fn deal(kind: Kind, length: Length, edit rng: Rng, form: Form = :lengths) ->
 }
 
 // A question in which a step can be tried unaided. At worst, about one in four will do.
-pub fn deal_telling(kind: Kind, length: Length, edit rng: Rng, form: Form = :lengths) -> Question {
+pub fn deal_fair_trial(
+  kind: Kind,
+  length: Length,
+  edit rng: Rng,
+  form: Form = :lengths,
+) -> Question {
   proved require kind is not :neighbor
   claim never panics
   claim result.kind() == kind and result.length == length and result.form == form
-  claim result.is_telling()
-  claim if kind is :two_masks { is_fair_pair(result) }
+  claim result.is_fair_trial()
+  claim if kind is :two_masks { is_plausible_pair(result) }
 
   loop {
     asked = deal(kind, length, edit rng, form: form)
-    if asked.is_telling() { return asked }
+    if asked.is_fair_trial() { return asked }
   }
 }
 
@@ -47,7 +52,7 @@ pub fn deal_closing(length: Length, edit rng: Rng, form: Form = :lengths) -> Que
   claim never panics
   claim result.length == length and result.form == form and result.is_fair_boundary()
 
-  deal_telling(if rng.chance(0.5) { :first } else { :last }, length, edit rng, form: form)
+  deal_fair_trial(if rng.chance(0.5) { :first } else { :last }, length, edit rng, form: form)
 }
 
 // A question about the address that is just inside or just outside a block, at this edge.
@@ -77,7 +82,7 @@ pub fn deal_at_edge(edge: Edge, length: Length, edit rng: Rng, form: Form = :len
 
 // The answer is picked first, so that each is as likely, and then pairs are tried until one has it.
 fn deal_two_masks(length: Length, form: Form, edit rng: Rng) -> Question {
-  claim result.length == length and result.form == form and is_fair_pair(result)
+  claim result.length == length and result.form == form and is_plausible_pair(result)
 
   wanted: Sides = if rng.chance(0.5) {
     if rng.chance(0.5) { :both } else { :neither }
@@ -112,7 +117,7 @@ fn is_end(address: Address, own: Block) -> Bool { address == own.first or addres
 
 // Two devices whose masks are one to eight bits apart, and neither of which is at an end of either
 // block.
-spec fn is_fair_pair(asked: Question) -> Bool {
+spec fn is_plausible_pair(asked: Question) -> Bool {
   :two_masks(other, other_length) = asked.ask else return false
   (first, second) = (Block(asked.host, asked.length), Block(other, other_length))
   ends = [first.first, first.last(), second.first, second.last()]

@@ -68,11 +68,13 @@ test "every edge of every length can be dealt" {
 }
 
 // This is why the search for one ends, and soon.
-test "every length has plenty of telling questions of each kind that a trial uses" {
+test "every length has plenty of fair trials, in each kind of question that has them" {
   var rng = random.new(3)
   kind = each(Kind.mask, :length, :first, :last, :two_masks, :route)
   for length in 8..=30 {
-    expect List.filled_by(200, _ => deal(kind, length, edit rng)).count(asked => asked.is_telling())
+    expect List
+        .filled_by(200, _ => deal(kind, length, edit rng))
+        .count(asked => asked.is_fair_trial())
       >= 20
   }
 }

@@ -30,7 +30,7 @@ pub type Drill {
   turns: Turns = Turns(),
 
   // Where the range that she last left began. An older save may be on one length without this.
-  left_range: Length? = none,
+  last_range_start: Length? = none,
 }
   // Nothing is held against her, or credited to her, without a new answer to the question in hand.
   claim every pub method {
@@ -51,10 +51,11 @@ pub type Drill {
   }
   // Nothing that she does on one length, or in getting there, loses the range that she had.
   claim every pub method {
-    @scope is :from(_) or @last_range() == (old self).last_range()
+    @scope is :from(_) or @range_start() == (old self).range_start()
   }
 
-pub Drill is Json
+// Saves keep the name that this field first had.
+pub Drill is Json { last_range_start as "left_range" }
 
 pub fn Drill.new(first: Question = opening) -> Drill {
   Drill { learner: Learner(), round: Round(first, []) }
@@ -136,7 +137,7 @@ spec fn keeps_true_runs(before: Drill, after: Drill) -> Bool {
     or (played.numbers.get(at) is some(number) and number != played.pieces[at].answer(asked))
 
   every length: Length {
-    (was, now) = (before.learner.standing(length).streak, after.learner.standing(length).streak)
+    (was, now) = (before.learner.standing(length).run, after.learner.standing(length).run)
     if length == asked.length and has_missed {
       now == 0
     } else if length == asked.length and has_ended and played.is_clean() {
@@ -150,7 +151,7 @@ spec fn keeps_true_runs(before: Drill, after: Drill) -> Bool {
 // No step has moved on, and no edge, weakness, run, right answer or time is any the better.
 spec fn has_gained_nothing(before: Drill, after: Drill) -> Bool {
   keeps_its_steps = every step, was in before.learner.ladder.broken {
-    after.learner.ladder.broken.get(step) is some(now) and Int(now.rung) <= Int(was.rung)
+    after.learner.ladder.broken.get(step) is some(now) and Int(now.stage) <= Int(was.stage)
   }
 
   keeps_its_lengths = every length: Length {
@@ -158,7 +159,7 @@ spec fn has_gained_nothing(before: Drill, after: Drill) -> Bool {
     owes_its_edges = every edge in was.owed { now.owed.has(edge) }
     owes_its_edges
       and (now.is_weak() or not was.is_weak())
-      and (now.streak == was.streak or now.streak == 0)
+      and (now.run == was.run or now.run == 0)
       and now.right == was.right
   }
 
@@ -243,23 +244,23 @@ pub fn Drill.set_scope(edit self, scope: Scope, seed: Int) {
   }
 
   if scope == @scope { return }
-  @left_range = @last_range()
+  @last_range_start = @range_start()
   @scope = scope
   if @round.is_untouched() { @deal(seed) }
 }
 
-// The shortest length of the range that she's on, or else of the one that she last had.
-fn Drill.last_range(self) -> Length? {
-  if @scope is :from(shortest) { shortest } else { @left_range }
+// The length at which her range begins, or else the one that she last had.
+fn Drill.range_start(self) -> Length? {
+  if @scope is :from(shortest) { shortest } else { @last_range_start }
 }
 
 // Where no range is remembered, she gets the narrowest that has the length.
 pub fn Drill.leave_length(edit self, seed: Int) {
   claim @scope is :from(_)
-  claim if (old self).last_range() is some(shortest) { @scope == :from(shortest) }
+  claim if (old self).range_start() is some(shortest) { @scope == :from(shortest) }
 
   :only(length) = @scope else return
-  @set_scope(:from(@left_range else (length / 8 * 8)), seed)
+  @set_scope(:from(@last_range_start else plan.narrowest_range_start(length)), seed)
 }
 
 // This treats the question in hand just as a change of scope does.
@@ -278,7 +279,7 @@ pub fn Drill.set_forms(edit self, forms: Forms, seed: Int) {
 
 fn Drill.deal(edit self, seed: Int) {
   claim @is_newly_dealt()
-  claim if @beat is :first_edge | :second_edge and plan.has_weak_length(@learner, @scope) {
+  claim if @beat is :first_check | :second_check and plan.has_weak_length(@learner, @scope) {
     plan.is_owed_check(@learner, @round.question)
   }
 
@@ -319,7 +320,7 @@ spec fn Drill.longest_wait(self) -> Int {
   claim 0 <= result <= 2
 
   match @beat {
-    :first_edge => 2
+    :first_check => 2
     :step if @purpose is not :fresh => 0
     else => 1
   }

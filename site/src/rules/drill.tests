@@ -1,7 +1,7 @@
 import ./block { Block, Edge }
 import ./dealer
 import ./examples { about, enter_pieces, ip, routing, two_masks, with_masks }
-import ./ladder { Rung }
+import ./ladder { Stage }
 import ./question { Form, Kind, Reply, Sides }
 import ./routes
 import ./steps { Piece }
@@ -107,7 +107,7 @@ test "a step doesn't move on when the first of its pieces was wrong" {
   expect drill.round.pieces == [:host_bits, :block_size]
   for typed in ["4", "32"] { drill.submit(typed) }
   drill.enter(:whole(drill.round.question.answer()))
-  expect drill.learner.ladder.broken.get(:size)?.rung == Rung.pieces
+  expect drill.learner.ladder.broken.get(:size)?.stage == Stage.pieces
 }
 
 test "a malformed address changes nothing" {
@@ -178,8 +178,8 @@ test "a step that she keeps missing doesn't take another's practice" {
 fn can_be_practiced(drill: Drill, step: Step) -> Bool {
   broken = drill.learner.ladder.broken
   own = broken.get(step) else return false
-  own.rung is not :trial or broken.all((other, breakout) => {
-    breakout.rung is :trial
+  own.stage is not :trial or broken.all((other, breakout) => {
+    breakout.stage is :trial
       or not other.is_needed_for(own.kind_to_practice(step), own.length, own.form)
   })
 }

@@ -5,22 +5,25 @@ import ./steps { Piece, Step }
 
 // A step that is broken out is first asked in two pieces, then as one prompt, and then it's left to
 // be done in the head, on trial.
-pub type Rung = pieces | prompt | trial
+pub type Stage = pieces | prompt | trial
 
 // `length`, `kind` and `form` say where the slip was made, so that the step is practiced there.
-pub data Breakout { rung: Rung, length: Length, kind: Kind, form: Form = :lengths }
+pub data Breakout { stage: Stage, length: Length, kind: Kind, form: Form = :lengths }
+
+// Saves keep the name that this field first had.
+Breakout is Json { stage as "rung" }
 
 // The kind of question in which to practice a step. That's the kind in which it went wrong, unless
-// such a question couldn't move it up a rung.
+// such a question couldn't move it on a stage.
 pub fn Breakout.kind_to_practice(self, step: Step) -> Kind {
   // Practice is never of a kind that would leave her stuck. From /24 on, there's nothing to fill.
   claim step.is_needed_for(result, @length, @form) or (step is :fill and @length >= 24)
-  claim if @rung is :trial { result is not :neighbor }
+  claim if @stage is :trial { result is not :neighbor }
 
   // These are tried in the kind of typed answer where they slipped. Each other step has just one
   // kind of question that asks for its result.
   suits_a_trial = step is :octet | :size | :fill and @kind is :mask | :first | :last
-  if step.is_needed_for(@kind, @length, @form) and (@rung is not :trial or suits_a_trial) {
+  if step.is_needed_for(@kind, @length, @form) and (@stage is not :trial or suits_a_trial) {
     return @kind
   }
 
@@ -40,15 +43,15 @@ pub Ladder is Json
 pub fn Ladder.new() -> Ladder { Ladder {} }
 
 pub fn Ladder.break_out(edit self, step: Step, length: Length, kind: Kind, form: Form) {
-  claim @broken.get(step) == Breakout { rung: :pieces, length, kind, form }
+  claim @broken.get(step) == Breakout { stage: :pieces, length, kind, form }
   claim every other: Step {
     other == step or @broken.get(other) == (old @broken).get(other)
   }
 
-  @broken[step] = Breakout { rung: :pieces, length, kind, form }
+  @broken[step] = Breakout { stage: :pieces, length, kind, form }
 }
 
-// Call this for a round in which every answer was right.
+// Call this only for a clean round. `had_prompts` says whether it had any small questions.
 pub fn Ladder.climb(edit self, step: Step, question: Question, had_prompts: Bool) {
   claim every other: Step {
     other == step or @broken.get(other) == (old @broken).get(other)
@@ -57,15 +60,15 @@ pub fn Ladder.climb(edit self, step: Step, question: Question, had_prompts: Bool
   claim if @broken.has(step) { (old @broken).has(step) }
 
   // A step folds back in only when it has been done unaided, at the prefix length and in the form
-  // where it went wrong, in a telling question of the kind in which it's practiced.
+  // where it went wrong, in a fair trial of the kind in which it's practiced.
   claim if (old @broken).get(step) is some(before) {
-    spec is_earned = before.rung is :trial
+    spec is_earned = before.stage is :trial
       and step.is_part_of(question)
       and not had_prompts
       and question.length == before.length
       and question.form == before.form
       and question.kind() == before.kind_to_practice(step)
-      and question.is_telling()
+      and question.is_fair_trial()
     @broken.has(step) == not is_earned
   }
 
@@ -73,15 +76,15 @@ pub fn Ladder.climb(edit self, step: Step, question: Question, had_prompts: Bool
 
   if not step.is_part_of(question) { return }
   breakout = @broken.get(step) else return
-  match breakout.rung {
-    :pieces => @broken[step] = Breakout { ..breakout, rung: :prompt }
-    :prompt => @broken[step] = Breakout { ..breakout, rung: :trial }
+  match breakout.stage {
+    :pieces => @broken[step] = Breakout { ..breakout, stage: :prompt }
+    :prompt => @broken[step] = Breakout { ..breakout, stage: :trial }
     :trial => {
-      is_fair_trial = question.length == breakout.length
+      is_its_trial = question.length == breakout.length
         and question.form == breakout.form
         and question.kind() == breakout.kind_to_practice(step)
-        and question.is_telling()
-      if is_fair_trial and not had_prompts { _ = @broken.swap_remove(step) }
+        and question.is_fair_trial()
+      if is_its_trial and not had_prompts { _ = @broken.swap_remove(step) }
     }
   }
 }
@@ -114,7 +117,7 @@ pub spec fn would_show_slip(step: Step, breakout: Breakout, asked: Question) -> 
   }
 }
 
-// Where a step stands after a clean round. No rung is skipped, and the slip's place is remembered.
+// Where a step stands after a clean round. No stage is skipped, and the slip's place is remembered.
 pub spec fn climbed(
   was: Breakout?,
   step: Step,
@@ -124,16 +127,16 @@ pub spec fn climbed(
   claim if was is some(on_trial) and result is none { would_show_slip(step, on_trial, question) }
 
   before = try was
-  is_fair = not had_prompts
+  passes_its_trial = not had_prompts
     and question.length == before.length
     and question.form == before.form
     and question.kind() == before.kind_to_practice(step)
-    and question.is_telling()
-  match before.rung {
+    and question.is_fair_trial()
+  match before.stage {
     _ if not step.is_part_of(question) => before
-    :pieces => Breakout { ..before, rung: :prompt }
-    :prompt => Breakout { ..before, rung: :trial }
-    :trial => if is_fair { none } else { before }
+    :pieces => Breakout { ..before, stage: :prompt }
+    :prompt => Breakout { ..before, stage: :trial }
+    :trial => if passes_its_trial { none } else { before }
   }
 }
 
@@ -145,11 +148,11 @@ pub fn Ladder.prompts_for(self, question: Question) -> List<Piece> {
   }
 
   claim every step, breakout in @broken {
-    result.has(step.pieces().1) == (step.is_part_of(question) and breakout.rung is not :trial)
+    result.has(step.pieces().1) == (step.is_part_of(question) and breakout.stage is not :trial)
   }
 
   claim every step, breakout in @broken {
-    result.has(step.pieces().0) == (step.is_part_of(question) and breakout.rung is :pieces)
+    result.has(step.pieces().0) == (step.is_part_of(question) and breakout.stage is :pieces)
   }
 
   Piece.all.filter(piece => piece.step().is_part_of(question) and @asks(piece))
@@ -158,14 +161,14 @@ pub fn Ladder.prompts_for(self, question: Question) -> List<Piece> {
 // Whether the step is on trial, in a kind of question that still has another step's prompts.
 pub fn Ladder.is_held_up(self, step: Step) -> Bool {
   own = @broken.get(step) else return false
-  own.rung is :trial and Piece.all.any(piece => {
+  own.stage is :trial and Piece.all.any(piece => {
     piece.step().is_needed_for(own.kind_to_practice(step), own.length, own.form) and @asks(piece)
   })
 }
 
 fn Ladder.asks(self, piece: Piece) -> Bool {
   breakout = @broken.get(piece.step()) else return false
-  match breakout.rung {
+  match breakout.stage {
     :pieces => true
     :prompt => piece == piece.step().pieces().1
     :trial => false

@@ -2,7 +2,10 @@ import ./examples { about, ip, two_masks, with_masks }
 
 fn on_trial() -> Ladder {
   Ladder {
-    broken: Map.of([Step.size], step => (step, Breakout { rung: :trial, length: 27, kind: :last })),
+    broken: Map.of(
+      [Step.size],
+      step => (step, Breakout { stage: :trial, length: 27, kind: :last }),
+    ),
   }
 }
 
@@ -54,7 +57,7 @@ test "either form moves a step on, but only the one in which it last slipped fol
   for asked in [other, slipped] { ladder.break_out(:size, 27, :last, asked.form) }
   for _ in 0..2 { ladder.climb(:size, other, true) }
   ladder.climb(:size, other, false)
-  expect ladder.broken.get(:size)?.rung == Rung.trial
+  expect ladder.broken.get(:size)?.stage == Stage.trial
   ladder.climb(:size, slipped, false)
   expect ladder.broken.is_empty()
 }
@@ -78,7 +81,7 @@ test "each side is tried only in a pair where just one sees the other" {
     ladder.climb(:sides, two_masks("10.20.4.77/27", other), false)
   }
 
-  expect ladder.broken.get(:sides)?.rung == Rung.trial
+  expect ladder.broken.get(:sides)?.stage == Stage.trial
   ladder.climb(:sides, two_masks("10.20.4.77/27", each("10.20.4.98/24", "10.20.4.90/28")), false)
   expect ladder.broken.is_empty()
 }

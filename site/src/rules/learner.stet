@@ -155,11 +155,11 @@ spec fn is_blamed(
 ) -> Bool {
   (was, now) = (before.standing(length), after.standing(length))
   owes_every_edge = every edge: Edge { now.owed.has(edge) }
-  is_counted = now.missed == was.missed + 1 and now.right == was.right and now.streak == 0
+  is_counted = now.missed == was.missed + 1 and now.right == was.right and now.run == 0
   breaks_only_its_step = every other: Step {
     if step == other {
       after.ladder.broken.get(other)
-        == Breakout { rung: :pieces, length, kind: question.kind(), form: question.form }
+        == Breakout { stage: :pieces, length, kind: question.kind(), form: question.form }
     } else {
       after.ladder.broken.get(other) == before.ladder.broken.get(other)
     }
@@ -192,7 +192,7 @@ spec fn is_credited(before: Learner, after: Learner, round: Round) -> Bool {
     now.is_weak() == (was.is_weak() and not (was.owed.is_empty() and question.is_fair_boundary()))
   is_counted = now.right == was.right + 1
     and now.missed == was.missed
-    and now.streak == if was.is_weak() { was.streak } else { was.streak + 1 }
+    and now.run == if was.is_weak() { was.run } else { was.run + 1 }
   moves_its_steps = every step: Step {
     after.ladder.broken.get(step)
       == ladder.climbed(before.ladder.broken.get(step), step, question, not round.pieces.is_empty())

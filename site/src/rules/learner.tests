@@ -83,7 +83,7 @@ test "between two masks, the misjudged length is weak, and the first's run resta
 
   record(edit learner, two_masks("10.20.4.77/24", "10.20.4.98/27"), :sides(given))
   expect question.all_lengths.filter(length => learner.standing(length).is_weak()) == [weak]
-  expect (learner.standing(24).streak, learner.standing(27).streak) == (first_run, second_run)
+  expect (learner.standing(24).run, learner.standing(27).run) == (first_run, second_run)
   expect learner.ladder.broken.get(:sides)?.length == weak
 }
 

@@ -1,4 +1,4 @@
-// How long the latest unaided right answers took.
+// How long the latest clean rounds took, of those that had no small questions.
 import json { Json }
 
 const times_kept = 20

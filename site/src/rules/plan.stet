@@ -7,27 +7,39 @@ import ./question { Form, Kind, Length, Question }
 import ./steps { Step }
 import ./turns { Turns }
 
-// New questions come from the scope. Repairs go on at any length, unless the scope is just one.
+// What she has chosen to drill: a range, which runs from a length to /30, or one length by itself.
+// New questions come from the scope. Repairs, which are steps' turns and checks, go on at any
+// length, unless the scope is just one.
 pub type Scope = from(Length) | only(Length)
 pub Scope is Json
+
+// Where each range that she can choose begins, from the narrowest to the widest.
+pub const range_starts: List<Length> = [24, 16, 8]
 
 // The switch, which sets the form of new questions and of checks.
 pub type Forms = only(Form) | both
 pub Forms is Json
 
-// A check is of something that a weak length still owes.
+// A check is of something that a weak length still owes: an edge, or its closing check.
 pub type Purpose = fresh | step(Step) | check
+
+// Saves keep the name from when every check was of an edge.
 pub Purpose is Json { check as "edge" }
 
 // Repairs and new questions take turns, so that neither crowds the other out.
-pub type Beat = step | first_edge | fresh | second_edge
-pub Beat is Json
+pub type Beat = step | first_check | fresh | second_check
+
+// Saves keep the names from when every check was of an edge.
+pub Beat is Json {
+  first_check as "first_edge"
+  second_check as "second_edge"
+}
 
 pub table following(beat: Beat) -> Beat {
-  :step        => :first_edge
-  :first_edge  => :fresh
-  :fresh       => :second_edge
-  :second_edge => :step
+  :step         => :first_check
+  :first_check  => :fresh
+  :fresh        => :second_check
+  :second_check => :step
 }
 
 // Whether two devices share a subnet is the point of it all, so that comes up twice as often.
@@ -48,6 +60,13 @@ pub fn Scope.repairs(self, length: Length) -> Bool {
   self is :from(_) or @has(length)
 }
 
+// Where the narrowest range that has this length begins.
+pub fn narrowest_range_start(length: Length) -> Length {
+  claim never panics
+
+  range_starts.first_where(start => start <= length) else panic("the widest range has every length")
+}
+
 fn Forms.pick(self, edit rng: Rng) -> Form {
   match self {
     :only(form) => form
@@ -65,7 +84,7 @@ pub fn next_question(
   edit rng: Rng,
 ) -> (Purpose, Question) {
   // While any length is weak, every other beat is a check that such a length still owes.
-  claim if beat is :first_edge | :second_edge and has_weak_length(learner, scope) {
+  claim if beat is :first_check | :second_check and has_weak_length(learner, scope) {
     is_owed_check(learner, result.1)
   }
 
@@ -108,11 +127,11 @@ fn step_practice(
     .map((step, breakout) => (step, breakout))
     .filter(((_, breakout)) => scope.repairs(breakout.length))
   (step, breakout) = try in_scope.min_by(
-    entry => (learner.ladder.is_held_up(entry.0), turns.last_practice(entry.0), Int(entry.1.rung))
+    entry => (learner.ladder.is_held_up(entry.0), turns.last_practice(entry.0), Int(entry.1.stage))
   )
   kind = breakout.kind_to_practice(step)
-  asked = if breakout.rung is :trial {
-    dealer.deal_telling(kind, breakout.length, edit rng, form: breakout.form)
+  asked = if breakout.stage is :trial {
+    dealer.deal_fair_trial(kind, breakout.length, edit rng, form: breakout.form)
   } else {
     dealer.deal(kind, breakout.length, edit rng, form: breakout.form)
   }
@@ -126,14 +145,14 @@ fn length_to_check(learner: Learner, turns: Turns, scope: Scope, beat: Beat) -> 
   claim (result is not none) == has_weak_length(learner, scope)
   claim if result is some(length) { scope.repairs(length) and learner.standing(length).is_weak() }
 
-  claim if beat is :first_edge and result is some(length) {
+  claim if beat is :first_check and result is some(length) {
     is_next_length(learner, turns, scope, length)
   }
 
   weak = question.all_lengths.filter(
     length => scope.repairs(length) and learner.standing(length).is_weak()
   )
-  if beat is :first_edge {
+  if beat is :first_check {
     weak.min_by(length => (turns.last_check(length), -length))
   } else {
     weak.min_by(length => (learner.standing(length).owed.size, -length))
@@ -204,7 +223,7 @@ pub spec fn jumps_no_queue(
 ) -> Bool {
   match purpose {
     :step(step) => is_next_step(learner, turns, scope, step)
-    :check if beat is :first_edge => is_next_length(learner, turns, scope, asked.length)
+    :check if beat is :first_check => is_next_length(learner, turns, scope, asked.length)
     else => true
   }
 }
@@ -235,7 +254,7 @@ spec fn practices(learner: Learner, step: Step, asked: Question) -> Bool {
     and asked.length == breakout.length
     and asked.form == breakout.form
     and asked.kind() == breakout.kind_to_practice(step)
-    and (breakout.rung is not :trial or asked.is_telling())
+    and (breakout.stage is not :trial or asked.is_fair_trial())
 }
 
 pub spec fn has_weak_length(learner: Learner, scope: Scope) -> Bool {

@@ -51,5 +51,5 @@ test "the weak length that owes the fewest edges is finished first" {
   var learner = Learner(), rng = random.new(1)
   for length in [20, 27, 29] { miss_piece(edit learner, length, :block_size) }
   get_right(edit learner, dealer.deal_at_edge(:last, 27, edit rng))
-  expect length_to_check(learner, Turns(), :from(24), :second_edge) == 27
+  expect length_to_check(learner, Turns(), :from(24), :second_check) == 27
 }

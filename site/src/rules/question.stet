@@ -132,9 +132,9 @@ pub fn Question.answer(self) -> Reply {
   }
 }
 
-// Whether it's hard to be right by a wrong method. A block often shares an end with one of another
-// size, and where few routes match, the first or the broadest of them is often the best.
-pub fn Question.is_telling(self) -> Bool {
+// A trial is fair if it's hard to be right by a wrong method. A block often shares an end with one
+// of another size, and where few routes match, the first or the broadest of them is often the best.
+pub fn Question.is_fair_trial(self) -> Bool {
   match @ask {
     :mask | :length => true
     :first | :last => @answer() is :address(end)
@@ -160,7 +160,7 @@ pub fn Question.is_fair_boundary(self) -> Bool {
   spec is_worked_out = @answer() is :address(end) and end.octet(3) != @host.octet(3)
   claim result == (@ask is :first | :last and needs_its_length and is_worked_out)
 
-  @ask is :first | :last and @is_telling()
+  @ask is :first | :last and @is_fair_trial()
 }
 
 // The address that has to be placed inside or outside the block, if there is one.

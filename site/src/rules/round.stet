@@ -56,7 +56,10 @@ pub fn Round.awaits_typing(self) -> Bool {
   not @is_finished() and (@open_piece() is not none or @question.is_typed())
 }
 
-// Whether every answer was right, without a walk-through or a look in Explore.
+// Whether she took the walk-through, or looked the question up in Explore.
+fn Round.is_aided(self) -> Bool { @is_guided or @is_looked_up }
+
+// Whether every answer was right, and the round wasn't aided.
 pub fn Round.is_clean(self) -> Bool {
   spec has_right_numbers = every index, piece in @pieces {
     @numbers.get(index) is some(number) and number == piece.answer(@question)
@@ -66,10 +69,7 @@ pub fn Round.is_clean(self) -> Bool {
     == (has_right_numbers and @reply == @question.answer() and not @is_guided and not @is_looked_up)
 
   right_numbers = @pieces.map(piece => piece.answer(@question))
-  not @is_guided
-    and not @is_looked_up
-    and @numbers == right_numbers
-    and @reply == @question.answer()
+  not @is_aided() and @numbers == right_numbers and @reply == @question.answer()
 }
 
 pub fn Round.read(self, typed: Str) -> Entry fails Retype {

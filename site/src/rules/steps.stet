@@ -8,7 +8,8 @@ import ./question { Form, Kind, Length, Question }
 pub type Step = read | octet | size | mask | start | end | fill | specificity | sides
 pub Step is Json
 
-// A small question, whose answer is one number.
+// A piece is what README.md calls a small question, and its answer is one number. The page, and
+// names such as `prompts_for`, also call it a prompt.
 pub type Piece =
   | leading_ones
   | next_ones

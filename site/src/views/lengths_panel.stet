@@ -7,8 +7,6 @@ import ../rules/question { Length }
 import ../rules/standing { Standing, Strength }
 import ../session
 
-const range_starts: List<Length> = [24, 16, 8]
-
 table forms_name(forms: Forms) -> Str {
   :only(:lengths) => "Lengths"
   :only(:masks)   => "Masks"
@@ -22,7 +20,7 @@ pub view LengthsPanel(learner: Learner, scope: Scope, forms: Forms) {
       "Choose a range, or one length to drill by itself, and what the devices show."
     </p>
     <div class="segmented" role="group" aria-label="Range">
-      for shortest in range_starts {
+      for shortest in plan.range_starts {
         <button
           aria-pressed={scope == :from(shortest)}
           on.click={session.set_scope(:from(shortest))}

@@ -44,12 +44,12 @@
 .broken .name { font-weight: 700 }
 .broken small { flex-basis: 100%; color: var(--warning) }
 
-.rungs { display: flex; gap: 3px }
-.rungs i { width: 1rem; height: 0.45rem; border: 1px solid var(--warning-mark); border-radius: 3px }
-.rungs .reached { background: var(--warning-mark) }
+.stages { display: flex; gap: 3px }
+.stages i { width: 1rem; height: 0.45rem; border: 1px solid var(--warning-mark); border-radius: 3px }
+.stages .reached { background: var(--warning-mark) }
 
 @media (forced-colors: active) {
-  .chain li::before, .rungs .reached { background: CanvasText }
+  .chain li::before, .stages .reached { background: CanvasText }
   .chain li.broken { border: 1px solid CanvasText }
   .chain li.broken::before { background: Highlight }
 }

@@ -1,9 +1,9 @@
 // The steps of the method as a chain, from which a troublesome one is pulled aside.
-import ../rules/ladder { Ladder, Rung }
+import ../rules/ladder { Ladder, Stage }
 import ../rules/steps { Step }
 import ../words/asking
 
-table rung_name(rung: Rung) -> Str {
+table stage_name(stage: Stage) -> Str {
   :pieces => "Asked in two pieces"
   :prompt => "Asked as one prompt"
   :trial  => "Now try it unaided"
@@ -18,10 +18,10 @@ pub view StepsPanel(ladder: Ladder) {
         <li class.broken={ladder.broken.has(step)}>
           <span class="name">{asking.step_name(step)}</span>
           if ladder.broken.get(step) is some(breakout) {
-            <span class="rungs" role="img" aria-label="Stage {Int(breakout.rung) + 1} of 3">
-              for rung in Rung.all { <i class.reached={Int(rung) <= Int(breakout.rung)}></i> }
+            <span class="stages" role="img" aria-label="Stage {Int(breakout.stage) + 1} of 3">
+              for stage in Stage.all { <i class.reached={Int(stage) <= Int(breakout.stage)}></i> }
             </span>
-            <small>"{rung_name(breakout.rung)} · {breakout.form.write(breakout.length)}"</small>
+            <small>"{stage_name(breakout.stage)} · {breakout.form.write(breakout.length)}"</small>
           }
         </li>
       }
