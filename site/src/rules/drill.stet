@@ -279,9 +279,6 @@ pub fn Drill.set_forms(edit self, forms: Forms, seed: Int) {
 
 fn Drill.deal(edit self, seed: Int) {
   claim @is_newly_dealt()
-  claim if @beat is :first_check | :second_check and plan.has_weak_length(@learner, @scope) {
-    plan.is_owed_check(@learner, @round.question)
-  }
 
   var rng = random.new(seed)
   (purpose, asked) =

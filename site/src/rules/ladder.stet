@@ -57,21 +57,6 @@ pub fn Ladder.climb(edit self, step: Step, question: Question, had_prompts: Bool
     other == step or @broken.get(other) == (old @broken).get(other)
   }
 
-  claim if @broken.has(step) { (old @broken).has(step) }
-
-  // A step folds back in only when it has been done unaided, at the prefix length and in the form
-  // where it went wrong, in a fair trial of the kind in which it's practiced.
-  claim if (old @broken).get(step) is some(before) {
-    spec is_earned = before.stage is :trial
-      and step.is_part_of(question)
-      and not had_prompts
-      and question.length == before.length
-      and question.form == before.form
-      and question.kind() == before.kind_to_practice(step)
-      and question.is_fair_trial()
-    @broken.has(step) == not is_earned
-  }
-
   claim @broken.get(step) == climbed((old @broken).get(step), step, question, had_prompts)
 
   if not step.is_part_of(question) { return }
@@ -118,6 +103,8 @@ pub spec fn would_show_slip(step: Step, breakout: Breakout, asked: Question) -> 
 }
 
 // Where a step stands after a clean round. No stage is skipped, and the slip's place is remembered.
+// It folds back in only when it has been done with no small questions, at the prefix length and in
+// the form where it went wrong, in a fair trial of the kind in which it's practiced.
 pub spec fn climbed(
   was: Breakout?,
   step: Step,

@@ -32,12 +32,6 @@ pub fn Learner.record_piece(edit self, question: Question, piece: Piece, number:
 
 pub fn Learner.record_round(edit self, round: Round) {
   claim has_recorded_round(old self, self, round)
-
-  // A right answer never breaks a step out.
-  claim if round.reply == round.question.answer() {
-    every step, _ in @ladder.broken { (old @ladder.broken).has(step) }
-  }
-
   claim has_earned_its_progress(old self, self, round)
 
   reply = round.reply else return

@@ -83,11 +83,6 @@ pub fn next_question(
   previous: Kind,
   edit rng: Rng,
 ) -> (Purpose, Question) {
-  // While any length is weak, every other beat is a check that such a length still owes.
-  claim if beat is :first_check | :second_check and has_weak_length(learner, scope) {
-    is_owed_check(learner, result.1)
-  }
-
   claim is_planned(learner, scope, beat, result.0, result.1)
   claim jumps_no_queue(learner, turns, scope, beat, result.0, result.1)
   claim result.0 is :step(_) or follows_the_switch(forms, result.1)
@@ -195,7 +190,8 @@ pub spec fn follows_the_switch(forms: Forms, asked: Question) -> Bool {
   }
 }
 
-// A question is what its purpose says, and a repair that is due is never passed over.
+// A question is what its purpose says, and a repair that is due is never passed over. So while any
+// length is weak, every other beat is a check that such a length still owes.
 pub spec fn is_planned(
   learner: Learner,
   scope: Scope,
