@@ -1,5 +1,7 @@
 import test_tabs { BrowserTab, css, open_tab, wait }
-import ../helpers { answer, answer_pieces, open_at, play_right, play_right_until, saved }
+import ../helpers {
+  answer, answer_pieces, open_at, play_right, play_right_until, reopen_miss, saved,
+}
 import ../rules/examples { about, ip, with_masks }
 
 with test_tabs
@@ -43,6 +45,18 @@ test "the typical time leaves out an answer that was walked through or reloaded"
   expect tab.texts(css(".figure")) == ["5", "0", "4.0 s", "1 of 23"]
 }
 
+test "time that she spends in Explore, by its tab, counts toward the question's" {
+  tab = open_tab("/")
+  tab.click("No")
+  tab.click("Next")
+  tab.click("Explore")
+  wait(7s)
+  tab.click("Drill")
+  play_right(tab)
+  tab.click("Progress")
+  expect tab.texts(css(".figure"))[2] == "7.0 s"
+}
+
 test "misses are listed newest first, and counted by slip" {
   tab = after_three_misses()
   expect tab.texts(css(".figure"))[..2] == ["3", "4"]
@@ -77,6 +91,14 @@ test "a miss is listed and reopened in its own form, with both of its devices" {
   expect tab.texts(css(".subjects p")) == ["10.20.4.77{suffix}", "10.20.4.98{suffix}"]
   tab.click(css("tbody button"))
   expect tab.texts(css("dialog .plate .length")) == [mask, mask]
+}
+
+test "a logged address isn't listed, and shows when its miss is reopened" {
+  tab = open_at(about("10.20.4.77/27", :neighbor(ip("10.20.4.96"))))
+  tab.click("Yes")
+  reopen_miss(tab)
+  expect tab.texts(css(".subjects p")) == ["10.20.4.77/27"]
+  expect tab.texts(css("dialog .plate strong")) == ["10.20.4.77/27", "10.20.4.96"]
 }
 
 test "starting over asks first" {
